@@ -1,0 +1,94 @@
+// Reads what's in a slot's folder. No link is followed.
+import codec
+import file_trees
+import io
+import sha256
+import system
+import unix
+import ./manifest { Contents, Item, Manifest }
+
+// A slot's name goes into the boot entry unquoted, so it can't hold a space or a line break.
+pub type Slot = Text
+  where is_slot_name(it),
+    "must be letters, digits, '.', '_' or '-', and start with a letter or digit"
+
+fn is_slot_name(name: Str) -> Bool {
+  first = name.get(0) else return false
+  (first.is_letter() or first.is_digit())
+    and name.bytes.all(c => c.is_letter() or c.is_digit() or c is '.' | '_' | '-')
+}
+
+// Returns the slots that have a folder, sorted.
+pub fn list(slots: io.Folder) -> List<Slot> {
+  slots.list().filter(entry => entry.stat.kind is :folder).filter_map(entry => Slot.of(entry.name))
+}
+
+pub type Scan { pub readonly manifest: Manifest, stamps: Map<Text, Stamp> }
+
+// Enough metadata to tell that a path has changed without reading it again.
+data Stamp { size: Int, modified: system.FileTime, changed: system.FileTime }
+
+fn Stamp.of(metadata: unix.Metadata) -> Stamp {
+  Stamp { size: metadata.size, modified: metadata.modified, changed: metadata.changed }
+}
+
+// Reads every file of the slot in full. A slot that has no folder is empty.
+pub fn scan(slots: io.Folder, slot: Slot) -> Scan {
+  var manifest = Manifest {}, stamps = Map<Text, Stamp>()
+  each_path(slots, slot, (path, entry, metadata) => {
+    manifest.items[path] = read_item(entry, metadata)
+    stamps[path] = Stamp.of(metadata)
+  })
+
+  Scan { manifest, stamps }
+}
+
+// Returns a path that has changed since the scan read it, or that's open for writing. A scan takes
+// a while, and the watch can't see a write through a mapping or through a hard link elsewhere.
+pub fn Scan.find_unsettled(self, slots: io.Folder, slot: Slot) -> Text? {
+  var unseen = copy @stamps, unsettled: Text? = none
+  each_path(slots, slot, (path, _, metadata) => {
+    is_being_written = metadata.kind is :file and slots.is_open_for_writing("{slot}/{path}") == true
+    if unseen.swap_remove(path) != Stamp.of(metadata) or is_being_written { unsettled = path }
+  })
+
+  unsettled else unseen.keys().first()
+}
+
+fn each_path(
+  slots: io.Folder,
+  slot: Slot,
+  visit: fn(Str, file_trees.WalkEntry, unix.Metadata) fails io.Error,
+) {
+  if slots.stat(slot)?.kind != :folder { return }
+  file_trees.walk_in(slots.subfolder(slot), entry => {
+    if entry.event is :failed(reason) { fail file_trees.error_at(entry, reason) }
+    if entry.event is :found(_) and file_trees.metadata_of(entry) is some(metadata) {
+      visit(system.decode_file_name(entry.relative_path), entry, metadata)
+    }
+
+    :enter
+  })
+}
+
+fn read_item(entry: file_trees.WalkEntry, metadata: unix.Metadata) -> Item {
+  match metadata.kind {
+    :file => :file(read_contents(entry))
+    :folder => :folder
+    :link => :link(system.decode_file_name(file_trees.link_target_of(entry)))
+    :char_device | :block_device =>
+      :special("{metadata.kind.name} {metadata.major}:{metadata.minor}")
+    :pipe | :socket | :unknown => :special(metadata.kind.name)
+  }
+}
+
+fn read_contents(entry: file_trees.WalkEntry) -> Contents {
+  file = file_trees.open_entry(entry) else fail file_trees.error_at(entry, :changed)
+  var hash = sha256.Sha256.new(), size = 0
+  file.read_with(chunk => {
+    hash.add(chunk)
+    size += chunk.size
+  })
+
+  Contents { size, sha256: codec.hex(hash.digest()) }
+}
