@@ -1,0 +1,108 @@
+// Which slots are sealed, how far each seal can be trusted, and whether a switch may go ahead.
+import ./manifest { Difference, Manifest }
+
+pub type State =
+  | intact     // The slot matched, and has been watched ever since.
+  | unchecked  // Changes may have been missed, so the slot has to be scanned again.
+  | void
+
+pub data Seal { manifest: Manifest, state: State }
+
+pub type Seals { pub readonly by_slot: Map<Text, Seal> }
+  // Only sealing a slot again changes what its seal recorded, or brings a void one back.
+  claim every method except [seal] { keeps_records(old self, self) }
+  // Short of that, only a scan makes a seal intact.
+  claim every method except [seal, recheck] {
+    every slot: Text {
+      if @state(slot) == :intact { (old self).state(slot) == :intact }
+    }
+  }
+
+spec fn keeps_records(was: Seals, now: Seals) -> Bool {
+  every slot, earlier in was.by_slot {
+    now.by_slot.get(slot) is some(later)
+      and identical(later.manifest, earlier.manifest)
+      and (earlier.state != :void or later.state == :void)
+  }
+}
+
+// Nobody was watching before the program started, so no saved seal begins as intact.
+pub fn Seals.restored(take saved: Map<Text, Seal>) -> Seals {
+  claim every _, seal in result.by_slot { seal.state != :intact }
+
+  var seals = Seals { by_slot: saved }
+  seals.lose_events()
+  seals
+}
+
+// Returns none if the slot has never been sealed.
+pub fn Seals.state(self, slot: Str) -> State? { @by_slot.get(slot)?.state }
+
+pub fn Seals.unchecked_slots(self) -> List<Text> {
+  @by_slot.filter_map((slot, seal) => if seal.state is :unchecked { slot } else { none })
+}
+
+pub fn Seals.seal(edit self, slot: Str, take manifest: Manifest) {
+  claim @by_slot.get(slot) == Seal { manifest: old manifest, state: :intact }
+  claim others_are_alone(old self, self, slot)
+
+  @by_slot[slot] = Seal { manifest, state: :intact }
+}
+
+pub fn Seals.touch(edit self, slot: Str) {
+  claim @state(slot) == if (old @by_slot).has(slot) { State.void } else { none }
+  claim others_are_alone(old self, self, slot)
+
+  edit seal = @by_slot.get(slot) else return
+  seal.state = :void
+}
+
+pub fn Seals.lose_events(edit self) {
+  claim every slot: Text {
+    @state(slot)
+      == if (old self).state(slot) == :intact { State.unchecked } else { (old self).state(slot) }
+  }
+
+  for _, edit seal in @by_slot {
+    if seal.state is :intact { seal.state = :unchecked }
+  }
+}
+
+// Compares a slot's seal with a fresh scan, and voids it if they differ.
+pub fn Seals.recheck(edit self, slot: Str, fresh: Manifest) -> Map<Text, Difference> {
+  require @by_slot.has(slot)
+  spec before = old @by_slot[slot]
+  claim @state(slot)
+    == if before.state != :void and before.manifest == fresh { State.intact } else { State.void }
+  claim every path: Text {
+    result.has(path) == (before.manifest.items.get(path) != fresh.items.get(path))
+  }
+
+  claim others_are_alone(old self, self, slot)
+
+  edit seal = @by_slot[slot]
+  differences = manifest.compare(seal.manifest, fresh)
+  seal.state = if seal.state is not :void and differences.is_empty() { :intact } else { :void }
+  differences
+}
+
+spec fn others_are_alone(was: Seals, now: Seals, slot: Str) -> Bool {
+  every other: Text {
+    other == slot or identical(now.by_slot.get(other), was.by_slot.get(other))
+  }
+}
+
+pub type Objection = not_sealed | void | differs | rescan_due
+
+// Returns why the entry can't be pointed at this slot, given a fresh scan of it.
+pub fn Seals.objection(self, slot: Str, fresh: Manifest) -> Objection? {
+  claim (result is none)
+    == (@by_slot.get(slot) == Seal { manifest: fresh, state: :intact }
+      and every _, seal in @by_slot { seal.state != :unchecked })
+
+  target = @by_slot.get(slot) else return :not_sealed
+  if target.state is :void { return :void }
+  if target.manifest != fresh { return :differs }
+  if @by_slot.any((_, seal) => seal.state is :unchecked) { return :rescan_due }
+  none
+}
