@@ -11,9 +11,11 @@ pub type Item =
 pub data Contents { size: Int, sha256: Text }
 
 // Each path is relative to the slot's folder.
-pub data Manifest { items: Map<Text, Item> = Map() }
+pub data Manifest { items: Map<Text, Item> }
 
-pub Manifest is Json
+pub Manifest is Json { is_saved = true }
+
+pub fn Manifest.empty() -> Manifest { Manifest { items: Map() } }
 
 pub type Difference = added | removed | altered
 

@@ -14,7 +14,7 @@ test "added, removed and altered paths are reported, and an unchanged one isn't"
   expect compare(sealed, fresh)
     == Map.of_pairs([("kernel", Difference.altered), ("old", :removed), ("new", :added)])
   expect compare(sealed, sealed).is_empty()
-  expect compare(Manifest {}, Manifest {}).is_empty()
+  expect compare(Manifest.empty(), Manifest.empty()).is_empty()
 }
 
 test "another size, content, kind or link target is an alteration" {

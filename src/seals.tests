@@ -34,7 +34,7 @@ test "after lost events, no switch is allowed until every sealed slot has been s
   _ = seals.recheck("a", holding("a"))
   expect seals.objection("a", holding("a")) == :rescan_due
 
-  expect seals.recheck("b", Manifest {}) == Map.of_pairs([("b", Difference.removed)])
+  expect seals.recheck("b", Manifest.empty()) == Map.of_pairs([("b", Difference.removed)])
   expect seals.state("b") == :void
   expect seals.objection("a", holding("a")) is none
 }

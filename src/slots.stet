@@ -34,7 +34,7 @@ fn Stamp.of(metadata: unix.Metadata) -> Stamp {
 
 // Reads every file of the slot in full. A slot that has no folder is empty.
 pub fn scan(slots: io.Folder, slot: Slot) -> Scan {
-  var manifest = Manifest {}, stamps = Map<Text, Stamp>()
+  var manifest = Manifest.empty(), stamps = Map<Text, Stamp>()
   each_path(slots, slot, (path, entry, metadata) => {
     manifest.items[path] = read_item(entry, metadata)
     stamps[path] = Stamp.of(metadata)

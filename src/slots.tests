@@ -42,7 +42,7 @@ test "a scan records each path's kind, size and contents, and follows no link" {
 test "a slot that's missing, or is a link, is empty" {
   slots = staged()
   file_details.make_symlink("a", "slots/link")
-  expect scan(slots, each("missing", "link")).manifest == Manifest {}
+  expect scan(slots, each("missing", "link")).manifest == Manifest.empty()
 }
 
 test "a file or a folder that can't be read fails the scan" {

@@ -1,0 +1,97 @@
+// The files that the watcher keeps in the boot folder.
+//
+//   entry         the boot entry
+//   slots/NAME/   a slot's files
+//   seals/NAME    its manifest, while it's sealed
+//   voided/NAME   the same file, once the seal is void
+import error
+import io
+import json
+import logging
+import ./entry { Entry }
+import ./manifest { Manifest }
+import ./seals { Seal, State }
+import ./slots { Slot }
+
+const entry_name = "entry"
+const draft_name = "entry.new"
+
+pub type BootFolder { top: io.Folder, pub readonly slots: io.Folder, lock: io.Lock }
+
+// The result has the folder to itself until it's dropped.
+pub fn BootFolder.open(path: Path) -> BootFolder {
+  top = io.Folder.open_to_edit(path)
+  lock = top.lock(0s) catch io.Error { reason: :busy, .. } {
+    fail error.other("another watcher is using {top.name}")
+  }
+
+  for name in ["slots", "seals", "voided"] { top.make_folders(name) }
+  slots_folder = top.subfolder("slots")
+  BootFolder { top, slots: slots_folder, lock }
+}
+
+// A slot whose seal is damaged counts as unsealed.
+pub fn BootFolder.load_seals(self) -> Map<Text, Seal> {
+  var loaded = Map<Text, Seal>()
+
+  // If a crash left a slot in both folders, the file in seals/ is the newer.
+  for (folder, state) in [("voided", State.void), ("seals", State.unchecked)] {
+    for name in @top.list_names(folder) {
+      slot = Slot.of(name) else continue
+      saved = @top.read("{folder}/{slot}")
+      manifest = json.decode_saved<Manifest>(saved) catch e {
+        logging.error("ignoring a damaged seal", [("slot", "{slot}"), ("reason", "{e}")])
+        continue
+      }
+
+      loaded[slot] = Seal { manifest, state }
+    }
+  }
+
+  loaded
+}
+
+pub fn BootFolder.save_seal(self, slot: Slot, manifest: Manifest) {
+  @top.save("seals/{slot}", json.encode(manifest))
+}
+
+pub fn BootFolder.remove_void_seal(self, slot: Slot) { @top.remove("voided/{slot}") }
+
+// This is a rename so that it still works when staging has filled the disk.
+pub fn BootFolder.void_seal(self, slot: Str) { @top.rename("seals/{slot}", "voided/{slot}") }
+
+// Makes a slot's files and its own name durable.
+pub fn BootFolder.sync_slot(self, slot: Slot) {
+  @slots.sync_tree(slot)
+  @slots.sync()
+}
+
+// Returns none before the first switch.
+pub fn BootFolder.read_entry(self) -> Entry? {
+  text = @top.read_text(entry_name) catch io.Error { reason: :missing, .. } { return none }
+  entry.parse(text) else fail error.other("{@top.name_of(entry_name)} isn't a valid boot entry")
+}
+
+// A new copy of the entry that's complete and on the disk.
+pub unique type Draft { pub readonly entry: Entry }
+
+pub fn BootFolder.draft_entry(self, wanted: Entry) -> Draft {
+  claim if succeeds { result.entry == wanted and io.File.sync returned _ }
+  claim before io.File.sync(_) { io.File.add returned _ }
+
+  @discard_draft()
+  file = @top.create_new(draft_name, replacing: entry_name)
+  file.add(wanted.file_text())
+  file.sync()
+  Draft { entry: wanted }
+}
+
+pub fn BootFolder.discard_draft(self) { @top.remove(draft_name, durable: false) }
+
+// Switches the entry. It syncs nothing, so that as little time as possible passes between the
+// caller's last look at the slot and the rename. Call `sync_entry` next.
+pub fn BootFolder.publish(self, take _draft: Draft) {
+  @top.rename(draft_name, entry_name, durable: false)
+}
+
+pub fn BootFolder.sync_entry(self) { @top.sync() }

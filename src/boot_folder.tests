@@ -1,0 +1,91 @@
+import system { FakeDisk, FakeLog }
+import unix
+
+with Fs, Disk, FileInfo, FileControl = FakeDisk.new(), Log = FakeLog.new()
+
+const first_entry = Entry { next: "a" }
+const second_entry = Entry { next: "b", fallback: "a" }
+
+fn new_folder() -> BootFolder {
+  io.make_folders("boot")
+  BootFolder.open("boot")
+}
+
+fn BootFolder.write_entry(self, wanted: Entry) {
+  @publish(@draft_entry(wanted))
+  @sync_entry()
+}
+
+fn holding(path: Str) -> Manifest {
+  Manifest { items: Map.of_pairs([(path, manifest.Item.folder)]) }
+}
+
+test "the new entry is written and synced before it's renamed into place" {
+  folder = new_folder()
+  folder.write_entry(first_entry)
+  expect folder.read_entry() == first_entry
+  expect Fs.rename.calls.size == 1
+  expect before Fs.rename(_, _) {
+    Disk.write_at called
+      and after Disk.write_at(_, _, _) returned _ { Disk.sync_yielding returned :done }
+  }
+}
+
+test "whenever the power fails, the entry is the old one or the new one" {
+  folder = new_folder()
+  folder.write_entry(first_entry)
+  changes = each(0..=8)
+  Disk.power_loss_after = changes
+  was_saved = {
+    folder.write_entry(second_entry)
+    true
+  } catch _ {
+    false
+  }
+
+  if changes == 8 { expect was_saved }  // So no point was left out.
+
+  Disk.restart(each(0..10))
+  text = io.read_text("boot/entry")
+  expect text == "next=b\nfallback=a\n" or (not was_saved and text == "next=a\n")
+}
+
+test "a draft that an earlier run left is replaced" {
+  folder = new_folder()
+  io.save("boot/entry.new", "something much longer than an entry")
+  folder.write_entry(first_entry)
+  expect io.read_text("boot/entry") == "next=a\n"
+}
+
+test "a damaged entry isn't taken for a missing one" {
+  folder = new_folder()
+  expect folder.read_entry() is none
+  io.save("boot/entry", "next")
+  expect folder.read_entry() fails _
+}
+
+test "a seal is kept, can be voided on a full disk, and can be made again" {
+  folder = new_folder()
+  folder.save_seal("a", holding("old"))
+  expect folder.load_seals()["a"] == Seal { manifest: holding("old"), state: :unchecked }
+
+  Fs.free_bytes = 0
+  folder.void_seal("a")
+  expect folder.load_seals()["a"] == Seal { manifest: holding("old"), state: :void }
+
+  Fs.free_bytes = 1_000_000
+  folder.save_seal("a", holding("new"))
+  expect folder.load_seals()["a"] == Seal { manifest: holding("new"), state: :unchecked }
+}
+
+test "a damaged seal is logged and ignored" {
+  folder = new_folder()
+  io.save("boot/seals/a", each("", "\{}", `{"items":{"x":"fol`))
+  expect folder.load_seals().is_empty()
+  expect Log.lines.any(line => line.starts_with("error: ignoring a damaged seal"))
+}
+
+test "only one watcher can have the folder" {
+  _folder = new_folder()
+  expect BootFolder.open("boot") fails _
+}
