@@ -1,0 +1,84 @@
+// Watches every slot's folder, and sorts what happens there by slot.
+import error
+import file_watch
+import io
+import system
+import tasks
+import unix
+import ./slots { Slot }
+
+// No slot's name starts with a dot, so a marker is never taken for one.
+const marker_prefix = ".marker-"
+
+// A marker normally comes back at once. This only ends the wait if the watch has gone deaf.
+const marker_wait = 30s
+
+// `touched` has each slot's paths, with "." for its own folder.
+pub data Activity { touched: Map<Text, Set<Text>> = Map(), events_lost: Bool = false }
+
+pub unique type SlotWatch {
+  tree: file_watch.TreeWatch,
+  pending: Activity = Activity {},
+  marker_count: Int = 0,
+}
+
+// `folder` is the slots folder, opened from `path`.
+pub fn SlotWatch.start(path: Path, folder: io.Folder) -> SlotWatch {
+  // One that a crash left behind would be in the way of this run's.
+  for name in folder.list_names() {
+    if name.starts_with(marker_prefix) { folder.remove(name, durable: false) }
+  }
+
+  SlotWatch { tree: file_watch.watch_tree(path, []) }
+}
+
+// Returns what has been collected since the last call.
+pub fn SlotWatch.take_activity(edit self) -> Activity { replace(edit @pending, Activity {}) }
+
+// Collects the next changes, unless the task is canceled first.
+pub fn SlotWatch.wait(edit self) {
+  for change in @tree.next() else [] { @collect(change) }
+}
+
+// Collects every change that was made before this call, or else learns that some were lost.
+//
+// Waiting for a quiet moment couldn't promise that. But events arrive in order, so this creates a
+// file of its own, and reads until that's reported.
+pub fn SlotWatch.catch_up(edit self, folder: io.Folder) {
+  tasks.limit_waits(marker_wait, () => {
+    while not @read_to_marker(@leave_marker(folder)) {}
+  })
+}
+
+fn SlotWatch.leave_marker(edit self, folder: io.Folder) -> Text {
+  @marker_count += 1
+  marker = "{marker_prefix}{@marker_count}"
+  folder.create_new(marker, replacing: none).close()
+  folder.remove(marker, durable: false)
+  marker
+}
+
+// Returns false if events were lost, since the marker's may have been among them.
+fn SlotWatch.read_to_marker(edit self, marker: Str) -> Bool {
+  loop {
+    changes = @tree.next() else fail error.other("changes in the slots aren't being reported")
+    for change in changes { @collect(change) }
+    if changes.any(change => change.name == marker.bytes) { return true }
+    if changes.any(change => change.kind is :events_lost) { return false }
+  }
+}
+
+fn SlotWatch.collect(edit self, change: unix.Change) {
+  match change.kind {
+    :watch_ended => fail error.other("the slots folder was moved or removed")
+    :events_lost => @pending.events_lost = true
+    :created | :removed | :written | :closed_after_write | :metadata_changed | :moved_away
+        | :moved_here | :unreadable => {
+      name = system.decode_file_name(change.name)
+      (slot, path) = name.cut('/')
+      if Slot.of(slot) is not none {
+        @pending.touched.get_or_insert(slot, Set()).add(path else ".")
+      }
+    }
+  }
+}

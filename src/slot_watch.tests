@@ -1,0 +1,56 @@
+import file_details
+import system { Disks, FakeDisk }
+import unix { FakeWatch }
+
+with Fs, Disk, Disks, FileInfo, FileControl = FakeDisk.new(), Watch = FakeWatch.new()
+
+// Returns what the watch reports of `work`.
+fn activity_of(work: fn() fails io.Error) -> Activity {
+  io.make_folders("slots/a/lib")
+  io.save("slots/a/kernel", "abc")
+  io.save("slots/{marker_prefix}1", "")
+  folder = io.Folder.open_to_edit("slots")
+  var watch = SlotWatch.start("slots", folder)
+  work()
+  watch.catch_up(folder)
+  expect not folder.list_names().any(name => name.starts_with(marker_prefix))
+  watch.take_activity()
+}
+
+fn in_a(paths: [Text]) -> Activity { Activity { touched: Map.of_pairs([("a", Set.of(paths))]) } }
+
+test "a write, a rename, a removal and a change of mode are all touches" {
+  expect match each(0..5) {
+    0 => activity_of(() => io.open_to_write("slots/a/kernel").add("d")) == in_a(["kernel"])
+    1 => activity_of(() => io.rename("slots/a/kernel", "slots/a/lib/k"))
+      == in_a(["kernel", "lib/k"])
+    2 => activity_of(() => io.remove("slots/a/kernel")) == in_a(["kernel"])
+    3 => activity_of(() => file_details.chmod("slots/a/kernel", 0o600)) == in_a(["kernel"])
+    else => activity_of(() => io.rename("slots/a", "elsewhere")) == in_a(["."])
+  }
+}
+
+test "reading a slot doesn't touch it" {
+  expect activity_of(() => { _ = io.read("slots/a/kernel") }) == Activity {}
+}
+
+test "a slot that's made later is watched too" {
+  activity = activity_of(() => io.make_folders("slots/b/lib"))
+  expect activity.touched == Map.of_pairs([("b", Set.of([".", "lib"]))])
+}
+
+test "lost events are reported" {
+  expect activity_of(() => Watch.emit(-1, :events_lost, false, 0, [])).events_lost
+}
+
+test "catching up fails if the slots folder has moved" {
+  expect activity_of(() => io.rename("slots", "elsewhere")) fails _
+}
+
+test "catching up fails if the watch is deaf" {
+  io.make_folders("slots")
+  io.make_folders("other")
+  folder = io.Folder.open_to_edit("slots")
+  var watch = SlotWatch.start("other", folder)
+  expect watch.catch_up(folder) fails _
+}
