@@ -1,0 +1,174 @@
+// The one owner of a boot folder. It applies what the watch reports to the seals, and carries out
+// the operator's requests, one at a time.
+import error
+import logging
+import ./boot_folder { BootFolder }
+import ./manifest { Difference }
+import ./seals { Seals }
+import ./slot_watch { Activity, SlotWatch }
+import ./slots { Scan, Slot }
+
+// Staging into a slot that was sealed changes all of it, which mustn't flood the log or the memory.
+const max_reported_paths = 1000
+
+pub unique type Keeper {
+  folder: BootFolder,
+  watch: SlotWatch,
+  seals: Seals,
+  // For each void seal, the paths that this run has reported as changed.
+  changed: Map<Text, Set<Text>> = Map(),
+  // This is cleared by each try, so that an unreadable slot isn't scanned again at every event.
+  should_try_rescan: Bool = true,
+}
+
+pub type Refusal =
+  | no_folder(Slot)
+  | empty(Slot)
+  | not_sealed(Slot)
+  | still_changing(slot: Slot, path: Text)
+  | events_lost
+
+Refusal is Shown {
+  fn text(self) -> LogLine {
+    match self {
+      :no_folder(slot) => "slot {slot} has no folder"
+      :empty(slot) => "slot {slot} is empty"
+      :not_sealed(slot) => "slot {slot} isn't sealed"
+      :still_changing(slot, path) => "slot {slot} is still being changed, at {path}"
+      :events_lost => "change events were lost meanwhile, so try again"
+    }
+  }
+}
+
+pub fn Keeper.start(path: Path) -> Keeper {
+  folder = BootFolder.open(path)
+  watch = SlotWatch.start("{path}/slots", folder.slots)
+  saved = folder.load_seals()
+  Keeper { folder, watch, seals: Seals.restored(saved) }
+}
+
+// Waits for a change, and loses none if it's canceled. Call `tend` next.
+pub fn Keeper.wait(edit self) { @watch.wait() }
+
+// Voids the seals of the slots that were touched, and rescans them all if events were lost.
+pub fn Keeper.tend(edit self) {
+  _ = @apply_activity()
+  if @should_try_rescan {
+    @rescan() catch e {
+      logging.error("the rescan is incomplete", [("reason", "{e}")])
+    }
+  }
+}
+
+// Records what the slot holds now, in place of any earlier seal. Returns the number of paths.
+pub fn Keeper.seal(edit self, slot: Slot) -> Size {
+  if not slots.list(@folder.slots).has(slot) { fail Refusal.no_folder(slot) }
+
+  // The staging's own events have to be out of the way, or they'd void the new seal.
+  _ = @catch_up()
+  scan = slots.scan(@folder.slots, slot)
+  size = scan.manifest.items.size
+  if size == 0 { fail Refusal.empty(slot) }
+  @folder.sync_slot(slot)
+
+  unsettled = scan.find_unsettled(@folder.slots, slot)
+  meanwhile = @catch_up()
+  if (unsettled else meanwhile.touched.get(slot)?.keys().first()) is some(path) {
+    fail Refusal.still_changing(slot, path)
+  }
+
+  if meanwhile.events_lost { fail Refusal.events_lost }
+
+  @folder.save_seal(slot, scan.manifest)
+  @seals.seal(slot, scan.manifest)
+  @changed.swap_remove(slot)
+  logging.info("sealed", [("slot", "{slot}"), ("paths", "{size}")])
+  @folder.remove_void_seal(slot) catch e {
+    logging.warn("the old void seal is still there", [("reason", "{e}")])
+  }
+
+  size
+}
+
+pub data Comparison { differences: Map<Text, Difference>, is_void: Bool }
+
+// Compares the slot with its seal, even a void one.
+pub fn Keeper.check(edit self, slot: Slot) -> Comparison {
+  _ = @catch_up()
+  (_, differences) = @recheck(slot)
+  Comparison { differences, is_void: @seals.state(slot) == :void }
+}
+
+fn Keeper.catch_up(edit self) -> Activity {
+  @watch.catch_up(@folder.slots)
+  @apply_activity()
+}
+
+fn Keeper.apply_activity(edit self) -> Activity {
+  activity = @watch.take_activity()
+  if activity.events_lost {
+    @seals.lose_events()
+    @should_try_rescan = true
+    logging.warn("change events were lost, so switches wait for a rescan")
+  }
+
+  for slot, paths in activity.touched {
+    was = @seals.state(slot) else continue
+    @seals.touch(slot)
+    if was is not :void { @record_void(slot) }
+    @report_changed(slot, paths.keys())
+  }
+
+  activity
+}
+
+// Scans each slot whose changes may have been missed. One that can't be read stays unchecked, and
+// fails the call once the others are done.
+fn Keeper.rescan(edit self) {
+  @should_try_rescan = false
+  due = @seals.unchecked_slots()
+  if due.is_empty() { return }
+
+  var problem: error.Error? = none
+  for name in due {
+    slot = Slot.of(name) else panic("only slots are sealed")
+    _ = @recheck(slot) catch e { problem = error.other("slot {slot} can't be rescanned: {e}") }
+  }
+
+  if problem is some(e) { fail e }
+  logging.info("rescan complete", [("slots", "{due.join(",")}")])
+}
+
+// No events may be applied between the scan and its use, or a loss during the scan would be
+// forgotten.
+fn Keeper.recheck(edit self, slot: Slot) -> (Scan, Map<Text, Difference>) {
+  was = @seals.state(slot) else fail Refusal.not_sealed(slot)
+  scan = slots.scan(@folder.slots, slot)
+  differences = @seals.recheck(slot, scan.manifest)
+  if not differences.is_empty() {
+    if was is not :void { @record_void(slot) }
+    @report_changed(slot, differences.keys())
+  }
+
+  (scan, differences)
+}
+
+// The seal is already void in memory, so a failing disk doesn't stop the watcher here.
+fn Keeper.record_void(self, slot: Str) {
+  logging.warn("seal voided", [("slot", "{slot}")])
+  @folder.void_seal(slot) catch e {
+    logging.error("the void couldn't be saved", [("slot", "{slot}"), ("reason", "{e}")])
+  }
+}
+
+fn Keeper.report_changed(edit self, slot: Str, paths: [Text]) {
+  edit reported = @changed.get_or_insert(slot, Set())
+  for path in paths {
+    if reported.size == max_reported_paths { return }
+    if not reported.add(path) { continue }
+    logging.warn("changed after sealing", [("slot", "{slot}"), ("path", "{path}")])
+    if reported.size == max_reported_paths {
+      logging.warn("only `check` will list any further changes", [("slot", "{slot}")])
+    }
+  }
+}
