@@ -3,8 +3,9 @@
 import error
 import logging
 import ./boot_folder { BootFolder }
+import ./entry { Entry, Move }
 import ./manifest { Difference }
-import ./seals { Seals }
+import ./seals { Objection, Seals }
 import ./slot_watch { Activity, SlotWatch }
 import ./slots { Scan, Slot }
 
@@ -25,6 +26,7 @@ pub type Refusal =
   | no_folder(Slot)
   | empty(Slot)
   | not_sealed(Slot)
+  | void(slot: Slot, changed: List<Text>)
   | still_changing(slot: Slot, path: Text)
   | events_lost
 
@@ -34,6 +36,7 @@ Refusal is Shown {
       :no_folder(slot) => "slot {slot} has no folder"
       :empty(slot) => "slot {slot} is empty"
       :not_sealed(slot) => "slot {slot} isn't sealed"
+      :void(slot, _) => "the seal of slot {slot} is void"
       :still_changing(slot, path) => "slot {slot} is still being changed, at {path}"
       :events_lost => "change events were lost meanwhile, so try again"
     }
@@ -99,6 +102,97 @@ pub fn Keeper.check(edit self, slot: Slot) -> Comparison {
   Comparison { differences, is_void: @seals.state(slot) == :void }
 }
 
+// Every change to the entry goes through here, a rollback too. Returns the new entry.
+pub fn Keeper.move_entry(edit self, move: Move) -> Entry {
+  // The entry only changes as its rules say, from what the file held.
+  claim before BootFolder.publish(_, draft) {
+    any BootFolder.read_entry(_) returned current {
+      last entry.after(current, move) returned wanted and draft.entry == wanted
+    }
+  }
+
+  // The seals had no objection to the slot that it names, given this call's latest scan of it.
+  claim before BootFolder.publish(_, draft) {
+    last slots.scan(_, draft.entry.next) returned scan
+      and last Seals.objection(_, draft.entry.next, fresh) returned none
+      and fresh == scan.manifest
+  }
+
+  // They were asked after the events from the time of that scan had been applied.
+  claim before Seals.objection(_, _, _) {
+    after slots.scan(_, _) returned _ { Keeper.catch_up returned _ }
+  }
+
+  claim before BootFolder.publish(_, _) { last Scan.find_unsettled returned none }
+  claim if succeeds { BootFolder.publish returned _ }
+  claim if succeeds {
+    after BootFolder.publish(_, _) returned _ { BootFolder.sync_entry returned _ }
+  }
+
+  current = @folder.read_entry()
+  wanted = entry.after(current, move)
+  slot = wanted.next
+  _ = @catch_up()
+  @rescan()
+  (scan, _) = @recheck(slot)
+  if @seals.state(slot) == :void { fail @refusal(slot, :void) }
+
+  // All the slow work comes before the last look, so that the rename follows that at once.
+  @folder.sync_slot(slot)
+  {
+    draft = @folder.draft_entry(wanted)
+    unsettled = scan.find_unsettled(@folder.slots, slot)
+    _ = @catch_up()
+    if @seals.objection(slot, scan.manifest) is some(objection) { fail @refusal(slot, objection) }
+    if unsettled is some(path) { fail Refusal.still_changing(slot, path) }
+    @folder.publish(draft)
+  } catch e {
+    @folder.discard_draft() catch _ {}  // If it stays, the next draft replaces it.
+    fail e
+  }
+
+  // The entry has changed even if the sync fails, so the log comes first.
+  @log_move(move, current, wanted)
+  @folder.sync_entry() catch e {
+    fail error.other("the entry was rewritten, but may not survive a power cut: {e}")
+  }
+
+  wanted
+}
+
+fn Keeper.refusal(self, slot: Slot, objection: Objection) -> Refusal {
+  match objection {
+    :not_sealed => :not_sealed(slot)
+    :void | :differs => :void(slot, @changed_paths(slot))
+    :rescan_due => :events_lost
+  }
+}
+
+fn Keeper.changed_paths(self, slot: Str) -> List<Text> {
+  @changed.get(slot)?.keys().sorted() else []
+}
+
+fn Keeper.log_move(self, move: Move, was: Entry?, now: Entry) {
+  message: LogLine = match move {
+    _ if was == now => "entry unchanged"
+    :switch(_) => "entry switched"
+    :rollback => "entry rolled back"
+    :booted(_) => "boot confirmed"
+  }
+
+  var fields: List<(LogLine, LogLine)> = [("next", "{now.next}")]
+  if now.fallback is some(fallback) { fields.push(("fallback", "{fallback}")) }
+  if was?.next is some(previous) and previous != now.next {
+    fields.push(("previous", "{previous}"))
+  }
+
+  logging.info(message, fields)
+
+  if now.fallback is some(fallback) and @seals.state(fallback) != :intact {
+    logging.warn("the fallback has no intact seal", [("slot", "{fallback}")])
+  }
+}
+
 fn Keeper.catch_up(edit self) -> Activity {
   @watch.catch_up(@folder.slots)
   @apply_activity()
@@ -158,6 +252,15 @@ fn Keeper.record_void(self, slot: Str) {
   logging.warn("seal voided", [("slot", "{slot}")])
   @folder.void_seal(slot) catch e {
     logging.error("the void couldn't be saved", [("slot", "{slot}"), ("reason", "{e}")])
+  }
+
+  current = @folder.read_entry() catch e {
+    logging.error("the entry can't be read", [("reason", "{e}")])
+    return
+  }
+
+  if current?.next == slot or current?.fallback == slot {
+    logging.error("the entry still names a slot whose seal is void", [("slot", "{slot}")])
   }
 }
 

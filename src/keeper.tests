@@ -128,3 +128,106 @@ test "only so many changed paths are logged, and a check has them all" {
   expect keeper.check("b").differences.size == 1001
   expect Log.lines.count(line => line.contains("changed after sealing")) == 1000
 }
+
+const on_a = "next=a\n"
+const trying_b = "next=b\nfallback=a\n"
+
+fn running_a() -> Keeper {
+  var keeper = two_sealed()
+  _ = keeper.move_entry(:switch("a"))
+  keeper
+}
+
+fn entry_text() -> Text { io.read_text("boot/entry") }
+
+test "each move of the entry is saved and logged" {
+  var keeper = running_a()
+  moves: List<(Move, Text)> = [
+    (:switch("b"), trying_b),
+    (:rollback, on_a),
+    (:switch("b"), trying_b),
+    (:switch("b"), trying_b),
+    (:booted("b"), "next=b\n"),
+  ]
+  for (move, expected) in moves {
+    _ = keeper.move_entry(move)
+    expect entry_text() == expected
+  }
+
+  expect Log.lines[2..] == [
+    `info: entry switched next="a"`,
+    `info: entry switched next="b" fallback="a" previous="a"`,
+    `info: entry rolled back next="a" previous="b"`,
+    `info: entry switched next="b" fallback="a" previous="a"`,
+    `info: entry unchanged next="b" fallback="a"`,
+    `info: boot confirmed next="b"`,
+  ]
+}
+
+test "a slot that's unsealed, touched or different isn't switched to" {
+  var keeper = running_a()
+  expect keeper.move_entry(:switch("c")) fails Refusal.not_sealed("c")
+  if each(true, false) { overwrite("boot/slots/b/kernel", "kernel b") } else { change_unseen("b") }
+  expect keeper.move_entry(:switch("b")) fails Refusal.void("b", ["kernel"])
+  expect entry_text() == on_a
+}
+
+test "a slot that's open for writing isn't switched to" {
+  var keeper = running_a()
+  _writer = io.open_to_write("boot/slots/b/kernel")
+  expect keeper.move_entry(:switch("b")) fails Refusal.still_changing("b", "kernel")
+  expect entry_text() == on_a and not io.exists("boot/entry.new")
+}
+
+test "a touch after the switch leaves the entry, and the fallback can't be released" {
+  var keeper = running_a()
+  _ = keeper.move_entry(:switch("b"))
+  overwrite("boot/slots/b/kernel", "x")
+  keeper.notice()
+  expect Log.lines.has(`error: the entry still names a slot whose seal is void slot="b"`)
+  expect keeper.move_entry(:booted("b")) fails Refusal.void("b", _)
+  expect entry_text() == trying_b
+
+  _ = keeper.move_entry(:rollback)
+  expect entry_text() == on_a
+}
+
+test "a damaged slot can be left, but not rolled back to" {
+  var keeper = running_a()
+  overwrite("boot/slots/a/kernel", "x")
+  _ = keeper.move_entry(:switch("b"))
+  expect Log.lines.last() == `warn: the fallback has no intact seal slot="a"`
+  expect keeper.move_entry(:rollback) fails Refusal.void("a", _)
+  expect entry_text() == trying_b
+}
+
+test "after lost events, a switch waits until even the other slots have been rescanned" {
+  var keeper = running_a()
+  Fs.denied = ["boot/slots/a/kernel"]
+  lose_events()
+  expect keeper.move_entry(:switch("b")) fails _
+  expect entry_text() == on_a
+
+  Fs.denied = []
+  _ = keeper.move_entry(:switch("b"))
+  expect Log.lines.last_items(2) == [
+    `info: rescan complete slots="a"`,
+    `info: entry switched next="b" fallback="a" previous="a"`,
+  ]
+}
+
+test "a full disk leaves the entry as it was" {
+  var keeper = running_a()
+  Fs.free_bytes = 0
+  expect keeper.move_entry(:switch("b")) fails io.Error { reason: :full, .. }
+  expect entry_text() == on_a
+}
+
+test "a slot's files survive a power cut once it's sealed" {
+  var keeper = running_a()
+  io.make_folders("boot/slots/c", durable: false)
+  io.save("boot/slots/c/kernel", "kernel c", durable: false)
+  _ = keeper.seal("c")
+  Disk.restart(each(0..10))
+  expect io.read_text("boot/slots/c/kernel") == "kernel c"
+}
