@@ -5,7 +5,7 @@ import logging
 import ./boot_folder { BootFolder }
 import ./entry { Entry, Move }
 import ./manifest { Difference }
-import ./seals { Objection, Seals }
+import ./seals { Objection, Seals, State }
 import ./slot_watch { Activity, SlotWatch }
 import ./slots { Scan, Slot }
 
@@ -102,6 +102,22 @@ pub fn Keeper.check(edit self, slot: Slot) -> Comparison {
   Comparison { differences, is_void: @seals.state(slot) == :void }
 }
 
+pub data Status { entry: Entry?, slots: List<SlotStatus> }
+
+// `state` is none for a slot that isn't sealed.
+pub data SlotStatus { name: Text, state: State?, changed: List<Text> }
+
+// Lists each slot that has a folder or a seal, as of the last events that were applied.
+pub fn Keeper.status(self) -> Status {
+  var names = Set.of(@seals.by_slot.keys())
+  for slot in slots.list(@folder.slots) { names.add(slot) }
+  Status {
+    entry: @folder.read_entry(),
+    slots: names.keys().sorted().map(name =>
+      SlotStatus { name, state: @seals.state(name), changed: @changed_paths(name) }),
+  }
+}
+
 // Every change to the entry goes through here, a rollback too. Returns the new entry.
 pub fn Keeper.move_entry(edit self, move: Move) -> Entry {
   // The entry only changes as its rules say, from what the file held.
@@ -193,7 +209,8 @@ fn Keeper.log_move(self, move: Move, was: Entry?, now: Entry) {
   }
 }
 
-fn Keeper.catch_up(edit self) -> Activity {
+// Applies every change that was made before this call, and returns those that were new.
+pub fn Keeper.catch_up(edit self) -> Activity {
   @watch.catch_up(@folder.slots)
   @apply_activity()
 }

@@ -1,0 +1,64 @@
+// What the operator can ask of the watcher, and the words of its replies.
+import json { Json }
+import printf
+import ./entry { Entry, Move }
+import ./keeper { Keeper, SlotStatus }
+import ./slots { Slot }
+
+pub type Request = status | seal(Slot) | check(Slot) | move_entry(Move)
+
+// `output` is for standard output. With a `problem`, the command has failed.
+pub data Reply { output: Text = "", problem: Text? = none }
+
+pub Request is Json
+pub Reply is Json
+
+pub fn answer(edit boot: Keeper, request: Request) -> Reply {
+  match request {
+    :status => status(edit boot)
+    :seal(slot) => Reply { output: "sealed {slot}: {boot.seal(slot).with_noun("path", "paths")}\n" }
+    :check(slot) => check(edit boot, slot)
+    :move_entry(move) => Reply { output: entry_lines(boot.move_entry(move)) }
+  } catch e {
+    changed: List<Text> = if e is keeper.Refusal(:void(_, paths)) { paths } else { [] }
+    Reply { output: changed.map(path => path_line("changed", path)).join(""), problem: "{e}" }
+  }
+}
+
+fn status(edit boot: Keeper) -> Reply {
+  // Catching up needs a write, and the status is still of use on a disk that refuses those.
+  var problem: Text? = none
+  _ = boot.catch_up() catch e { problem = "this may be out of date: {e}" }
+
+  now = boot.status()
+  var output = if now.entry is some(current) { entry_lines(current) } else { "no entry yet\n" }
+  for slot in now.slots { output.add(slot_lines(slot)) }
+  Reply { output, problem }
+}
+
+fn check(edit boot: Keeper, slot: Slot) -> Reply {
+  found = boot.check(slot)
+  if not found.is_void { return Reply { output: "{slot} matches its seal\n" } }
+
+  lines =
+    found.differences.keys().sorted().map(path => path_line(found.differences[path].name, path))
+  Reply { output: lines.join(""), problem: "the seal of slot {slot} is void" }
+}
+
+fn entry_lines(current: Entry) -> Text {
+  "next: {current.next}\nfallback: {current.fallback else "(none)"}\n"
+}
+
+fn slot_lines(slot: SlotStatus) -> Text {
+  state = match slot.state {
+    none => "not sealed"
+    some(:intact) => "sealed"
+    some(:unchecked) => "sealed, awaiting a rescan"
+    some(:void) => "void"
+  }
+
+  "slot {slot.name}: {state}\n" + slot.changed.map(path => path_line("  changed", path)).join("")
+}
+
+// An update chooses its files' names, so one mustn't be able to add a line or steer the terminal.
+fn path_line(word: Str, path: Str) -> Text { "{word} {printf.replace_control_chars(path)}\n" }

@@ -1,0 +1,54 @@
+import io
+import system { Disks, FakeDisk, FakeLog }
+import unix { FakeWatch }
+
+with Fs, Disk, Disks, FileInfo, FileControl = FakeDisk.new(),
+  Watch = FakeWatch.new(),
+  Log = FakeLog.new()
+
+fn with_a_sealed() -> Keeper {
+  io.make_folders("boot/slots/a")
+  for name in ["kernel", "old", "same"] { io.save("boot/slots/a/{name}", name) }
+  var boot = Keeper.start("boot")
+  expect answer(edit boot, :seal("a")) == Reply { output: "sealed a: 3 paths\n" }
+  boot
+}
+
+test "a check lists each difference, sorted, and nothing else" {
+  var boot = with_a_sealed()
+  expect answer(edit boot, :check("a")) == Reply { output: "a matches its seal\n" }
+
+  io.save("boot/slots/a/kernel", "KERNEL")
+  io.save("boot/slots/a/same", "same")
+  io.rename("boot/slots/a/old", "boot/slots/a/new\nline")
+  expect answer(edit boot, :check("a")) == Reply {
+    output: "altered kernel\nadded new\u{fffd}line\nremoved old\n",
+    problem: "the seal of slot a is void",
+  }
+}
+
+test "a refused switch says which files changed" {
+  var boot = with_a_sealed()
+  io.remove("boot/slots/a/old")
+  expect answer(edit boot, :move_entry(:switch("a")))
+    == Reply { output: "changed old\n", problem: "the seal of slot a is void" }
+}
+
+test "the status has the entry and each slot, even one whose folder is gone" {
+  var boot = with_a_sealed()
+  expect answer(edit boot, :status) == Reply { output: "no entry yet\nslot a: sealed\n" }
+  expect answer(edit boot, :move_entry(:switch("a"))).output == "next: a\nfallback: (none)\n"
+
+  io.rename("boot/slots/a", "boot/slots/b")
+  expect answer(edit boot, :status) == Reply {
+    output: "next: a\nfallback: (none)\nslot a: void\n  changed .\nslot b: not sealed\n",
+  }
+}
+
+test "the status is still given when nothing can be written" {
+  var boot = with_a_sealed()
+  Fs.failing_changes = [0]
+  reply = answer(edit boot, :status)
+  expect reply.output == "no entry yet\nslot a: sealed\n"
+  expect reply.problem is some(problem) and problem.starts_with("this may be out of date")
+}
