@@ -113,8 +113,9 @@ pub fn Keeper.status(self) -> Status {
   for slot in slots.list(@folder.slots) { names.add(slot) }
   Status {
     entry: @folder.read_entry(),
-    slots: names.keys().sorted().map(name =>
-      SlotStatus { name, state: @seals.state(name), changed: @changed_paths(name) }),
+    slots: names.keys()
+      .sorted()
+      .map(name => SlotStatus { name, state: @seals.state(name), changed: @changed_paths(name) }),
   }
 }
 

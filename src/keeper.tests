@@ -1,4 +1,3 @@
-import file_details
 import io
 import system { Disks, FakeDisk, FakeLog }
 import unix { FakeWatch }

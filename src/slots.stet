@@ -10,11 +10,12 @@ import ./manifest { Contents, Item, Manifest }
 // A slot's name goes into the boot entry unquoted, so it can't hold a space or a line break.
 pub type Slot = Text
   where is_slot_name(it),
-    "must be letters, digits, '.', '_' or '-', and start with a letter or digit"
+    "must be up to 255 letters, digits, '.', '_' or '-', and start with a letter or digit"
 
 fn is_slot_name(name: Str) -> Bool {
   first = name.get(0) else return false
-  (first.is_letter() or first.is_digit())
+  name.size <= 255  // as for any folder on Linux
+    and (first.is_letter() or first.is_digit())
     and name.bytes.all(c => c.is_letter() or c.is_digit() or c is '.' | '_' | '-')
 }
 

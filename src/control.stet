@@ -1,0 +1,76 @@
+// The watcher's loop, and the Unix socket that commands reach it by. A connection carries one line
+// of JSON each way.
+import error
+import json
+import logging
+import net
+import sockets { Sockets }
+import streams
+import system
+import tasks
+import unix { Process }
+import ./keeper { Keeper }
+import ./requests { Reply, Request }
+
+const max_request_bytes = 1024
+
+// How long a client that stalls may hold up the watcher, in each direction.
+const client_wait = 5s
+
+// Runs until the watch fails. Every change on disk is safe to cut short, so a signal may simply end
+// the process.
+pub fn serve(folder: Path, socket: Path) {
+  var boot = Keeper.start(folder)
+  listener = net.listen_at(socket)
+  logging.info("watching", [("folder", "{folder.display()}")])
+
+  while not tasks.is_canceled() {
+    boot.tend()
+    (failure, arrival) = tasks.race(() => wait_for_change(edit boot), () => listener.next_client())
+    if failure is some(e) { fail e }
+    if arrival is :ok(client) {
+      serve_client(edit boot, client) catch e {
+        logging.warn("dropped a client", [("reason", "{e}")])
+      }
+    }
+  }
+}
+
+// A side of a race can't fail, so this returns the failure.
+fn wait_for_change(edit boot: Keeper) -> error.Error? {
+  boot.wait() catch e { return error.other("the slots can't be watched: {e}") }
+  none
+}
+
+fn serve_client(edit boot: Keeper, client: net.Conn) {
+  claim before requests.answer(_, _) { last is_operator(client) returned true }
+
+  if not is_operator(client) { fail error.other("it's neither root nor the watcher's user") }
+  request = tasks.limit_waits(client_wait, () => receive<Request>(client, max_request_bytes))
+  reply = requests.answer(edit boot, request)
+  tasks.limit_waits(client_wait, () => send(client, reply))
+}
+
+fn is_operator(client: net.Conn) -> Bool {
+  Sockets.peer_credentials(client) is :known(peer)
+    and (peer.user == 0 or peer.user == Process.user())
+}
+
+// Waits as long as it takes, since the watcher may have a large slot to read.
+pub fn ask(socket: Path, request: Request) -> Reply {
+  watcher = net.connect_at(socket) catch e { fail error.other("can't reach the watcher: {e}") }
+  {
+    send(watcher, request)
+    receive<Reply>(watcher, system.no_limit)
+  } catch e {
+    fail error.other("the watcher didn't answer, so look at the status: {e}")
+  }
+}
+
+fn send<T: json.Json>(peer: net.Conn, message: T) { peer.add("{json.encode(message)}\n") }
+
+fn receive<T: json.Json + Owned>(peer: net.Conn, max_bytes: Size) -> T {
+  var lines = streams.LineReader.new(max_bytes)
+  if not peer.next_line(edit lines) { fail error.other("the connection was closed") }
+  json.decode<T>(lines.line())
+}
