@@ -1,4 +1,6 @@
 // These tests run the real main on a simulated machine, as a watcher and as its clients.
+import sim
+import tasks
 import server/scenarios {
   CommandResult, HostProcess, becomes_true, read_file, run_command, start_command, write_file,
 }
@@ -79,5 +81,121 @@ test "a bad command line, or no watcher, exits with 2" {
     expect watcher.wait_for_exit(1s) == 143
     result = run("status")
     expect result.exit_code == 2 and result.stderr.contains("can't reach the watcher")
+  })
+}
+
+test "whatever fails during a switch, the entry is whole and a retry finishes it" {
+  set_time_limit(120s)
+  running_a(watcher => {
+    result = simulate(() => run("switch b"))
+    watcher.signal(:kill)
+    scenarios.power_loss()
+    text = read_file("boot/entry")
+    expect text == trying_b or (text == on_a and result.exit_code != 0)
+
+    _ = start_watcher()
+    expect run("switch b").exit_code == 0
+    expect read_file("boot/entry") == trying_b
+  })
+}
+
+test "whatever fails during a seal, the slot ends up sealed as it is or not at all" {
+  set_time_limit(120s)
+  running_a(watcher => {
+    write_file("boot/slots/b/kernel", "restaged")
+    result = simulate(() => run("seal b"))
+    watcher.signal(:kill)
+    scenarios.power_loss()
+
+    _ = start_watcher()
+    checked = run("check b")
+    expect checked == CommandResult { stdout: "b matches its seal\n" }
+      or (result.exit_code != 0 and checked.stderr.contains("is void"))
+    expect read_file("boot/entry") == on_a
+  })
+}
+
+test "of two switches at once, one wins and the fallback is kept" {
+  running_a(_ => {
+    expect run("seal c").exit_code == 0
+    (b, c) = simulate(only: [], () => tasks.all(() => run("switch b"), () => run("switch c")))
+    expect (b.exit_code, c.exit_code) is (0, 1) | (1, 0)
+    expect read_file("boot/entry")
+      == if b.exit_code == 0 { trying_b } else { "next=c\nfallback=a\n" }
+  })
+}
+
+// Runs the command, and writes to slot b just before the watcher's nth file operation. Returns the
+// exit code and how far a switch had come by then, or none if there are fewer operations.
+fn interrupt(command: Str, n: Int, loses_events: Bool) -> (Int, Phase)? {
+  (result, phase) = sim.pause_at_file_operation(
+    n,
+    1s,
+    () => run(command),
+    _ => {
+      tamper_with_b(loses_events)
+      current_phase()
+    },
+  )
+  (result.exit_code, try phase)
+}
+
+type Phase = working | last_look | switched
+
+fn current_phase() -> Phase {
+  if read_file("boot/entry") == trying_b { return :switched }
+  names = scenarios.main_host().edit_disk(disk => disk.files.keys())
+  has_marker = names.any(name => name.starts_with("boot/slots/.marker-"))
+  if names.has("boot/entry.new") and has_marker { :last_look } else { :working }
+}
+
+fn tamper_with_b(loses_events: Bool) {
+  path = "boot/slots/b/kernel"
+  if not loses_events { return write_file(path, "tampered") }
+
+  // A file that's set in this way has no event of its own.
+  scenarios.main_host().edit_disk(disk => { disk.files[path] = copy "tampered".bytes })
+  Watch.emit(-1, :events_lost, false, 0, [])
+}
+
+test "a write at any point of a seal is either in the seal, or refuses or voids it" {
+  set_time_limit(120s)
+  loses_events = each(false, true)
+  running_a(_ => {
+    var n = 0
+    loop {
+      n += 1
+      write_file("boot/slots/b/kernel", "kernel b")
+      _ = interrupt("seal b", n, loses_events) else break
+      if run("status").stdout.contains("slot b: sealed") { expect run("check b").exit_code == 0 }
+    }
+
+    expect n > 20
+  })
+}
+
+// No program can stop a write that comes between its last look and its rename. So this tests that
+// every earlier one refuses the switch, that the gap has no slow work, and that a write in it still
+// voids the seal.
+test "a write at any point of a switch refuses it, up to the last look" {
+  set_time_limit(120s)
+  loses_events = each(false, true)
+  running_a(_ => {
+    var n = 0, has_looked = false, gap = 0
+    loop {
+      n += 1
+      (exit_code, phase) = interrupt("switch b", n, loses_events) else break
+      if phase is :last_look { has_looked = true }
+      if has_looked and phase is not :switched { gap += 1 }
+      if not has_looked { expect exit_code == 1 }
+      expect read_file("boot/entry") == if exit_code == 0 { trying_b } else { on_a }
+      expect run("status").stdout.contains("slot b: void")
+
+      if exit_code == 0 { expect run("rollback").exit_code == 0 }
+      write_file("boot/slots/b/kernel", "kernel b")
+      expect run("seal b").exit_code == 0
+    }
+
+    expect 1 <= gap <= 7
   })
 }
