@@ -66,6 +66,7 @@ pub fn Keeper.tend(edit self) {
 // Records what the slot holds now, in place of any earlier seal. Returns the number of paths.
 pub fn Keeper.seal(edit self, slot: Slot) -> Size {
   if not slots.list(@folder.slots).has(slot) { fail Refusal.no_folder(slot) }
+  @watch.follow_mount(@folder.slots, slot)
 
   // The staging's own events have to be out of the way, or they'd void the new seal.
   _ = @catch_up()

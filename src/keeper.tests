@@ -230,3 +230,15 @@ test "a slot's files survive a power cut once it's sealed" {
   Disk.restart(each(0..10))
   expect io.read_text("boot/slots/c/kernel") == "kernel c"
 }
+
+test "sealing a slot that was mounted later sets the watch up afresh" {
+  var keeper = two_sealed()
+  Fs.mount("boot/slots/b")
+  watches_before = Watch.add.calls.size
+  expect keeper.seal("b") == 2
+  expect Watch.add.calls.size > watches_before
+
+  overwrite("boot/slots/b/kernel", "x")
+  keeper.notice()
+  expect keeper.seals.state("a") == :intact and keeper.seals.state("b") == :void
+}
