@@ -1,5 +1,7 @@
 // These tests run the real main on a simulated machine, as a watcher and as its clients.
+import net
 import sim
+import sockets { Credentials, Sockets }
 import tasks
 import server/scenarios {
   CommandResult, HostProcess, becomes_true, read_file, run_command, start_command, write_file,
@@ -197,5 +199,23 @@ test "a write at any point of a switch refuses it, up to the last look" {
     }
 
     expect 1 <= gap <= 7
+  })
+}
+
+test "a client that stalls or talks nonsense doesn't stop the watcher" {
+  running_a(watcher => {
+    client = net.connect_at("boot/control.sock")
+    client.add(each("", "nonsense\n", "\{\"seal\":\"../a\"}\n", "x".repeat(2000)))
+    expect run("switch b").exit_code == 0
+    expect watcher.stderr().contains("warn: dropped a client")
+  })
+}
+
+test "another user can't switch" {
+  running_a(_ => {
+    stranger = Credentials { process: 1, user: 1234, group: 1234 }
+    Sockets.peer_credentials.answer_next(each(:known(stranger), :unknown))
+    expect run("switch b").exit_code == 2
+    expect read_file("boot/entry") == on_a
   })
 }

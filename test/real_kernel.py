@@ -1,0 +1,140 @@
+#!/usr/bin/env python3
+"""Tries the built program, $PROGRAM, on what a fake disk can't show. It runs in an empty folder."""
+import mmap
+import os
+import signal
+import subprocess
+import threading
+import time
+from pathlib import Path
+
+COMMAND = [os.environ["PROGRAM"], "--boot", "boot", "--socket", "socket"]
+ON_A = "next=a\n"
+TRYING_B = "next=b\nfallback=a\n"
+entry = Path("boot/entry")
+kernel = Path("boot/slots/b/kernel")
+log = Path("log")
+
+
+def run(command, code=0):
+    done = subprocess.run(COMMAND + command.split(), capture_output=True, text=True, timeout=120)
+    assert done.returncode == code, (command, done)
+    return done.stdout
+
+
+def wait_for_log(text, since):
+    deadline = time.monotonic() + 60
+    while text not in log.read_text()[since:]:
+        assert time.monotonic() < deadline, f"{text!r} wasn't logged"
+        time.sleep(0.01)
+
+
+def log_size():
+    return len(log.read_text())
+
+
+def reseal_b():
+    kernel.write_text("kernel b")
+    run("seal b")
+
+
+def a_write_is_reported_at_once():
+    reseal_b()
+    since = log_size()
+    kernel.write_text("kernel b")
+    wait_for_log('changed after sealing slot="b" path="kernel"', since)
+    assert run("switch b", 1) == "changed kernel\n"
+
+
+def a_write_through_a_hard_link_is_found():
+    os.link(kernel, "link")
+    reseal_b()
+    before = kernel.stat()
+    Path("link").write_text("KERNEL b")
+    os.utime("link", ns=(before.st_atime_ns, before.st_mtime_ns))
+    assert run("switch b", 1) == "changed kernel\n"
+    os.remove("link")
+
+
+def a_write_through_a_mapping_is_found():
+    reseal_b()
+    with kernel.open("r+b") as file, mmap.mmap(file.fileno(), 0) as mapping:
+        mapping[0:1] = b"K"
+        assert run("switch b", 1) == "changed kernel\n"
+
+
+def a_write_in_an_overflowed_queue_is_found():
+    reseal_b()
+    since = log_size()
+    watcher.send_signal(signal.SIGSTOP)
+    os.waitpid(watcher.pid, os.WUNTRACED)
+    with open("boot/slots/c/x", "wb", 0) as x, open("boot/slots/c/y", "wb", 0) as y:
+        # Linux would merge a run of writes to one file into one event.
+        for _ in range(int(Path("/proc/sys/fs/inotify/max_queued_events").read_text())):
+            x.write(b".")
+            y.write(b".")
+    kernel.write_text("KERNEL b")
+    watcher.send_signal(signal.SIGCONT)
+    assert run("switch b", 1) == "changed kernel\n"
+    wait_for_log("change events were lost", since)
+    wait_for_log('rescan complete slots="a,b"', since)
+
+
+def a_reader_only_sees_whole_entries():
+    reseal_b()
+    seen, done = set(), threading.Event()
+
+    def read():
+        while not done.is_set():
+            seen.add(entry.read_text() if entry.exists() else "missing")
+
+    reader = threading.Thread(target=read)
+    reader.start()
+    try:
+        for _ in range(25):
+            run("switch b")
+            run("rollback")
+    finally:
+        done.set()
+        reader.join()
+    assert seen == {ON_A, TRYING_B}, seen
+
+
+def a_large_slot_is_staged_sealed_and_switched_to():
+    for folder in range(200):
+        os.mkdir(f"boot/slots/b/{folder}")
+        for name in range(100):
+            Path(f"boot/slots/b/{folder}/{name}").write_text(f"{folder} {name}")
+    with open("boot/slots/b/image", "wb") as image:
+        image.truncate(1 << 28)
+    assert run("seal b") == "sealed b: 20,202 paths\n"
+    run("switch b")
+    run("rollback")
+    os.rename("boot/slots/b/7/7", "boot/slots/b/7/seven")
+    assert run("check b", 1) == "removed 7/7\nadded 7/seven\n"
+
+
+for slot in "abc":
+    os.makedirs(f"boot/slots/{slot}")
+Path("boot/slots/a/kernel").write_text("kernel a")
+watcher = subprocess.Popen(COMMAND + ["watch"], stderr=log.open("w"))
+try:
+    wait_for_log("watching", 0)
+    run("seal a")
+    run("switch a")
+    for case in [
+        a_write_is_reported_at_once,
+        a_write_through_a_hard_link_is_found,
+        a_write_through_a_mapping_is_found,
+        a_write_in_an_overflowed_queue_is_found,
+        a_reader_only_sees_whole_entries,
+        a_large_slot_is_staged_sealed_and_switched_to,
+    ]:
+        case()
+        assert entry.read_text() == ON_A, case.__name__
+
+    os.rename("boot/slots", "elsewhere")
+    assert watcher.wait(60) == 1, "the watcher has to stop once it can't watch"
+finally:
+    watcher.kill()
+    watcher.wait()
