@@ -141,7 +141,12 @@ pub fn Keeper.move_entry(edit self, move: Move) -> Entry {
     after slots.scan(_, _) returned _ { Keeper.catch_up returned _ }
   }
 
-  claim before BootFolder.publish(_, _) { last Scan.find_unsettled returned none }
+  // Nothing was still being written in the slot, and the new copy of the entry was on the disk.
+  claim before BootFolder.publish(_, _) {
+    last Scan.find_unsettled returned none and last BootFolder.draft_entry returned _
+  }
+
+  // Success means that the entry was replaced, and its folder synced.
   claim if succeeds { BootFolder.publish returned _ }
   claim if succeeds {
     after BootFolder.publish(_, _) returned _ { BootFolder.sync_entry returned _ }
