@@ -19,3 +19,27 @@
 4. The entry is never seen half-written, even after a power cut.
 5. The slot that I switch away from stays my fallback until the new one has booted.
 6. After change events are lost, nothing is switched until every sealed slot has been scanned again.
+
+## Other rules
+- A slot is a folder in slots/ whose name is letters, digits, `.`, `_` and `-`, and starts with a
+  letter or a digit. Anything else there is ignored, a link too. The watcher briefly creates
+  `.marker-N` files there.
+- Any change that's reported is a touch, even one that leaves the same bytes or only sets a time.
+  `check` then lists nothing, and still exits with 1.
+- A seal also records folders, links' targets and devices' numbers. Links aren't followed.
+- An empty slot can't be sealed. A slot that changes during the scan, or has a file open for
+  writing, can't be sealed or switched to.
+- Sealing a slot again accepts whatever it holds, even if the entry names it.
+- `booted` and `rollback` check their slot as `switch` does, and are refused if its seal is void.
+- Repeating a `switch` or a `booted` checks the slot and writes the same entry again.
+- Starting the watcher counts as lost events, and so does sealing a slot that's a mount point. If
+  events are lost during a seal or a switch, that command is refused and can be run again.
+- A sealed slot that can't be read keeps the rescan from completing, which holds up every switch.
+  Moving its folder away voids its seal and ends that.
+- The log and `status` name up to 1,000 changed paths for a void seal, and only those that this run
+  of the watcher has found. `.` is the slot's own folder. `check` lists every difference.
+- A damaged seal is ignored, with an error in the log. A damaged entry is never overwritten, so
+  mend it or remove it by hand.
+- Only root and the watcher's own user can send commands. They run one at a time, and one that was
+  sent is carried out even if its sender is interrupted.
+- One watcher can use a boot folder. It exits with 1 if slots/ is moved or can't be watched.
