@@ -1,7 +1,11 @@
 #!/usr/bin/env python3
 """Tries the built program, $PROGRAM, on what a fake disk can't show. It runs in an empty folder."""
+import hashlib
+import json
 import mmap
 import os
+import random
+import shutil
 import signal
 import subprocess
 import threading
@@ -31,6 +35,18 @@ def wait_for_log(text, since):
 
 def log_size():
     return len(log.read_text())
+
+
+def start_watcher():
+    global watcher
+    with log.open("w") as file:
+        watcher = subprocess.Popen(COMMAND + ["watch"], stderr=file)
+    wait_for_log("watching", 0)
+
+
+def stop_watcher():
+    watcher.kill()
+    watcher.wait()
 
 
 def reseal_b():
@@ -80,6 +96,45 @@ def a_write_in_an_overflowed_queue_is_found():
     wait_for_log('rescan complete slots="a,b"', since)
 
 
+def a_change_while_the_watcher_is_down_is_found():
+    image, hidden = Path("boot/slots/b/image"), Path("boot/slots/b/.hidden")
+    image.write_bytes(bytes(5_000_000))
+    reseal_b()
+    stop_watcher()
+    image.write_bytes(bytes(4_999_999) + b"x")
+    hidden.touch()
+    start_watcher()
+    assert run("switch b", 1) == "changed .hidden\nchanged image\n"
+    image.unlink()
+    hidden.unlink()
+
+
+def item_at(path):
+    if path.is_symlink():
+        return {"link": os.readlink(path)}
+    if path.is_dir():
+        return "folder"
+    if path.is_fifo():
+        return {"special": "pipe"}
+    contents = path.read_bytes()
+    return {"file": {"size": len(contents), "sha256": hashlib.sha256(contents).hexdigest()}}
+
+
+def a_seal_has_what_python_finds():
+    top = Path("boot/slots/d")
+    (top / ".config/empty").mkdir(parents=True)
+    for size in [0] + [(1 << bits) + extra for bits in range(12, 23) for extra in (-1, 0, 1)]:
+        (top / f".config/.{size}").write_bytes(random.Random(size).randbytes(size))
+    (top / ' -\n"é').symlink_to("../a")
+    (top / "dangling").symlink_to("nowhere")
+    os.mkfifo(top / "pipe")
+    run("seal d")
+    found = [Path(at, name) for at, folders, files in os.walk(top) for name in folders + files]
+    expected = {str(path.relative_to(top)): item_at(path) for path in found}
+    assert json.loads(Path("boot/seals/d").read_bytes()) == {"items": expected}
+    shutil.rmtree(top)
+
+
 def a_reader_only_sees_whole_entries():
     reseal_b()
     seen, done = set(), threading.Event()
@@ -117,9 +172,8 @@ def a_large_slot_is_staged_sealed_and_switched_to():
 for slot in "abc":
     os.makedirs(f"boot/slots/{slot}")
 Path("boot/slots/a/kernel").write_text("kernel a")
-watcher = subprocess.Popen(COMMAND + ["watch"], stderr=log.open("w"))
 try:
-    wait_for_log("watching", 0)
+    start_watcher()
     run("seal a")
     run("switch a")
     for case in [
@@ -127,6 +181,8 @@ try:
         a_write_through_a_hard_link_is_found,
         a_write_through_a_mapping_is_found,
         a_write_in_an_overflowed_queue_is_found,
+        a_change_while_the_watcher_is_down_is_found,
+        a_seal_has_what_python_finds,
         a_reader_only_sees_whole_entries,
         a_large_slot_is_staged_sealed_and_switched_to,
     ]:
@@ -136,5 +192,4 @@ try:
     os.rename("boot/slots", "elsewhere")
     assert watcher.wait(60) == 1, "the watcher has to stop once it can't watch"
 finally:
-    watcher.kill()
-    watcher.wait()
+    stop_watcher()
