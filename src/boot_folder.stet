@@ -62,6 +62,11 @@ pub fn BootFolder.void_seal(self, slot: Str) { @top.rename("seals/{slot}", "void
 
 // Makes a slot's files and its own name durable.
 pub fn BootFolder.sync_slot(self, slot: Slot) {
+  claim if succeeds {
+    any io.Folder.sync_tree(folder, path) returned _ { folder == @slots and path == slot }
+      and any io.Folder.sync(folder, path) returned _ { folder == @slots and path == "" }
+  }
+
   @slots.sync_tree(slot)
   @slots.sync()
 }

@@ -146,6 +146,11 @@ pub fn Keeper.move_entry(edit self, move: Move) -> Entry {
     last Scan.find_unsettled returned none and last BootFolder.draft_entry returned _
   }
 
+  // The slot's files were on the disk too, as that scan found them.
+  claim before BootFolder.publish(_, draft) {
+    after slots.scan(_, _) returned _ { BootFolder.sync_slot(_, draft.entry.next) returned _ }
+  }
+
   // Success means that the entry was replaced, and its folder synced.
   claim if succeeds { BootFolder.publish returned _ }
   claim if succeeds {

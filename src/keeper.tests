@@ -231,6 +231,23 @@ test "a slot's files survive a power cut once it's sealed" {
   expect io.read_text("boot/slots/c/kernel") == "kernel c"
 }
 
+test "a slot that was put back while nobody watched survives a power cut once the entry names it" {
+  var keeper = running_a()
+  (move, slot) = each((Move.switch("b"), "b"), (Move.booted("b"), "b"), (Move.rollback, "a"))
+  if move is not :switch(_) { _ = keeper.move_entry(:switch("b")) }
+  _ = take keeper
+
+  io.remove_tree("boot/slots/{slot}")
+  io.make_folders("boot/slots/{slot}/lib", durable: false)
+  io.open_to_write("boot/slots/{slot}/kernel", durable: false).add("kernel {slot}")
+  keeper = Keeper.start("boot")
+  _ = keeper.move_entry(move)
+
+  Disk.restart(each(0..10))
+  expect io.read_text("boot/slots/{slot}/kernel") == "kernel {slot}"
+  expect io.exists("boot/slots/{slot}/lib")
+}
+
 test "sealing a slot that was mounted later sets the watch up afresh" {
   var keeper = two_sealed()
   Fs.mount("boot/slots/b")
