@@ -73,6 +73,15 @@ pub fn BootFolder.sync_slot(self, slot: Slot) {
 
 // Returns none before the first switch.
 pub fn BootFolder.read_entry(self) -> Entry? {
+  claim before io.Folder.read_text(folder, path) { folder == @top and path == entry_name }
+  claim if succeeds {
+    if result is some(found) {
+      last io.Folder.read_text returned text and text == entry.spelling(found)
+    } else {
+      io.Folder.read_text failed io.Error { reason: :missing, .. }
+    }
+  }
+
   text = @top.read_text(entry_name) catch io.Error { reason: :missing, .. } { return none }
   entry.parse(text) else fail error.other("{@top.name_of(entry_name)} isn't a valid boot entry")
 }
@@ -82,7 +91,25 @@ pub unique type Draft { pub readonly entry: Entry }
 
 pub fn BootFolder.draft_entry(self, wanted: Entry) -> Draft {
   claim if succeeds { result.entry == wanted and io.File.sync returned _ }
-  claim before io.File.sync(_) { io.File.add returned _ }
+  claim before io.File.sync(file) {
+    any io.File.add(written, _) returned _ { written == file }
+  }
+
+  // The draft is a new file, and all that's ever written to it is the entry's text.
+  claim before io.File.add(file, text) {
+    text == entry.spelling(wanted) and any io.Folder.create_new(folder, path) returned created {
+      folder == @top and path == draft_name and created == file
+    }
+  }
+
+  claim io.File.add.calls.size <= 1
+  claim before BootFolder.discard_draft(_) { io.Folder.create_new never called }
+  claim never uses files except [
+    BootFolder.discard_draft,
+    io.Folder.create_new,
+    io.File.add,
+    io.File.sync,
+  ]
 
   @discard_draft()
   file = @top.create_new(draft_name, replacing: entry_name)
@@ -96,7 +123,20 @@ pub fn BootFolder.discard_draft(self) { @top.remove(draft_name, durable: false) 
 // Switches the entry. It syncs nothing, so that as little time as possible passes between the
 // caller's last look at the slot and the rename. Call `sync_entry` next.
 pub fn BootFolder.publish(self, take _draft: Draft) {
+  claim if succeeds { io.Folder.rename returned _ }
+  claim before io.Folder.rename(folder, from, to, _, into) {
+    folder == @top and from == draft_name and to == entry_name and into is none
+  }
+
+  claim never uses files except [io.Folder.rename]
+
   @top.rename(draft_name, entry_name, durable: false)
 }
 
-pub fn BootFolder.sync_entry(self) { @top.sync() }
+pub fn BootFolder.sync_entry(self) {
+  claim if succeeds {
+    any io.Folder.sync(folder, path) returned _ { folder == @top and path == "" }
+  }
+
+  @top.sync()
+}

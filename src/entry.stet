@@ -4,18 +4,34 @@ import ./slots { Slot }
 // There's a fallback from a switch until the new slot has booted.
 pub data Entry { next: Slot, fallback: Slot? = none } where fallback != next
 
+// What the boot loader reads, as README.md gives it.
+pub spec fn spelling(entry: Entry) -> [u8] {
+  first_line = "next=".bytes + entry.next + ['\n']
+  fallback = entry.fallback else return first_line
+  first_line + "fallback=" + fallback + ['\n']
+}
+
 pub fn Entry.file_text(self) -> Text {
+  claim result == spelling(self)
+
   if @fallback is some(fallback) { "next={@next}\nfallback={fallback}\n" } else { "next={@next}\n" }
 }
 
 // Accepts only what `file_text` writes, so that a rewrite can't drop part of someone else's file.
 pub fn parse(text: Str) -> Entry? {
+  claim if result is some(found) { text == spelling(found) }
+  claim every entry: Entry {
+    if text == spelling(entry) { result == entry }
+  }
+
   (first, rest) = (try text.strip_suffix("\n")).cut('\n')
   next = try Slot.of(try first.strip_prefix("next="))
   second = rest else return Entry { next }
   fallback = try Slot.of(try second.strip_prefix("fallback="))
   if fallback == next { none } else { Entry { next, fallback } }
 }
+
+pub proof fn reads_back(entry: Entry) { claim parse(entry.file_text()) == entry }
 
 pub type Move = switch(Slot) | booted(Slot) | rollback
 
