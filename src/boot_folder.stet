@@ -58,7 +58,14 @@ pub fn BootFolder.save_seal(self, slot: Slot, manifest: Manifest) {
 pub fn BootFolder.remove_void_seal(self, slot: Slot) { @top.remove("voided/{slot}") }
 
 // This is a rename so that it still works when staging has filled the disk.
-pub fn BootFolder.void_seal(self, slot: Str) { @top.rename("seals/{slot}", "voided/{slot}") }
+pub fn BootFolder.void_seal(self, slot: Str) {
+  claim if succeeds { io.Folder.rename returned _ }
+  claim before io.Folder.rename(folder, from, to, durable, into) {
+    folder == @top and from == "seals/{slot}" and to == "voided/{slot}" and durable and into is none
+  }
+
+  @top.rename("seals/{slot}", "voided/{slot}")
+}
 
 // Makes a slot's files and its own name durable.
 pub fn BootFolder.sync_slot(self, slot: Slot) {

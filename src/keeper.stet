@@ -142,9 +142,12 @@ pub fn Keeper.move_entry(edit self, move: Move) -> Entry {
   }
 
   // Nothing was still being written in the slot, and the new copy of the entry was on the disk.
-  claim before BootFolder.publish(_, _) {
-    last Scan.find_unsettled returned none and last BootFolder.draft_entry returned _
+  claim before BootFolder.publish(_, draft) {
+    last Scan.find_unsettled returned none
+      and last BootFolder.draft_entry(_, draft.entry) returned _
   }
+
+  claim BootFolder.draft_entry.calls.size <= 1
 
   // The slot's files were on the disk too, as that scan found them.
   claim before BootFolder.publish(_, draft) {

@@ -8,9 +8,39 @@ import ./boot_folder { BootFolder }
 import ./control
 import ./keeper { Keeper }
 import ./requests { Request }
+import ./slot_watch { SlotWatch }
 import ./slots { Slot }
 
-// The claims on `move_entry` cover every way that the entry is replaced.
+// The claims on `move_entry` cover every way that the entry is changed. To begin with, only these
+// calls may change a file.
+claim never uses files except [
+  files.read,
+  io.Folder.open_to_edit,
+  io.Folder.lock,
+  io.Folder.sync,
+  io.Folder.sync_tree,
+  io.File.sync,
+  io.File.close,
+  io.Folder.make_folders,
+  io.Folder.save,
+  io.Folder.remove,
+  io.Folder.create_new,
+  io.File.add,
+  io.Folder.rename,
+]
+
+// These are never given the entry's name.
+claim before io.Folder.make_folders(_, path) { path is "slots" | "seals" | "voided" }
+claim before io.Folder.save(_, path) { path.starts_with("seals/") }
+
+claim before io.Folder.remove(_, path) {
+  path.starts_with("voided/") or path.starts_with(".marker-") or path == "entry.new"
+}
+
+// The rest have only these callers, whose own claims say which files they change.
+claim never uses io.Folder.create_new except [BootFolder.draft_entry, SlotWatch.leave_marker]
+claim never uses io.File.add except [BootFolder.draft_entry]
+claim never uses io.Folder.rename except [BootFolder.publish, BootFolder.void_seal]
 claim never uses BootFolder.publish except [Keeper.move_entry]
 
 // Seals the slots of a boot folder, and switches its boot entry between them.

@@ -57,6 +57,8 @@ pub fn SlotWatch.catch_up(edit self, folder: io.Folder) {
 }
 
 fn SlotWatch.leave_marker(edit self, folder: io.Folder) -> Text {
+  claim before io.Folder.create_new(_, path) { path.starts_with(marker_prefix) }
+
   @marker_count += 1
   marker = "{marker_prefix}{@marker_count}"
   folder.create_new(marker, replacing: none).close()
