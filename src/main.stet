@@ -4,6 +4,7 @@
 import cli
 import io
 import system
+import unix
 import ./boot_folder { BootFolder }
 import ./control
 import ./keeper { Keeper }
@@ -42,6 +43,9 @@ claim never uses io.Folder.create_new except [BootFolder.draft_entry, SlotWatch.
 claim never uses io.File.add except [BootFolder.draft_entry]
 claim never uses io.Folder.rename except [BootFolder.publish, BootFolder.void_seal]
 claim never uses BootFolder.publish except [Keeper.move_entry]
+
+// What the watch reports has one way to go, and each step on it claims that it drops nothing.
+claim never uses unix.Watch except [SlotWatch.start, SlotWatch.read_changes]
 
 // Seals the slots of a boot folder, and switches its boot entry between them.
 data Options {

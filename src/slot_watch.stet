@@ -16,11 +16,33 @@ const marker_wait = 30s
 // `touched` has each slot's paths, with "." for its own folder.
 pub data Activity { touched: Map<Text, Set<Text>> = Map(), events_lost: Bool = false }
 
+pub spec fn Activity.has_touch(self, slot: Str, path: Str) -> Bool {
+  @touched.get(slot) is some(paths) and paths.has(path)
+}
+
+// A change counts as a touch, whatever its kind, if the first part of its path is a slot's name.
+spec fn Activity.accounts_for(self, change: unix.Change) -> Bool {
+  if change.kind is :events_lost { return @events_lost }
+  name = system.escaped_name(change.name)
+  every slot: Slot, path: Text {
+    if name == slot.bytes + ['/'] + path or (name == slot and path == ".") {
+      @has_touch(slot, path)
+    }
+  }
+}
+
+spec fn Activity.includes(self, earlier: Activity) -> Bool {
+  (@events_lost or not earlier.events_lost)
+    and every slot: Text, path: Text { @has_touch(slot, path) or not earlier.has_touch(slot, path) }
+}
+
 pub unique type SlotWatch {
   tree: file_watch.TreeWatch,
   pending: Activity = Activity {},
   marker_count: Int = 0,
 }
+  // Nothing is forgotten until it's handed over.
+  claim every method except [take_activity] { @pending.includes(old @pending) }
 
 // `folder` is the slots folder, opened from `path`.
 pub fn SlotWatch.start(path: Path, folder: io.Folder) -> SlotWatch {
@@ -39,18 +61,26 @@ pub fn SlotWatch.follow_mount(edit self, folder: io.Folder, slot: Slot) {
 }
 
 // Returns what has been collected since the last call.
-pub fn SlotWatch.take_activity(edit self) -> Activity { replace(edit @pending, Activity {}) }
+pub fn SlotWatch.take_activity(edit self) -> Activity {
+  claim identical(result, old @pending)
+  claim @pending.touched.is_empty() and not @pending.events_lost
+
+  replace(edit @pending, Activity {})
+}
 
 // Collects the next changes, unless the task is canceled first.
-pub fn SlotWatch.wait(edit self) {
-  for change in @tree.next() else [] { @collect(change) }
-}
+pub fn SlotWatch.wait(edit self) { _ = @read_changes() }
 
 // Collects every change that was made before this call, or else learns that some were lost.
 //
 // Waiting for a quiet moment couldn't promise that. But events arrive in order, so this creates a
 // file of its own, and reads until that's reported.
 pub fn SlotWatch.catch_up(edit self, folder: io.Folder) {
+  claim if succeeds {
+    last SlotWatch.leave_marker returned marker
+      and last SlotWatch.read_to_marker(_, marker) returned true
+  }
+
   tasks.limit_waits(marker_wait, () => {
     while not @read_to_marker(@leave_marker(folder)) {}
   })
@@ -58,6 +88,12 @@ pub fn SlotWatch.catch_up(edit self, folder: io.Folder) {
 
 fn SlotWatch.leave_marker(edit self, folder: io.Folder) -> Text {
   claim before io.Folder.create_new(_, path) { path.starts_with(marker_prefix) }
+
+  // Each marker has a new name, so an earlier one's events can't be taken for this one's.
+  claim @marker_count > old @marker_count
+  claim if succeeds {
+    result == "{marker_prefix}{@marker_count}" and io.Folder.create_new(folder, result) returned _
+  }
 
   @marker_count += 1
   marker = "{marker_prefix}{@marker_count}"
@@ -68,15 +104,46 @@ fn SlotWatch.leave_marker(edit self, folder: io.Folder) -> Text {
 
 // Returns false if events were lost, since the marker's may have been among them.
 fn SlotWatch.read_to_marker(edit self, marker: Str) -> Bool {
+  claim if succeeds and result {
+    last SlotWatch.read_changes returned some(changes)
+      and changes.any(change => change.name == marker.bytes)
+  }
+
   loop {
-    changes = @tree.next() else fail error.other("changes in the slots aren't being reported")
-    for change in changes { @collect(change) }
+    changes = @read_changes() else fail error.other("changes in the slots aren't being reported")
     if changes.any(change => change.name == marker.bytes) { return true }
     if changes.any(change => change.kind is :events_lost) { return false }
   }
 }
 
+// Waits for changes, and collects them. Returns none if the wait was cut short.
+fn SlotWatch.read_changes(edit self) -> List<unix.Change>? {
+  claim file_watch.TreeWatch.next.calls.size == 1
+  claim if succeeds {
+    last file_watch.TreeWatch.next returned reported and reported == result
+  }
+
+  // None is dropped, unless the watch itself has ended.
+  claim every file_watch.TreeWatch.next returned reported {
+    changes = reported else []
+    changes.any(change => change.kind is :watch_ended)
+      or every change in changes { @pending.accounts_for(change) }
+  }
+
+  changes = try @tree.next()
+  for at, change in changes {
+    invariant every earlier in changes[..at] { @pending.accounts_for(earlier) }
+
+    @collect(change)
+  }
+
+  changes
+}
+
 fn SlotWatch.collect(edit self, change: unix.Change) {
+  claim fails == (change.kind is :watch_ended)
+  claim if succeeds { @pending.accounts_for(change) }
+
   match change.kind {
     :watch_ended => fail error.other("the slots folder was moved or removed")
     :events_lost => @pending.events_lost = true
