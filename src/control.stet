@@ -20,6 +20,11 @@ const client_wait = 5s
 // Runs until the watch fails. Every change on disk is safe to cut short, so a signal may simply end
 // the process.
 pub fn serve(folder: Path, socket: Path) {
+  // What one wait collected is applied before the next, with no command to prompt it.
+  claim before wait_for_change(_) {
+    after wait_for_change(_) returned _ { Keeper.tend called }
+  }
+
   var boot = Keeper.start(folder)
   listener = net.listen_at(socket)
   logging.info("watching", [("folder", "{folder.display()}")])

@@ -21,6 +21,8 @@ pub unique type Keeper {
   // This is cleared by each try, so that an unreadable slot isn't scanned again at every event.
   should_try_rescan: Bool = true,
 }
+  // Only sealing a slot again changes what its seal recorded, or brings a void one back.
+  claim every method except [seal] { seals.keeps_records(old @seals, @seals) }
 
 pub type Refusal =
   | no_folder(Slot)
@@ -55,6 +57,8 @@ pub fn Keeper.wait(edit self) { @watch.wait() }
 
 // Voids the seals of the slots that were touched, and rescans them all if events were lost.
 pub fn Keeper.tend(edit self) {
+  claim Keeper.apply_activity called
+
   _ = @apply_activity()
   if @should_try_rescan {
     @rescan() catch e {
@@ -139,6 +143,13 @@ pub fn Keeper.move_entry(edit self, move: Move) -> Entry {
   // They were asked after the events from the time of that scan had been applied.
   claim before Seals.objection(_, _, _) {
     after slots.scan(_, _) returned _ { Keeper.catch_up returned _ }
+  }
+
+  // No touch of that slot was handed over at any point, and no loss at the last look.
+  claim before BootFolder.publish(_, draft) {
+    (every SlotWatch.take_activity returned taken { not taken.touched.has(draft.entry.next) })
+      and last SlotWatch.take_activity returned latest
+      and not latest.events_lost
   }
 
   // Nothing was still being written in the slot, and the new copy of the entry was on the disk.
@@ -226,11 +237,28 @@ fn Keeper.log_move(self, move: Move, was: Entry?, now: Entry) {
 
 // Applies every change that was made before this call, and returns those that were new.
 pub fn Keeper.catch_up(edit self) -> Activity {
+  claim before Keeper.apply_activity(_) { SlotWatch.catch_up returned _ }
+  claim if succeeds {
+    last Keeper.apply_activity returned applied and identical(applied, result)
+  }
+
   @watch.catch_up(@folder.slots)
   @apply_activity()
 }
 
 fn Keeper.apply_activity(edit self) -> Activity {
+  claim SlotWatch.take_activity.calls.size == 1
+  claim last SlotWatch.take_activity returned taken and identical(taken, result)
+
+  // Each touch voids its slot's seal, a loss leaves none intact, and nothing else changes.
+  claim every slot: Text {
+    @seals.state(slot) == match (old @seals).state(slot) {
+      some(_) if result.touched.has(slot) => State.void
+      some(:intact) if result.events_lost => State.unchecked
+      was => was
+    }
+  }
+
   activity = @watch.take_activity()
   if activity.events_lost {
     @seals.lose_events()
@@ -268,6 +296,11 @@ fn Keeper.rescan(edit self) {
 // No events may be applied between the scan and its use, or a loss during the scan would be
 // forgotten.
 fn Keeper.recheck(edit self, slot: Slot) -> (Scan, Map<Text, Difference>) {
+  claim SlotWatch.take_activity never called
+  claim before Seals.recheck(_, checked, fresh) {
+    checked == slot and last slots.scan(_, slot) returned scan and fresh == scan.manifest
+  }
+
   was = @seals.state(slot) else fail Refusal.not_sealed(slot)
   scan = slots.scan(@folder.slots, slot)
   differences = @seals.recheck(slot, scan.manifest)

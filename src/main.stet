@@ -9,6 +9,7 @@ import ./boot_folder { BootFolder }
 import ./control
 import ./keeper { Keeper }
 import ./requests { Request }
+import ./seals { Seals }
 import ./slot_watch { SlotWatch }
 import ./slots { Slot }
 
@@ -46,6 +47,11 @@ claim never uses BootFolder.publish except [Keeper.move_entry]
 
 // What the watch reports has one way to go, and each step on it claims that it drops nothing.
 claim never uses unix.Watch except [SlotWatch.start, SlotWatch.read_changes]
+claim never uses SlotWatch.start except [Keeper.start]
+claim never uses SlotWatch.take_activity except [Keeper.apply_activity]
+
+// Only a scan that follows a loss makes up for it.
+claim never uses Seals.recheck except [Keeper.recheck]
 
 // Seals the slots of a boot folder, and switches its boot entry between them.
 data Options {

@@ -18,7 +18,7 @@ pub type Seals { pub readonly by_slot: Map<Text, Seal> }
     }
   }
 
-spec fn keeps_records(was: Seals, now: Seals) -> Bool {
+pub spec fn keeps_records(was: Seals, now: Seals) -> Bool {
   every slot, earlier in was.by_slot {
     now.by_slot.get(slot) is some(later)
       and identical(later.manifest, earlier.manifest)
