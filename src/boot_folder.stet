@@ -52,6 +52,11 @@ pub fn BootFolder.load_seals(self) -> Map<Text, Seal> {
 }
 
 pub fn BootFolder.save_seal(self, slot: Slot, manifest: Manifest) {
+  claim if succeeds { io.Folder.save returned _ }
+  claim before io.Folder.save(folder, path, text, _, durable) {
+    folder == @top and path == "seals/{slot}" and json.spells(text, manifest) and durable
+  }
+
   @top.save("seals/{slot}", json.encode(manifest))
 }
 

@@ -5,7 +5,7 @@ import logging
 import ./boot_folder { BootFolder }
 import ./entry { Entry, Move }
 import ./manifest { Difference }
-import ./seals { Objection, Seals, State }
+import ./seals { Objection, Seal, Seals, State }
 import ./slot_watch { Activity, SlotWatch }
 import ./slots { Scan, Slot }
 
@@ -69,6 +69,41 @@ pub fn Keeper.tend(edit self) {
 
 // Records what the slot holds now, in place of any earlier seal. Returns the number of paths.
 pub fn Keeper.seal(edit self, slot: Slot) -> Size {
+  // What's saved is this call's scan of the slot, which had settled and was on the disk.
+  claim slots.scan.calls.size <= 1
+  claim before BootFolder.save_seal(_, name, saved) {
+    name == slot
+      and last slots.scan(_, slot) returned scan
+      and identical(saved, scan.manifest)
+      and last Scan.find_unsettled(_, _, slot) returned none
+      and after slots.scan(_, _) returned _ { BootFolder.sync_slot(_, slot) returned _ }
+  }
+
+  // The watch caught up after the scan, with no touch of the slot and no loss.
+  claim before BootFolder.save_seal(_, _, _) {
+    after slots.scan(_, _) returned _ {
+      Keeper.catch_up returned _
+        and every SlotWatch.take_activity returned taken {
+          not taken.events_lost and every path: Text { not taken.has_touch(slot, path) }
+        }
+    }
+  }
+
+  // The table gets the same manifest, once it has been saved.
+  claim before Seals.seal(_, name, recorded) {
+    name == slot
+      and last BootFolder.save_seal(_, slot, saved) returned _
+      and identical(saved, recorded)
+  }
+
+  claim if succeeds {
+    last slots.scan(_, slot) returned scan
+      and @seals.by_slot.get(slot) == Seal { manifest: scan.manifest, state: :intact }
+      and result == scan.manifest.items.size
+  }
+
+  claim if fails { seals.keeps_records(old @seals, @seals) }
+
   if not slots.list(@folder.slots).has(slot) { fail Refusal.no_folder(slot) }
   @watch.follow_mount(@folder.slots, slot)
 

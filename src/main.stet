@@ -50,7 +50,10 @@ claim never uses unix.Watch except [SlotWatch.start, SlotWatch.read_changes]
 claim never uses SlotWatch.start except [Keeper.start]
 claim never uses SlotWatch.take_activity except [Keeper.apply_activity]
 
-// Only a scan that follows a loss makes up for it.
+// The claims on `Keeper.seal` and `Keeper.recheck` cover every way that a seal comes to be trusted.
+claim never uses io.Folder.save except [BootFolder.save_seal]
+claim never uses BootFolder.save_seal except [Keeper.seal]
+claim never uses Seals.seal except [Keeper.seal]
 claim never uses Seals.recheck except [Keeper.recheck]
 
 // Seals the slots of a boot folder, and switches its boot entry between them.
