@@ -38,6 +38,8 @@
   Moving its folder away voids its seal and ends that.
 - The log and `status` name up to 1,000 changed paths for a void seal, and only those that this run
   of the watcher has found. `.` is the slot's own folder. `check` lists every difference.
+- If a void can't be saved, the watcher logs an error, and tries again at each event and command.
+  Should it stop before that works, the seal comes back if the slot still matches it.
 - A damaged seal is ignored, with an error in the log. A damaged entry is never overwritten, so
   mend it or remove it by hand.
 - Only root and the watcher's own user can send commands. They run one at a time, and one that was

@@ -18,6 +18,8 @@ pub unique type Keeper {
   seals: Seals,
   // For each void seal, the paths that this run has reported as changed.
   changed: Map<Text, Set<Text>> = Map(),
+  // The void seals that the disk still has as good ones, which a restart would bring back.
+  unsaved_voids: Set<Text> = Set(),
   // This is cleared by each try, so that an unreadable slot isn't scanned again at every event.
   should_try_rescan: Bool = true,
 }
@@ -59,6 +61,7 @@ pub fn Keeper.wait(edit self) { @watch.wait() }
 pub fn Keeper.tend(edit self) {
   claim Keeper.apply_activity called
 
+  @retry_voids()
   _ = @apply_activity()
   if @should_try_rescan {
     @rescan() catch e {
@@ -124,6 +127,7 @@ pub fn Keeper.seal(edit self, slot: Slot) -> Size {
 
   @folder.save_seal(slot, scan.manifest)
   @seals.seal(slot, scan.manifest)
+  @unsaved_voids.swap_remove(slot)
   @changed.swap_remove(slot)
   logging.info("sealed", [("slot", "{slot}"), ("paths", "{size}")])
   @folder.remove_void_seal(slot) catch e {
@@ -294,6 +298,8 @@ fn Keeper.apply_activity(edit self) -> Activity {
     }
   }
 
+  claim saves_new_voids(old @seals, @seals)
+
   activity = @watch.take_activity()
   if activity.events_lost {
     @seals.lose_events()
@@ -332,6 +338,7 @@ fn Keeper.rescan(edit self) {
 // forgotten.
 fn Keeper.recheck(edit self, slot: Slot) -> (Scan, Map<Text, Difference>) {
   claim SlotWatch.take_activity never called
+  claim saves_new_voids(old @seals, @seals)
   claim before Seals.recheck(_, checked, fresh) {
     checked == slot and last slots.scan(_, slot) returned scan and fresh == scan.manifest
   }
@@ -347,11 +354,18 @@ fn Keeper.recheck(edit self, slot: Slot) -> (Scan, Map<Text, Difference>) {
   (scan, differences)
 }
 
+spec fn saves_new_voids(was: Seals, now: Seals) -> Bool {
+  every slot: Text {
+    now.state(slot) != :void or was.state(slot) == :void or BootFolder.void_seal(_, slot) called
+  }
+}
+
 // The seal is already void in memory, so a failing disk doesn't stop the watcher here.
-fn Keeper.record_void(self, slot: Str) {
+fn Keeper.record_void(edit self, slot: Str) {
   logging.warn("seal voided", [("slot", "{slot}")])
   @folder.void_seal(slot) catch e {
     logging.error("the void couldn't be saved", [("slot", "{slot}"), ("reason", "{e}")])
+    @unsaved_voids.add(slot)
   }
 
   current = @folder.read_entry() catch e {
@@ -361,6 +375,18 @@ fn Keeper.record_void(self, slot: Str) {
 
   if current?.next == slot or current?.fallback == slot {
     logging.error("the entry still names a slot whose seal is void", [("slot", "{slot}")])
+  }
+}
+
+// This runs at every event, so it doesn't log a failure again.
+fn Keeper.retry_voids(edit self) {
+  for slot in @unsaved_voids.keys() {
+    // A file that's missing was moved by an earlier try, which only failed to sync.
+    @folder.void_seal(slot) catch e {
+      if e.reason is not :missing { continue }
+    }
+
+    @unsaved_voids.swap_remove(slot)
   }
 }
 

@@ -98,6 +98,33 @@ test "a seal is void even if that can't be saved" {
   expect Log.lines.any(line => line.starts_with("error: the void couldn't be saved"))
 }
 
+test "a void that couldn't be saved is saved once the disk recovers" {
+  var keeper = two_sealed()
+  overwrite("boot/slots/b/kernel", "kernel b")
+  Fs.failing_changes = [each(0..4)]
+  keeper.notice()
+  Fs.failing_changes = [0]
+  keeper.tend()
+  Fs.failing_changes = []
+  keeper.tend()
+  expect keeper.unsaved_voids.is_empty()
+
+  keeper = keeper.restart()
+  expect keeper.check("b").is_void
+}
+
+test "a void that couldn't be saved doesn't outlive a new seal" {
+  var keeper = two_sealed()
+  overwrite("boot/slots/b/kernel", "kernel b")
+  Fs.rename.answer_next(:failed(:other))
+  _ = keeper.seal("b")
+  expect Log.lines.any(line => line.starts_with("error: the void couldn't be saved"))
+  keeper.tend()
+
+  keeper = keeper.restart()
+  expect not keeper.check("b").is_void
+}
+
 test "a rescan finds what changed while events were lost, or while nobody watched" {
   var keeper = two_sealed()
   change_unseen("b")
