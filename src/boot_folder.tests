@@ -78,6 +78,36 @@ test "a seal is kept, can be voided on a full disk, and can be made again" {
   expect folder.load_seals()["a"] == Seal { manifest: holding("new"), state: :unchecked }
 }
 
+test "a seal reads back as it was saved" (saved: Manifest, raw_name: List<u8>) {
+  var items = saved.items
+  items[system.decode_file_name(raw_name)] = :link(system.decode_file_name(raw_name))
+  slot = Slot.of(each("a", "entry", "x".repeat(255))) else panic("it's a slot's name")
+  folder = new_folder()
+  folder.save_seal(slot, Manifest { items })
+  expect folder.load_seals()
+    == Map.of_pairs([("{slot}", Seal { manifest: Manifest { items }, state: :unchecked })])
+}
+
+test "a seal and its void each survive a power cut" {
+  folder = new_folder()
+  folder.save_seal("a", holding("x"))
+  state = each(State.unchecked, State.void)
+  if state is :void { folder.void_seal("a") }
+  _ = take folder
+
+  Disk.restart(each(0..10))
+  expect BootFolder.open("boot").load_seals()["a"] == Seal { manifest: holding("x"), state }
+}
+
+test "a seal or an entry that can't be read isn't taken for a missing one" {
+  folder = new_folder()
+  folder.save_seal("a", holding("x"))
+  folder.write_entry(first_entry)
+  Fs.denied = ["boot/seals/a", "boot/entry"]
+  expect folder.load_seals() fails io.Error { reason: :denied, .. }
+  expect folder.read_entry() fails io.Error { reason: :denied, .. }
+}
+
 test "a damaged seal is logged and ignored" {
   folder = new_folder()
   io.save("boot/seals/a", each("", "\{}", `{"items":{"x":"fol`))

@@ -48,6 +48,10 @@ Refusal is Shown {
 }
 
 pub fn Keeper.start(path: Path) -> Keeper {
+  claim if succeeds {
+    every _, seal in result.seals.by_slot { seal.state != :intact }
+  }
+
   folder = BootFolder.open(path)
   watch = SlotWatch.start("{path}/slots", folder.slots)
   saved = folder.load_seals()

@@ -29,6 +29,8 @@ pub spec fn keeps_records(was: Seals, now: Seals) -> Bool {
 // Nobody was watching before the program started, so no saved seal begins as intact.
 pub fn Seals.restored(take saved: Map<Text, Seal>) -> Seals {
   claim every _, seal in result.by_slot { seal.state != :intact }
+  claim keeps_records(Seals { by_slot: old saved }, result)
+  claim every slot, _ in result.by_slot { (old saved).has(slot) }
 
   var seals = Seals { by_slot: saved }
   seals.lose_events()
