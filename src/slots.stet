@@ -85,11 +85,30 @@ fn read_item(entry: file_trees.WalkEntry, metadata: unix.Metadata) -> Item {
 
 fn read_contents(entry: file_trees.WalkEntry) -> Contents {
   file = file_trees.open_entry(entry) else fail file_trees.error_at(entry, :changed)
-  var hash = sha256.Sha256.new(), size = 0
-  file.read_with(chunk => {
-    hash.add(chunk)
-    size += chunk.size
-  })
+  hash_file(file)
+}
 
-  Contents { size, sha256: codec.hex(hash.digest()) }
+fn hash_file(file: io.File) -> Contents {
+  // If nothing changes the file meanwhile, the result covers every byte of it.
+  claim never uses files except [files.read]
+  claim every contents: List<u8> {
+    if succeeds and io.holds(file.name, contents) {
+      result.size == contents.size and result.sha256 == codec.hex_of(sha256.sha256_of(contents))
+    }
+  }
+
+  var input = file.reader(), hash = sha256.Sha256.new()
+  while input.fill(1) > 0 {
+    invariant input.name == file.name and input.end == system.no_limit
+    invariant every contents: List<u8> {
+      if io.holds(file.name, contents) {
+        input.position() <= contents.size and hash.has_input(contents[..input.position()])
+      }
+    }
+
+    hash.add(input.buffered())
+    input.skip(input.buffered().size)
+  }
+
+  Contents { size: input.position(), sha256: codec.hex(hash.digest()) }
 }
