@@ -286,3 +286,147 @@ test "sealing a slot that was mounted later sets the watch up afresh" {
   keeper.notice()
   expect keeper.seals.state("a") == :intact and keeper.seals.state("b") == :void
 }
+
+table SlotName | slot: Slot {
+  a            | "a"
+  b            | "b"
+  c            | "c"
+}
+
+table FileName | path: Str {
+  kernel       | "kernel"
+  hidden       | ".hidden"
+}
+
+// With so few choices, a slot is often changed back to what its seal has.
+type Step =
+  | write(SlotName, FileName, is_original: Bool, is_reported: Bool)
+  | remove(SlotName, FileName)
+  | lose_events
+  | power_cut
+  | seal(SlotName)
+  | check(SlotName)
+  | switch(SlotName)
+  | booted(SlotName)
+  | rollback
+
+type Steps = List<Step> where it.size <= 24
+
+// One slot, as NOTES.md describes it. Nothing here may call the real code.
+data ModelSlot { files: Map<Text, Text>, sealed: Map<Text, Text>? = none, is_void: Bool = false }
+
+fn ModelSlot.touch(edit self) { @is_void = @sealed is not none }
+
+// Returns true if the seal is still good.
+fn ModelSlot.scan(edit self) -> Bool {
+  if @sealed != @files { @touch() }
+  @sealed is not none and not @is_void
+}
+
+fn ModelSlot.differences(self) -> Map<Text, Difference> {
+  var found = Map<Text, Difference>()
+  for name in FileName.all {
+    match (@sealed?.get(name.path), @files.get(name.path)) {
+      (none, some(_)) => found[name.path] = :added
+      (some(_), none) => found[name.path] = :removed
+      (was, now) => if was != now { found[name.path] = :altered }
+    }
+  }
+
+  found
+}
+
+data Model { slots: Map<SlotName, ModelSlot>, next: SlotName, fallback: SlotName? }
+
+// Returns true if the entry may be pointed there.
+fn Model.point(edit self, next: SlotName, fallback: SlotName?) -> Bool {
+  if not @slots[next].scan() { return false }
+  (@next, @fallback) = (next, fallback)
+  true
+}
+
+fn Keeper.accepts(edit self, move: Move) -> Bool {
+  _ = @move_entry(move) catch e {
+    expect e is Refusal(:void(_, _) | :not_sealed(_)) | entry.Refusal(_)
+    return false
+  }
+
+  true
+}
+
+fn take_step(take keeper: Keeper, edit model: Model, step: Step) -> Keeper {
+  match step {
+    :write(name, file, is_original, is_reported) => {
+      path = "boot/slots/{name.slot}/{file.path}"
+      text = "{if is_original { "kernel" } else { "KERNEL" }} {name.slot}"
+      model.slots[name].files[file.path] = text
+      if is_reported {
+        io.save("boot/slots/{name.slot}/{file.path}", text)
+        model.slots[name].touch()
+      } else {
+        Fs.files[path] = copy text.bytes
+      }
+    }
+    :remove(name, file) => if model.slots[name].files.swap_remove(file.path) is not none {
+      io.remove("boot/slots/{name.slot}/{file.path}")
+      model.slots[name].touch()
+    }
+    :lose_events | :power_cut => {
+      if step is :lose_events { lose_events() }
+      _ = keeper.catch_up()
+      if step is :power_cut {
+        _ = take keeper
+        Disk.restart(0)
+        keeper = Keeper.start("boot")
+      }
+
+      keeper.tend()
+      for _, edit slot in model.slots { _ = slot.scan() }
+    }
+    :seal(name) => {
+      files = model.slots[name].files
+      expect keeper.seal(name.slot) == files.size + 1  // Each slot also has lib/.
+      model.slots[name] = ModelSlot { files, sealed: files }
+    }
+    :check(name) => if model.slots[name].sealed is none {
+      expect keeper.check(name.slot) fails Refusal.not_sealed(_)
+    } else {
+      is_void = not model.slots[name].scan()
+      expect keeper.check(name.slot)
+        == Comparison { differences: model.slots[name].differences(), is_void }
+    }
+    :switch(name) => expect keeper.accepts(:switch(name.slot))
+      == if name == model.next {
+        model.point(name, model.fallback)
+      } else {
+        model.fallback is none and model.point(name, model.next)
+      }
+    :booted(name) =>
+      expect keeper.accepts(:booted(name.slot)) == (name == model.next and model.point(name, none))
+    :rollback => expect keeper.accepts(:rollback)
+      == (model.fallback is some(fallback) and model.point(fallback, none))
+  }
+
+  keeper
+}
+
+test "any run of changes, losses, power cuts and commands agrees with a plain model" (
+  is_trying_b: Bool,
+  steps: Steps,
+) {
+  set_time_limit(120s)
+  var keeper = running_a(), model = Model { slots: Map(), next: :a, fallback: none }
+  io.make_folders("boot/slots/c/lib")
+  model.slots[:c] = ModelSlot { files: Map() }
+  for name in [SlotName.a, :b] {
+    files: Map<Text, Text> = Map.of_pairs([("kernel", "kernel {name.slot}")])
+    model.slots[name] = ModelSlot { files, sealed: files }
+  }
+
+  first: List<Step> = if is_trying_b { [:switch(:b)] } else { [] }
+  for step in first + steps + SlotName.all.map(name => Step.check(name)) {
+    keeper = take_step(keeper, edit model, step)
+    second_line = if model.fallback is some(name) { "fallback={name.slot}\n" } else { "" }
+    expect entry_text() == "next={model.next.slot}\n{second_line}"
+  }
+}
