@@ -1,3 +1,4 @@
+import file_details
 import system { FakeDisk, FakeLog }
 import unix
 
@@ -55,6 +56,14 @@ test "a draft that an earlier run left is replaced" {
   io.save("boot/entry.new", "something much longer than an entry")
   folder.write_entry(first_entry)
   expect io.read_text("boot/entry") == "next=a\n"
+}
+
+test "a new entry keeps the old one's permissions" {
+  folder = new_folder()
+  folder.write_entry(first_entry)
+  file_details.chmod("boot/entry", 0o640)
+  folder.write_entry(second_entry)
+  expect file_details.metadata("boot/entry", follow: false)?.mode == 0o640
 }
 
 test "a damaged entry isn't taken for a missing one" {

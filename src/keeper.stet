@@ -86,6 +86,8 @@ pub fn Keeper.seal(edit self, slot: Slot) -> Size {
       and after slots.scan(_, _) returned _ { BootFolder.sync_slot(_, slot) returned _ }
   }
 
+  claim before Scan.find_unsettled(_, _, _) { BootFolder.sync_slot returned _ }
+
   // The watch caught up after the scan, with no touch of the slot and no loss.
   claim before BootFolder.save_seal(_, _, _) {
     after slots.scan(_, _) returned _ {
@@ -197,8 +199,13 @@ pub fn Keeper.move_entry(edit self, move: Move) -> Entry {
 
   // Nothing was still being written in the slot, and the new copy of the entry was on the disk.
   claim before BootFolder.publish(_, draft) {
-    last Scan.find_unsettled returned none
+    last Scan.find_unsettled(_, _, draft.entry.next) returned none
       and last BootFolder.draft_entry(_, draft.entry) returned _
+  }
+
+  // That look came after the slow work, since it's all that finds a write that raises no event.
+  claim before Scan.find_unsettled(_, _, _) {
+    BootFolder.sync_slot returned _ and BootFolder.draft_entry returned _
   }
 
   claim BootFolder.draft_entry.calls.size <= 1

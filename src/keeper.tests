@@ -148,6 +148,23 @@ test "a slot that can't be read doesn't keep the others from being rescanned" {
   expect keeper.seals.state("a") == :unchecked and keeper.seals.state("b") == :void
 }
 
+test "a slot that can't be read isn't scanned again at every event" {
+  var keeper = two_sealed()
+  Fs.denied = ["boot/slots/a/kernel"]
+  lose_events()
+  keeper.notice()
+  keeper.tend()
+  expect Log.lines.count(line => line.starts_with("error: the rescan is incomplete")) == 1
+}
+
+test "a void seal reports only the paths that changed since it was made" {
+  var keeper = two_sealed()
+  overwrite("boot/slots/b/kernel", "x")
+  _ = keeper.seal("b")
+  io.remove("boot/slots/b/lib")
+  expect keeper.move_entry(:switch("b")) fails Refusal.void("b", ["lib"])
+}
+
 test "only so many changed paths are logged, and a check has them all" {
   var keeper = two_sealed()
   for i in 0..1001 { Fs.files["boot/slots/b/{i}"] = [] }
@@ -216,6 +233,22 @@ test "a touch after the switch leaves the entry, and the fallback can't be relea
 
   _ = keeper.move_entry(:rollback)
   expect entry_text() == on_a
+}
+
+test "a touch of the fallback is logged as an error" {
+  var keeper = running_a()
+  _ = keeper.move_entry(:switch("b"))
+  overwrite("boot/slots/a/kernel", "x")
+  keeper.notice()
+  expect Log.lines.has(`error: the entry still names a slot whose seal is void slot="a"`)
+  expect entry_text() == trying_b
+}
+
+test "a damaged entry is never overwritten" {
+  var keeper = running_a()
+  io.save("boot/entry", "next=a\nquiet\n")
+  expect keeper.move_entry(each(Move.switch("b"), :booted("a"), :rollback)) fails _
+  expect entry_text() == "next=a\nquiet\n"
 }
 
 test "a damaged slot can be left, but not rolled back to" {

@@ -3,6 +3,7 @@ import net
 import sim
 import sockets { Credentials, Sockets }
 import tasks
+import unix { Process }
 import server/scenarios {
   CommandResult, HostProcess, becomes_true, read_file, run_command, start_command, write_file,
 }
@@ -217,5 +218,24 @@ test "another user can't switch" {
     Sockets.peer_credentials.answer_next(each(:known(stranger), :unknown))
     expect run("switch b").exit_code == 2
     expect read_file("boot/entry") == on_a
+  })
+}
+
+test "a watcher that isn't root's obeys root and its own user, and nobody for their group" {
+  running_a(_ => {
+    (user, exit_code) = each((0, 0), (1000, 0), (1234, 2))
+    Process.user.answer_next(1000)
+    Sockets.peer_credentials.answer_next(:known(Credentials { process: 1, user, group: 0 }))
+    expect run("switch b").exit_code == exit_code
+    expect read_file("boot/entry") == if exit_code == 0 { trying_b } else { on_a }
+  })
+}
+
+test "a slot with the longest name can be sealed and switched to" {
+  running_a(_ => {
+    name = "x".repeat(255)
+    write_file("boot/slots/{name}/kernel", "kernel x")
+    for command in ["seal", "switch"] { expect run("{command} {name}").exit_code == 0 }
+    expect read_file("boot/entry") == "next={name}\nfallback=a\n"
   })
 }

@@ -45,6 +45,14 @@ test "the status has the entry and each slot, even one whose folder is gone" {
   }
 }
 
+test "after a restart, the status doesn't call a slot sealed until it has been rescanned" {
+  _ = with_a_sealed()
+  var boot = Keeper.start("boot")
+  expect answer(edit boot, :status).output == "no entry yet\nslot a: sealed, awaiting a rescan\n"
+  boot.tend()
+  expect answer(edit boot, :status).output == "no entry yet\nslot a: sealed\n"
+}
+
 test "the status is still given when nothing can be written" {
   var boot = with_a_sealed()
   Fs.failing_changes = [0]

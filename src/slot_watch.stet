@@ -46,6 +46,8 @@ pub unique type SlotWatch {
 
 // `folder` is the slots folder, opened from `path`.
 pub fn SlotWatch.start(path: Path, folder: io.Folder) -> SlotWatch {
+  claim before file_watch.watch_tree(_, excluded) { excluded.is_empty() }
+
   // One that a crash left behind would be in the way of this run's.
   for name in folder.list_names() {
     if name.starts_with(marker_prefix) { folder.remove(name, durable: false) }

@@ -39,6 +39,11 @@ test "a slot that's made later is watched too" {
   expect activity.touched == Map.of_pairs([("b", Set.of([".", "lib"]))])
 }
 
+test "a hidden path, or one that isn't UTF-8, is a touch too" {
+  name = each(".git", ".marker-1", system.decode_file_name([0xff]))
+  expect activity_of(() => io.make_folders("slots/a/{name}")) == in_a([name])
+}
+
 test "lost events are reported" {
   expect activity_of(() => Watch.emit(-1, :events_lost, false, 0, [])).events_lost
 }

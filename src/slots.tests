@@ -13,7 +13,17 @@ fn staged() -> io.Folder {
 
 test "a slot's name is one plain word" {
   expect Slot.of(each("a", "B", "2027.01_rc-1")) is not none
+  expect Slot.of("x".repeat(255)) is not none and Slot.of("x".repeat(256)) is none
   expect Slot.of(each("", ".", "..", ".a", "-a", "a/b", "a b", "a\nnext=b", "é")) is none
+}
+
+test "a slot's name has only the listed characters" {
+  first = "ABCDEFGHIJKLMNOPQRSTUVWXYZabcdefghijklmnopqrstuvwxyz0123456789"
+  for code in 0..256 {
+    c = "{Char(u8(code))}"
+    expect (Slot.of(c) is not none) == first.contains(c)
+    expect (Slot.of("a{c}") is not none) == "{first}._-".contains(c)
+  }
 }
 
 test "only folders with a slot's name are slots" {
@@ -164,10 +174,18 @@ test "the size, the modified time and the change time each alter a stamp" {
 test "a file that's gone, or is open for writing, is unsettled" {
   slots = staged()
   scanned = scan(slots, "a")
-  writer = io.open_to_write("slots/a/kernel")
-  expect scanned.find_unsettled(slots, "a") == "kernel"
+  path = each("kernel", "lib/empty")
+  writer = io.Folder.open_to_edit("slots/a").open_to_write(path)
+  expect scanned.find_unsettled(slots, "a") == path
 
   writer.close()
   io.remove("slots/a/kernel")
   expect scanned.find_unsettled(slots, "a") == "kernel"
+}
+
+test "a file that's removed as the scan reaches it isn't taken for an empty one" {
+  expect each_path(staged(), "a", (path, entry, metadata) => {
+    if path == "kernel" { io.remove("slots/a/kernel") }
+    _ = read_item(entry, metadata)
+  }) fails io.Error { reason: :changed, .. }
 }
