@@ -54,6 +54,7 @@ claim never uses SlotWatch.take_activity except [Keeper.apply_activity]
 claim never uses io.Folder.save except [BootFolder.save_seal]
 claim never uses BootFolder.save_seal except [Keeper.seal]
 claim never uses Seals.seal except [Keeper.seal]
+claim never uses Seals.restored except [Keeper.start]
 claim never uses Seals.recheck except [Keeper.recheck]
 
 // Seals the slots of a boot folder, and switches its boot entry between them.
