@@ -11,6 +11,7 @@ import tasks
 import unix { Process }
 import ./keeper { Keeper }
 import ./requests { Reply, Request }
+import ./slot_watch { SlotWatch }
 
 const max_request_bytes = 1024
 
@@ -20,9 +21,10 @@ const client_wait = 5s
 // Runs until the watch fails. Every change on disk is safe to cut short, so a signal may simply end
 // the process.
 pub fn serve(folder: Path, socket: Path) {
-  // What one wait collected is applied before the next, with no command to prompt it.
+  // Whatever a wait or a command collected is applied before the next wait.
   claim before wait_for_change(_) {
-    after wait_for_change(_) returned _ { Keeper.tend called }
+    (after wait_for_change(_) returned _ { Keeper.tend called })
+      and after SlotWatch.read_changes(_) returned _ { Keeper.tend called }
   }
 
   var boot = Keeper.start(folder)

@@ -190,6 +190,11 @@ pub fn Keeper.move_entry(edit self, move: Move) -> Entry {
     after slots.scan(_, _) returned _ { Keeper.catch_up returned _ }
   }
 
+  // All that the watch had reported was handed over.
+  claim before BootFolder.publish(_, _) {
+    after SlotWatch.read_changes(_) returned _ { Keeper.apply_activity called }
+  }
+
   // No touch of that slot was handed over at any point, and no loss at the last look.
   claim before BootFolder.publish(_, draft) {
     (every SlotWatch.take_activity returned taken { not taken.touched.has(draft.entry.next) })
