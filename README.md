@@ -46,22 +46,47 @@ give every command the same `--socket PATH`.
 
 ## What's proved
 
-- Comparing two manifests reports every added, removed or altered path as what it is, and no other.
-- The entry is only replaced if a scan made for that request equals the slot's seal, that seal isn't
-  void, and no seal is waiting for a rescan. The new copy has been synced by then.
-- A void seal stays void until the slot is sealed again. Once it's been told of lost events, the
-  table of seals trusts none until that slot is scanned or sealed again.
-- The rules for the entry keep the slot before a switch as the fallback until `booted` names the new
-  one, or a rollback returns to it. They refuse only a second switch before then, a `booted` for
+The proofs start at what the file watch and the folder walk report, and end at the calls that write,
+sync and rename a file. They trust those to do their jobs. They say when a seal or a switch may go
+ahead, and it's only tested that a good one does.
+
+- **Comparing** two manifests reports every added, removed or altered path as what it is, and no
+  other. A file's size and hash cover all of its bytes, if it doesn't change while it's read.
+  Finding the files is only tested.
+- **Sealing** saves the manifest that it has just scanned, and then records the same one. By then
+  the slot has been synced, and the watch has caught up with no touch of it and no lost events.
+- **The entry is only replaced** if a scan made for that request equals the slot's seal, that seal
+  isn't void, and no seal is waiting for a rescan. The slot and the new copy have been synced by
+  then, and a look at the slot since those syncs found nothing unsettled. What that look notices is
+  only tested. No other code in the program writes, renames or removes the entry.
+- **The new copy** is a new file that holds just the wanted entry, in the form shown above. That
+  text reads back as the same entry, and no other text is read as one.
+- **The rules for the entry** keep the slot before a switch as the fallback until `booted` names the
+  new one, or a rollback returns to it. They refuse only a second switch before then, a `booted` for
   another slot, and a rollback with no fallback.
+- **Each change** that the watch reports in a sealed slot voids that seal before the watcher waits
+  again or switches, unless the watch itself has ended. While the watcher runs, the seal stays void
+  until the slot is sealed again. The watcher tries to save each void, and it's only tested that it
+  tries again after a failure.
+- **After a start, or a report of lost events,** no seal is trusted until its slot has been scanned
+  or sealed again.
 
 ## What's only tested
 
-Scanning a folder, turning the kernel's events into touches and losses, the text of the entry and
-the seals, keeping them across a restart, and the commands and the log. The tests cut the power and
-fail the disk during a seal and a switch, and write to the slot before each of their file
-operations. The scripts in test/ use the real kernel, with an overflowed event queue and a slot of
-20,000 files.
+- That a scan finds every path, and records folders, links and devices. The tests have hidden
+  names, names that aren't UTF-8 and a deep tree. Devices are only tried by faked metadata.
+- That the last look finds a file that's open for writing, or that was written after the scan read
+  it, even with its size and modified time put back.
+- That the kernel reports each touch, and in order, which catching up relies on.
+- That seals and voids are loaded again after a restart, and that they, the entry and the slot's
+  files survive a power cut.
+- Which names are slots, which users may send commands, the paths that are reported for a void seal,
+  and the commands' output and the log.
+
+The tests cut the power and fail the disk during a seal and a switch, and write to the slot before
+each of their file operations. They also compare generated runs of changes, lost events, power cuts
+and commands with a plain model. The scripts in test/ use the real kernel, with an overflowed event
+queue and a slot of 20,000 files, and compare a seal with Python's own walk and hashes.
 
 ## What it can't see
 
