@@ -203,6 +203,32 @@ test "a write at any point of a switch refuses it, up to the last look" {
   })
 }
 
+// Starts a switch to b, and holds it in its scan until the disk's fault is changed.
+fn start_held_switch() -> HostProcess {
+  scenarios.set_disk_fault(:stalled("boot/slots/b/lib"))
+  client = start_command("--boot boot switch b")
+  _ = tasks.sleep(1s)
+  client
+}
+
+test "a write while the watcher is busy with another slot refuses the switch" {
+  running_a(_ => {
+    expect run("seal c").exit_code == 0
+    client = start_held_switch()
+    write_file("boot/slots/c/new/module", "module c")
+
+    // The watcher is slow to save c's void, or to walk its new folder.
+    scenarios.set_disk_fault(:stalled(each("boot/voided", "boot/slots/c/new")))
+    _ = tasks.sleep(1s)
+    had_switched = read_file("boot/entry") == trying_b
+    write_file("boot/slots/b/kernel", "tampered")
+    scenarios.set_disk_fault(:ok)
+
+    expect client.wait_for_exit(1m) == if had_switched { 0 } else { 1 }
+    expect read_file("boot/entry") == if had_switched { trying_b } else { on_a }
+  })
+}
+
 test "a client that stalls or talks nonsense doesn't stop the watcher" {
   running_a(watcher => {
     client = net.connect_at("boot/control.sock")
