@@ -215,6 +215,12 @@ pub fn Keeper.move_entry(edit self, move: Move) -> Entry {
 
   claim BootFolder.draft_entry.calls.size <= 1
 
+  // Saving a void or logging may block, so the watch was asked again after any of that.
+  claim before BootFolder.publish(_, _) {
+    (after Keeper.apply_activity returned _ { SlotWatch.catch_up returned _ })
+      and after Keeper.recheck returned _ { SlotWatch.catch_up returned _ }
+  }
+
   // The slot's files were on the disk too, as that scan found them.
   claim before BootFolder.publish(_, draft) {
     after slots.scan(_, _) returned _ { BootFolder.sync_slot(_, draft.entry.next) returned _ }

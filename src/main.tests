@@ -1,4 +1,5 @@
 // These tests run the real main on a simulated machine, as a watcher and as its clients.
+import io
 import net
 import sim
 import sockets { Credentials, Sockets }
@@ -227,6 +228,55 @@ test "a write while the watcher is busy with another slot refuses the switch" {
     expect client.wait_for_exit(1m) == if had_switched { 0 } else { 1 }
     expect read_file("boot/entry") == if had_switched { trying_b } else { on_a }
   })
+}
+
+type Staging = write | new_folder | moved_folder | many_writes
+
+fn stage_c(staging: Staging) {
+  match staging {
+    :write => write_file("boot/slots/c/kernel", "restaged")
+    :new_folder => write_file("boot/slots/c/new/lib/module", "module c")
+    :moved_folder => io.rename("boot/slots/c", "boot/slots/d", durable: false)
+    :many_writes => for i in 0..20 { write_file("boot/slots/c/{i}", "module c") }
+  }
+}
+
+// Returns true if the switch went ahead, though b was written to before the rename.
+fn misses_write(staging: Staging, n: Int) -> Bool? {
+  var missed: Bool? = none
+  running_a(_ => {
+    expect run("seal c").exit_code == 0
+    client = start_held_switch()
+    stage_c(staging)
+    (exit_code, phase) = sim.pause_at_file_operation(
+      n,
+      1s,
+      () => {
+        scenarios.set_disk_fault(:ok)
+        client.wait_for_exit(1m)
+      },
+      _ => {
+        write_file("boot/slots/b/kernel", "tampered")
+        current_phase()
+      },
+    )
+    if phase is some(:working | :last_look) { missed = exit_code == 0 }
+  })
+
+  missed
+}
+
+test "whatever is staged in another slot, the gap before the rename is as short" {
+  set_time_limit(120s)
+  staging = each(Staging.all)
+  var n = 1, gap = 0
+  while misses_write(staging, n) is some(missed) {
+    if missed { gap += 1 }
+    n += 1
+  }
+
+  expect n > 20
+  expect gap <= 7
 }
 
 test "a client that stalls or talks nonsense doesn't stop the watcher" {
