@@ -32,6 +32,8 @@
 - Sealing a slot again accepts whatever it holds, even if the entry names it.
 - `booted` and `rollback` check their slot as `switch` does, and are refused if its seal is void.
 - Repeating a `switch` or a `booted` checks the slot and writes the same entry again.
+- If folders or thousands of files are changing in other slots, a switch waits up to 10 seconds for
+  a lull just before its rename. Without one it's refused, and can be run again.
 - Starting the watcher counts as lost events, and so does sealing a slot that's a mount point. If
   events are lost during a seal or a switch, that command is refused and can be run again.
 - A sealed slot that can't be read keeps the rescan from completing, which holds up every switch.

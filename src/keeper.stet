@@ -169,7 +169,8 @@ pub fn Keeper.status(self) -> Status {
   }
 }
 
-// Every change to the entry goes through here, a rollback too. Returns the new entry.
+// Every change to the entry goes through here, a rollback too. Returns the new entry. Call `tend`
+// next.
 pub fn Keeper.move_entry(edit self, move: Move) -> Entry {
   // The entry only changes as its rules say, from what the file held.
   claim before BootFolder.publish(_, draft) {
@@ -185,22 +186,21 @@ pub fn Keeper.move_entry(edit self, move: Move) -> Entry {
       and fresh == scan.manifest
   }
 
-  // They were asked after the events from the time of that scan had been applied.
-  claim before Seals.objection(_, _, _) {
-    after slots.scan(_, _) returned _ { Keeper.catch_up returned _ }
-  }
-
-  // All that the watch had reported was handed over.
+  // The watch caught up closely after that scan, and after the look that follows it.
   claim before BootFolder.publish(_, _) {
-    after SlotWatch.read_changes(_) returned _ { Keeper.apply_activity called }
+    (after slots.scan(_, _) returned _ { SlotWatch.catch_up_closely returned _ })
+      and after Scan.find_unsettled(_, _, _) returned _ { SlotWatch.catch_up_closely returned _ }
   }
 
-  // No touch of that slot was handed over at any point, and no loss at the last look.
+  // No touch of that slot was handed over at any point, and no touch or loss was waiting to be.
   claim before BootFolder.publish(_, draft) {
     (every SlotWatch.take_activity returned taken { not taken.touched.has(draft.entry.next) })
-      and last SlotWatch.take_activity returned latest
-      and not latest.events_lost
+      and every SlotWatch.catch_up_closely(watch, _) returned _ {
+        not watch.pending.events_lost and not watch.pending.touched.has(draft.entry.next)
+      }
   }
+
+  claim before SlotWatch.read_changes(_) { SlotWatch.catch_up_closely never returned _ }
 
   // Nothing was still being written in the slot, and the new copy of the entry was on the disk.
   claim before BootFolder.publish(_, draft) {
@@ -217,8 +217,8 @@ pub fn Keeper.move_entry(edit self, move: Move) -> Entry {
 
   // Saving a void or logging may block, so the watch was asked again after any of that.
   claim before BootFolder.publish(_, _) {
-    (after Keeper.apply_activity returned _ { SlotWatch.catch_up returned _ })
-      and after Keeper.recheck returned _ { SlotWatch.catch_up returned _ }
+    (after Keeper.apply_activity returned _ { SlotWatch.catch_up_closely returned _ })
+      and after Keeper.recheck returned _ { SlotWatch.catch_up_closely returned _ }
   }
 
   // The slot's files were on the disk too, as that scan found them.
@@ -245,7 +245,10 @@ pub fn Keeper.move_entry(edit self, move: Move) -> Entry {
   {
     draft = @folder.draft_entry(wanted)
     unsettled = scan.find_unsettled(@folder.slots, slot)
-    _ = @catch_up()
+    @watch.catch_up_closely(@folder.slots)
+
+    // Voiding another slot's seal takes a sync, so that's left for `tend`.
+    if @watch.pending.concerns(slot) { _ = @apply_activity() }
     if @seals.objection(slot, scan.manifest) is some(objection) { fail @refusal(slot, objection) }
     if unsettled is some(path) { fail Refusal.still_changing(slot, path) }
     @folder.publish(draft)
@@ -303,13 +306,14 @@ pub fn Keeper.catch_up(edit self) -> Activity {
     last Keeper.apply_activity returned applied and identical(applied, result)
   }
 
-  @watch.catch_up(@folder.slots)
+  _ = @watch.catch_up(@folder.slots)
   @apply_activity()
 }
 
 fn Keeper.apply_activity(edit self) -> Activity {
   claim SlotWatch.take_activity.calls.size == 1
   claim last SlotWatch.take_activity returned taken and identical(taken, result)
+  claim identical(result, old @watch.pending)
 
   // Each touch voids its slot's seal, a loss leaves none intact, and nothing else changes.
   claim every slot: Text {

@@ -230,6 +230,19 @@ test "a write while the watcher is busy with another slot refuses the switch" {
   })
 }
 
+test "a switch that finds no lull in the other slots is refused, and can be run again" {
+  running_a(_ => {
+    client = start_held_switch()
+    write_file("boot/slots/c/new/module", "module c")
+    scenarios.set_disk_fault(:stalled("boot/slots/c/new"))
+    _ = tasks.sleep(15s)
+    scenarios.set_disk_fault(:ok)
+    expect client.wait_for_exit(1m) == 1 and read_file("boot/entry") == on_a
+    expect client.stderr() == "bootslots: the slots are too busy, so try again\n"
+    expect run("switch b").exit_code == 0
+  })
+}
+
 type Staging = write | new_folder | moved_folder | many_writes
 
 fn stage_c(staging: Staging) {

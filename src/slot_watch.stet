@@ -13,12 +13,21 @@ const marker_prefix = ".marker-"
 // A marker normally comes back at once. This only ends the wait if the watch has gone deaf.
 const marker_wait = 30s
 
+// This many changes to files take about a millisecond to read.
+const max_quick_changes = 1000
+
+// How long a switch waits for a lull in the other slots.
+const lull_wait = 10s
+
 // `touched` has each slot's paths, with "." for its own folder.
 pub data Activity { touched: Map<Text, Set<Text>> = Map(), events_lost: Bool = false }
 
 pub spec fn Activity.has_touch(self, slot: Str, path: Str) -> Bool {
   @touched.get(slot) is some(paths) and paths.has(path)
 }
+
+// Returns true if the slot was touched, or may have been.
+pub fn Activity.concerns(self, slot: Str) -> Bool { @events_lost or @touched.has(slot) }
 
 // A change counts as a touch, whatever its kind, if the first part of its path is a slot's name.
 spec fn Activity.accounts_for(self, change: unix.Change) -> Bool {
@@ -38,7 +47,7 @@ spec fn Activity.includes(self, earlier: Activity) -> Bool {
 
 pub unique type SlotWatch {
   tree: file_watch.TreeWatch,
-  pending: Activity = Activity {},
+  pub readonly pending: Activity = Activity {},
   marker_count: Int = 0,
 }
   // Nothing is forgotten until it's handed over.
@@ -73,19 +82,35 @@ pub fn SlotWatch.take_activity(edit self) -> Activity {
 // Collects the next changes, unless the task is canceled first.
 pub fn SlotWatch.wait(edit self) { _ = @read_changes() }
 
+// Whether there was much to do between creating a marker and reading of it.
+pub type Pace = quick | slow
+
 // Collects every change that was made before this call, or else learns that some were lost.
 //
 // Waiting for a quiet moment couldn't promise that. But events arrive in order, so this creates a
 // file of its own, and reads until that's reported.
-pub fn SlotWatch.catch_up(edit self, folder: io.Folder) {
+pub fn SlotWatch.catch_up(edit self, folder: io.Folder) -> Pace {
   claim if succeeds {
     last SlotWatch.leave_marker returned marker
-      and last SlotWatch.read_to_marker(_, marker) returned true
+      and last SlotWatch.read_to_marker(_, marker) returned some(pace)
+      and pace == result
   }
 
   tasks.limit_waits(marker_wait, () => {
-    while not @read_to_marker(@leave_marker(folder)) {}
+    loop {
+      if @read_to_marker(@leave_marker(folder)) is some(pace) { return pace }
+    }
   })
+}
+
+// Catching up may miss what changes while it runs, so this repeats it until it has been quick.
+pub fn SlotWatch.catch_up_closely(edit self, folder: io.Folder) {
+  claim if succeeds { last SlotWatch.catch_up returned :quick }
+
+  deadline = Clock.monotonic() + lull_wait
+  while @catch_up(folder) is :slow {
+    if Clock.monotonic() > deadline { fail error.other("the slots are too busy, so try again") }
+  }
 }
 
 fn SlotWatch.leave_marker(edit self, folder: io.Folder) -> Text {
@@ -104,17 +129,23 @@ fn SlotWatch.leave_marker(edit self, folder: io.Folder) -> Text {
   marker
 }
 
-// Returns false if events were lost, since the marker's may have been among them.
-fn SlotWatch.read_to_marker(edit self, marker: Str) -> Bool {
-  claim if succeeds and result {
+// Returns none if events were lost, since the marker's may have been among them.
+fn SlotWatch.read_to_marker(edit self, marker: Str) -> Pace? {
+  claim if succeeds and result is not none {
     last SlotWatch.read_changes returned some(changes)
       and changes.any(change => change.name == marker.bytes)
   }
 
+  var count = 0, pace = Pace.quick
   loop {
     changes = @read_changes() else fail error.other("changes in the slots aren't being reported")
-    if changes.any(change => change.name == marker.bytes) { return true }
-    if changes.any(change => change.kind is :events_lost) { return false }
+
+    // For one change to a folder, the watch may have had to go through a whole tree.
+    count += changes.size
+    if count > max_quick_changes or changes.any(change => change.is_folder) { pace = :slow }
+
+    if changes.any(change => change.name == marker.bytes) { return pace }
+    if changes.any(change => change.kind is :events_lost) { return none }
   }
 }
 

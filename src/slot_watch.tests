@@ -12,7 +12,7 @@ fn activity_of(work: fn() fails io.Error) -> Activity {
   folder = io.Folder.open_to_edit("slots")
   var watch = SlotWatch.start("slots", folder)
   work()
-  watch.catch_up(folder)
+  _ = watch.catch_up(folder)
   expect not folder.list_names().any(name => name.starts_with(marker_prefix))
   watch.take_activity()
 }
@@ -58,4 +58,21 @@ test "catching up fails if the watch is deaf" {
   folder = io.Folder.open_to_edit("slots")
   var watch = SlotWatch.start("other", folder)
   expect watch.catch_up(folder) fails _
+}
+
+test "catching up is slow after a change to a folder, or a great many to files" {
+  io.make_folders("slots/a")
+  folder = io.Folder.open_to_edit("slots")
+  var watch = SlotWatch.start("slots", folder)
+  io.save("slots/a/kernel", "abc")
+  expect watch.catch_up(folder) == :quick
+
+  if each(true, false) {
+    io.make_folders("slots/a/lib")
+  } else {
+    for i in 0..=max_quick_changes { io.create_new("slots/a/{i}", replacing: none).close() }
+  }
+
+  expect watch.catch_up(folder) == :slow
+  expect watch.catch_up(folder) == :quick
 }
