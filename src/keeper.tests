@@ -260,6 +260,14 @@ test "a damaged slot can be left, but not rolled back to" {
   expect entry_text() == trying_b
 }
 
+test "a fallback that changed unseen isn't kept without a warning" {
+  var keeper = running_a()
+  change_unseen("a")
+  _ = keeper.move_entry(:switch("b"))
+  expect keeper.seals.state("a") == :void
+  expect Log.lines.last() == `warn: the fallback has no intact seal slot="a"`
+}
+
 test "after lost events, a switch waits until even the other slots have been rescanned" {
   var keeper = running_a()
   Fs.denied = ["boot/slots/a/kernel"]
