@@ -186,6 +186,13 @@ pub fn Keeper.move_entry(edit self, move: Move) -> Entry {
       and fresh == scan.manifest
   }
 
+  // The fallback was scanned too, or that was tried.
+  claim before BootFolder.publish(_, draft) {
+    every slot: Slot {
+      draft.entry.fallback != slot or Keeper.recheck(_, slot) called
+    }
+  }
+
   // The watch caught up closely after that scan, and after the look that follows it.
   claim before BootFolder.publish(_, _) {
     (after slots.scan(_, _) returned _ { SlotWatch.catch_up_closely returned _ })

@@ -381,15 +381,22 @@ data Model { slots: Map<SlotName, ModelSlot>, next: SlotName, fallback: SlotName
 
 // Returns true if the entry may be pointed there.
 fn Model.point(edit self, next: SlotName, fallback: SlotName?) -> Bool {
+  if fallback is some(kept) { _ = @slots[kept].scan() }
   if not @slots[next].scan() { return false }
   (@next, @fallback) = (next, fallback)
   true
 }
 
 fn Keeper.accepts(edit self, move: Move) -> Bool {
-  _ = @move_entry(move) catch e {
+  now = @move_entry(move) catch e {
     expect e is Refusal(:void(_, _) | :not_sealed(_)) | entry.Refusal(_)
     return false
+  }
+
+  // Each slot that the new entry names matches its seal, or is known not to.
+  for slot in [some(now.next), now.fallback].filter_map(named => named) {
+    seal = @seals.by_slot[slot]
+    expect seal.state is :void or seal.manifest == slots.scan(@folder.slots, slot).manifest
   }
 
   true
@@ -449,6 +456,13 @@ fn take_step(take keeper: Keeper, edit model: Model, step: Step) -> Keeper {
   }
 
   keeper
+}
+
+test "after any unseen change, a move of the entry leaves no named slot wrongly trusted" {
+  var keeper = running_a()
+  if each(true, false) { _ = keeper.move_entry(:switch("b")) }
+  change_unseen(each("a", "b"))
+  _ = keeper.accepts(each(Move.switch("a"), :switch("b"), :booted("a"), :booted("b"), :rollback))
 }
 
 test "any run of changes, losses, power cuts and commands agrees with a plain model" (
