@@ -28,7 +28,7 @@ Build it with `stet release -o out/bootslots`, and put `out` on your PATH.
 | `watch` | Watches `slots/`, and carries out the other commands, which fail without it |
 | `seal SLOT` | Syncs the slot, and records its paths, sizes and SHA-256 hashes |
 | `check SLOT` | Lists each path that was added, removed or altered since the seal |
-| `switch SLOT` | Rescans the slot and makes it the next boot. The slot before becomes the fallback |
+| `switch SLOT` | Rescans the slot and makes it the next boot. The slot before is rescanned too, and becomes the fallback |
 | `booted SLOT` | Releases the fallback. Run it from the new slot, once that has come up |
 | `rollback` | Withdraws a switch that hasn't booted, and points the entry at the fallback |
 | `status` | Shows the entry, each slot's seal, and the paths that voided one |

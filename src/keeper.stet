@@ -244,6 +244,7 @@ pub fn Keeper.move_entry(edit self, move: Move) -> Entry {
   slot = wanted.next
   _ = @catch_up()
   @rescan()
+  if wanted.fallback is some(fallback) { @recheck_fallback(fallback) }
   (scan, _) = @recheck(slot)
   if @seals.state(slot) == :void { fail @refusal(slot, :void) }
 
@@ -271,6 +272,13 @@ pub fn Keeper.move_entry(edit self, move: Move) -> Entry {
   }
 
   wanted
+}
+
+// Whatever this finds, the switch goes on, or the appliance would be trapped on a damaged slot.
+fn Keeper.recheck_fallback(edit self, slot: Slot) {
+  _ = @recheck(slot) catch e {
+    logging.warn("the fallback can't be checked", [("slot", "{slot}"), ("reason", "{e}")])
+  }
 }
 
 fn Keeper.refusal(self, slot: Slot, objection: Objection) -> Refusal {

@@ -268,6 +268,14 @@ test "a fallback that changed unseen isn't kept without a warning" {
   expect Log.lines.last() == `warn: the fallback has no intact seal slot="a"`
 }
 
+test "a fallback that can't be read is warned of, and can still be left" {
+  var keeper = running_a()
+  Fs.denied = ["boot/slots/a/kernel"]
+  _ = keeper.move_entry(:switch("b"))
+  expect Log.lines.any(line => line.starts_with(`warn: the fallback can't be checked slot="a"`))
+  expect entry_text() == trying_b
+}
+
 test "after lost events, a switch waits until even the other slots have been rescanned" {
   var keeper = running_a()
   Fs.denied = ["boot/slots/a/kernel"]
