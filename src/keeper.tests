@@ -125,6 +125,43 @@ test "a void that couldn't be saved doesn't outlive a new seal" {
   expect not keeper.check("b").is_void
 }
 
+test "a void is saved even if the empty voided/ was tidied away" {
+  var keeper = two_sealed()
+  io.remove("boot/voided")
+  overwrite("boot/slots/b/kernel", "kernel b")
+  keeper.notice()
+  keeper.tend()
+  keeper = keeper.restart()
+  expect keeper.check("b").is_void
+}
+
+test "a void whose sync failed survives a power cut once the disk has recovered" {
+  var keeper = two_sealed()
+  overwrite("boot/slots/b/kernel", "kernel b")
+  Fs.failing_changes = [each(0..6)]
+  keeper.notice()
+  Fs.failing_changes = []
+  keeper.tend()
+  _ = take keeper
+
+  Disk.restart(0)
+  keeper = Keeper.start("boot")
+  expect keeper.check("b").is_void
+}
+
+test "a seal that failed doesn't come to life at a restart, though its slot was touched since" {
+  var keeper = two_sealed()
+  overwrite("boot/slots/b/kernel", "kernel b")
+  keeper.notice()
+  Fs.failing_changes = [each(0..20)]
+  _ = keeper.seal("b") catch _ {}
+  Fs.failing_changes = []
+  overwrite("boot/slots/b/kernel", "kernel b")
+  keeper.notice()
+  keeper = keeper.restart()
+  expect keeper.check("b").is_void
+}
+
 test "a rescan finds what changed while events were lost, or while nobody watched" {
   var keeper = two_sealed()
   change_unseen("b")
