@@ -421,6 +421,13 @@ fn Keeper.record_void(edit self, slot: Str) {
 
 // This runs at every event, so it doesn't log a failure again.
 fn Keeper.retry_voids(edit self) {
+  // A void is only crossed off once it has been saved.
+  claim every slot: Text {
+    @unsaved_voids.has(slot)
+      or not (old @unsaved_voids).has(slot)
+      or BootFolder.void_seal(_, slot) returned _
+  }
+
   for slot in @unsaved_voids.keys() {
     // A file that's missing was moved by an earlier try, which only failed to sync.
     @folder.void_seal(slot) catch e {

@@ -162,6 +162,51 @@ test "a seal that failed doesn't come to life at a restart, though its slot was 
   expect keeper.check("b").is_void
 }
 
+type Action = touch | seal | tend | remove_voided
+
+// `fault` is how many changes the disk makes before it fails one.
+data FaultyStep { action: Action, is_on_c: Bool, fault: ChangeCount? }
+type ChangeCount = Int where 0 <= it <= 16
+type FaultySteps = List<FaultyStep> where it.size <= 8
+
+fn Keeper.trusted_slots(self) -> List<Text> {
+  @seals.by_slot.keys().filter(slot => @seals.state(slot) == :intact).sorted()
+}
+
+test "once the disk has recovered, a power cut changes nothing of which seals are trusted" (
+  steps: FaultySteps,
+  seed: u8,
+) {
+  set_time_limit(120s)
+  var keeper = two_sealed()
+  io.make_folders("boot/slots/c")
+  io.save("boot/slots/c/kernel", "kernel c")
+  for step in steps {
+    slot: Slot = if step.is_on_c { "c" } else { "b" }
+    if step.action is :touch { overwrite("boot/slots/{slot}/kernel", "kernel {slot}") }
+    if step.action is :remove_voided { io.remove_tree("boot/voided") }
+
+    if step.fault is some(count) { Fs.failing_changes = [count] }
+    if step.action is :touch { keeper.wait() }
+    if step.action is :seal {
+      _ = keeper.seal(slot) catch _ {}
+    }
+
+    keeper.tend()
+    Fs.failing_changes = []
+  }
+
+  _ = keeper.catch_up()
+  keeper.tend()
+  trusted = keeper.trusted_slots()
+  _ = take keeper
+
+  Disk.restart(seed)
+  keeper = Keeper.start("boot")
+  keeper.tend()
+  expect keeper.trusted_slots() == trusted
+}
+
 test "a rescan finds what changed while events were lost, or while nobody watched" {
   var keeper = two_sealed()
   change_unseen("b")
