@@ -42,6 +42,7 @@
   of the watcher has found. `.` is the slot's own folder. `check` lists every difference.
 - If a void can't be saved, the watcher logs an error, and tries again at each event and command.
   Should it stop before that works, the seal comes back if the slot still matches it.
+- If a seal can't be saved, the slot gains no good seal by it, though a restart may show a void one.
 - A damaged seal is ignored, with an error in the log. A damaged entry is never overwritten, so
   mend it or remove it by hand.
 - Only root and the watcher's own user can send commands. They run one at a time, and one that was

@@ -16,7 +16,9 @@ import ./slots { Slot }
 const entry_name = "entry"
 const draft_name = "entry.new"
 
-pub type BootFolder { top: io.Folder, pub readonly slots: io.Folder, lock: io.Lock }
+// Once a sync has failed, so do all later ones on that handle. So the two open folders are synced
+// by name.
+pub type BootFolder { path: Path, top: io.Folder, pub readonly slots: io.Folder, lock: io.Lock }
 
 // The result has the folder to itself until it's dropped.
 pub fn BootFolder.open(path: Path) -> BootFolder {
@@ -27,7 +29,7 @@ pub fn BootFolder.open(path: Path) -> BootFolder {
 
   for name in ["slots", "seals", "voided"] { top.make_folders(name) }
   slots_folder = top.subfolder("slots")
-  BootFolder { top, slots: slots_folder, lock }
+  BootFolder { path, top, slots: slots_folder, lock }
 }
 
 // A slot whose seal is damaged counts as unsealed.
@@ -62,14 +64,30 @@ pub fn BootFolder.save_seal(self, slot: Slot, manifest: Manifest) {
 
 pub fn BootFolder.remove_void_seal(self, slot: Slot) { @top.remove("voided/{slot}") }
 
-// This is a rename so that it still works when staging has filled the disk.
+// This is a rename so that it still works when staging has filled the disk. After a failure at any
+// point, calling it again finishes the job.
 pub fn BootFolder.void_seal(self, slot: Str) {
-  claim if succeeds { io.Folder.rename returned _ }
-  claim before io.Folder.rename(folder, from, to, durable, into) {
-    folder == @top and from == "seals/{slot}" and to == "voided/{slot}" and durable and into is none
+  claim if succeeds {
+    (io.Folder.rename returned _ or io.Folder.exists(@top, "seals/{slot}") returned false)
+      and has_synced(@top, "voided")
+      and has_synced(@top, "seals")
   }
 
-  @top.rename("seals/{slot}", "voided/{slot}")
+  claim before io.Folder.rename(folder, from, to, _, into) {
+    folder == @top and from == "seals/{slot}" and to == "voided/{slot}" and into is none
+  }
+
+  claim before io.Folder.rename(_, _, _) { io.Folder.sync never called }
+
+  @top.make_folders("voided", durable: false)
+  if @top.exists("seals/{slot}") { @top.rename("seals/{slot}", "voided/{slot}", durable: false) }
+  io.sync(@path)
+  @top.sync("voided")
+  @top.sync("seals")
+}
+
+spec fn has_synced(top: io.Folder, name: Str) -> Bool {
+  any io.Folder.sync(folder, path) returned _ { folder == top and path == name }
 }
 
 // Makes a slot's files and its own name durable.

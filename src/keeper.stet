@@ -18,7 +18,7 @@ pub unique type Keeper {
   seals: Seals,
   // For each void seal, the paths that this run has reported as changed.
   changed: Map<Text, Set<Text>> = Map(),
-  // The void seals that the disk still has as good ones, which a restart would bring back.
+  // The slots with no good seal that may still have one on the disk, for a restart to bring back.
   unsaved_voids: Set<Text> = Set(),
   // This is cleared by each try, so that an unreadable slot isn't scanned again at every event.
   should_try_rescan: Bool = true,
@@ -131,7 +131,12 @@ pub fn Keeper.seal(edit self, slot: Slot) -> Size {
 
   if meanwhile.events_lost { fail Refusal.events_lost }
 
-  @folder.save_seal(slot, scan.manifest)
+  @folder.save_seal(slot, scan.manifest) catch e {
+    // The file may be in place even so, and no touch would void it.
+    if @seals.state(slot) is none | some(:void) { @unsaved_voids.add(slot) }
+    fail e
+  }
+
   @seals.seal(slot, scan.manifest)
   @unsaved_voids.swap_remove(slot)
   @changed.swap_remove(slot)
@@ -429,11 +434,7 @@ fn Keeper.retry_voids(edit self) {
   }
 
   for slot in @unsaved_voids.keys() {
-    // A file that's missing was moved by an earlier try, which only failed to sync.
-    @folder.void_seal(slot) catch e {
-      if e.reason is not :missing { continue }
-    }
-
+    @folder.void_seal(slot) catch _ { continue }
     @unsaved_voids.swap_remove(slot)
   }
 }

@@ -184,7 +184,11 @@ test "once the disk has recovered, a power cut changes nothing of which seals ar
   for step in steps {
     slot: Slot = if step.is_on_c { "c" } else { "b" }
     if step.action is :touch { overwrite("boot/slots/{slot}/kernel", "kernel {slot}") }
-    if step.action is :remove_voided { io.remove_tree("boot/voided") }
+    if step.action is :remove_voided {
+      // Otherwise a fake disk undoes an unsynced move into it, whatever is synced afterwards.
+      io.sync("boot/voided")
+      io.remove_tree("boot/voided")
+    }
 
     if step.fault is some(count) { Fs.failing_changes = [count] }
     if step.action is :touch { keeper.wait() }

@@ -19,6 +19,7 @@ claim never uses files except [
   files.read,
   io.Folder.open_to_edit,
   io.Folder.lock,
+  io.sync,
   io.Folder.sync,
   io.Folder.sync_tree,
   io.File.sync,
