@@ -377,6 +377,24 @@ test "after lost events, a switch waits until even the other slots have been res
   ]
 }
 
+test "whichever one change the disk fails, the same watcher can carry on" {
+  set_time_limit(120s)
+  var keeper = running_a()
+  Fs.failing_changes = [each(0..30)]
+  if each(true, false) {
+    _ = keeper.seal("b") catch _ {}
+  } else {
+    _ = keeper.move_entry(:switch("b")) catch _ {}
+  }
+
+  Fs.failing_changes = []
+  keeper.tend()
+  _ = keeper.seal("b")
+  _ = keeper.move_entry(:switch("b"))
+  _ = keeper.move_entry(:rollback)
+  expect entry_text() == on_a
+}
+
 test "a full disk leaves the entry as it was" {
   var keeper = running_a()
   Fs.free_bytes = 0
