@@ -32,6 +32,9 @@ claim never uses files except [
   io.Folder.rename,
 ]
 
+// No sync uses a folder's own handle, which would go on failing after one failure.
+claim before io.Folder.sync(_, path) { path != "" }
+
 // These are never given the entry's name.
 claim before io.Folder.make_folders(_, path) { path is "slots" | "seals" | "voided" }
 claim before io.Folder.save(_, path) { path.starts_with("seals/") }
