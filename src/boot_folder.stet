@@ -94,11 +94,11 @@ spec fn has_synced(top: io.Folder, name: Str) -> Bool {
 pub fn BootFolder.sync_slot(self, slot: Slot) {
   claim if succeeds {
     any io.Folder.sync_tree(folder, path) returned _ { folder == @slots and path == slot }
-      and any io.Folder.sync(folder, path) returned _ { folder == @slots and path == "" }
+      and has_synced(@top, "slots")
   }
 
   @slots.sync_tree(slot)
-  @slots.sync()
+  @top.sync("slots")
 }
 
 // Returns none before the first switch.
@@ -164,9 +164,7 @@ pub fn BootFolder.publish(self, take _draft: Draft) {
 }
 
 pub fn BootFolder.sync_entry(self) {
-  claim if succeeds {
-    any io.Folder.sync(folder, path) returned _ { folder == @top and path == "" }
-  }
+  claim if succeeds { io.sync(@path) returned _ }
 
-  @top.sync()
+  io.sync(@path)
 }
