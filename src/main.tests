@@ -71,6 +71,20 @@ test "a touch is reported without being asked for, and the entry stays" {
   })
 }
 
+test "a touch just before the watch ends still voids the seal" {
+  running_a(watcher => {
+    watcher.signal(:stop)
+    write_file("boot/slots/b/kernel", "kernel b")
+    io.rename("boot/slots", "boot/elsewhere")
+    watcher.signal(:cont)
+    expect watcher.wait_for_exit(1m) == 1
+
+    io.rename("boot/elsewhere", "boot/slots")
+    _ = start_watcher()
+    expect run("switch b") == refusal("the seal of slot b is void")
+  })
+}
+
 test "a second watcher is refused, and leaves the first at work" {
   running_a(_ => {
     expect run("watch") == refusal("another watcher is using boot")
