@@ -27,6 +27,9 @@ pub fn serve(folder: Path, socket: Path) {
       and after SlotWatch.read_changes(_) returned _ { Keeper.tend called }
   }
 
+  // So is what the last wait collected, even if that's how the watch ended.
+  claim after wait_for_change(_) returned _ { Keeper.tend called }
+
   var boot = Keeper.start(folder)
   listener = net.listen_at(socket)
   logging.info("watching", [("folder", "{folder.display()}")])

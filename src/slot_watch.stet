@@ -31,6 +31,7 @@ pub fn Activity.concerns(self, slot: Str) -> Bool { @events_lost or @touched.has
 
 // A change counts as a touch, whatever its kind, if the first part of its path is a slot's name.
 spec fn Activity.accounts_for(self, change: unix.Change) -> Bool {
+  if change.kind is :watch_ended { return true }
   if change.kind is :events_lost { return @events_lost }
   name = system.escaped_name(change.name)
   every slot: Slot, path: Text {
@@ -156,11 +157,10 @@ fn SlotWatch.read_changes(edit self) -> List<unix.Change>? {
     last file_watch.TreeWatch.next returned reported and reported == result
   }
 
-  // None is dropped, unless the watch itself has ended.
+  // None is dropped, even if the watch has ended.
   claim every file_watch.TreeWatch.next returned reported {
     changes = reported else []
-    changes.any(change => change.kind is :watch_ended)
-      or every change in changes { @pending.accounts_for(change) }
+    every change in changes { @pending.accounts_for(change) }
   }
 
   changes = try @tree.next()
