@@ -65,8 +65,8 @@ ahead, and it's only tested that a good one does.
   new one, or a rollback returns to it. They refuse only a second switch before then, a `booted` for
   another slot, and a rollback with no fallback.
 - **Each change** that the watch reports in a sealed slot voids that seal before the watcher waits
-  again or switches to that slot, unless the watch itself has ended. While the watcher runs, the seal stays void
-  until the slot is sealed again. The watcher tries to save each void, and it's only tested that it
+  again or switches to that slot, and before it exits because the watch has ended. While the watcher
+  runs, the seal stays void until the slot is sealed again. The watcher tries to save each void, and it's only tested that it
   tries again after a failure.
 - **After a start, or a report of lost events,** no seal is trusted until its slot has been scanned
   or sealed again.

@@ -34,15 +34,17 @@ pub fn serve(folder: Path, socket: Path) {
   listener = net.listen_at(socket)
   logging.info("watching", [("folder", "{folder.display()}")])
 
+  boot.tend()
   while not tasks.is_canceled() {
-    boot.tend()
     (failure, arrival) = tasks.race(() => wait_for_change(edit boot), () => listener.next_client())
-    if failure is some(e) { fail e }
-    if arrival is :ok(client) {
+    if failure is none and arrival is :ok(client) {
       serve_client(edit boot, client) catch e {
         logging.warn("dropped a client", [("reason", "{e}")])
       }
     }
+
+    boot.tend()
+    if failure is some(e) { fail e }
   }
 }
 

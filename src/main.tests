@@ -74,7 +74,7 @@ test "a touch is reported without being asked for, and the entry stays" {
 test "a touch just before the watch ends still voids the seal" {
   running_a(watcher => {
     watcher.signal(:stop)
-    write_file("boot/slots/b/kernel", "kernel b")
+    io.open_to_write("boot/slots/b/kernel").write_at(0, "kernel b")
     io.rename("boot/slots", "boot/elsewhere")
     watcher.signal(:cont)
     expect watcher.wait_for_exit(1m) == 1

@@ -157,6 +157,10 @@ fn SlotWatch.read_changes(edit self) -> List<unix.Change>? {
     last file_watch.TreeWatch.next returned reported and reported == result
   }
 
+  claim if succeeds and result is some(changes) {
+    changes.all(change => change.kind is not :watch_ended)
+  }
+
   // None is dropped, even if the watch has ended.
   claim every file_watch.TreeWatch.next returned reported {
     changes = reported else []
@@ -170,15 +174,18 @@ fn SlotWatch.read_changes(edit self) -> List<unix.Change>? {
     @collect(change)
   }
 
+  if changes.any(change => change.kind is :watch_ended) {
+    fail error.other("the slots folder was moved or removed")
+  }
+
   changes
 }
 
 fn SlotWatch.collect(edit self, change: unix.Change) {
-  claim fails == (change.kind is :watch_ended)
-  claim if succeeds { @pending.accounts_for(change) }
+  claim @pending.accounts_for(change)
 
   match change.kind {
-    :watch_ended => fail error.other("the slots folder was moved or removed")
+    :watch_ended => {}
     :events_lost => @pending.events_lost = true
     :created | :removed | :written | :closed_after_write | :metadata_changed | :moved_away
         | :moved_here | :unreadable => {
