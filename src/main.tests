@@ -244,6 +244,22 @@ test "a write while the watcher is busy with another slot refuses the switch" {
   })
 }
 
+fn replace_boot_folder() {
+  io.rename("boot", "old")
+  write_file("boot/slots/b/kernel", "another b")
+  write_file("boot/entry", on_a)
+}
+
+test "a switch doesn't succeed in a boot folder that was replaced during its scan" {
+  running_a(watcher => {
+    client = start_held_switch()
+    replace_boot_folder()
+    scenarios.set_disk_fault(:ok)
+    expect client.wait_for_exit(1m) == 1 and watcher.wait_for_exit(1m) == 1
+    expect read_file("old/entry") == on_a
+  })
+}
+
 test "a switch that finds no lull in the other slots is refused, and can be run again" {
   running_a(_ => {
     client = start_held_switch()
