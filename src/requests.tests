@@ -60,3 +60,20 @@ test "the status is still given when nothing can be written" {
   expect reply.output == "no entry yet\nslot a: sealed\n"
   expect reply.problem is some(problem) and problem.starts_with("this may be out of date")
 }
+
+test "no request succeeds once the boot folder has been moved or replaced" {
+  var boot = with_a_sealed()
+  expect answer(edit boot, :move_entry(:switch("a"))).problem is none
+  io.rename("boot", "old")
+  if each(true, false) { io.make_folders("boot/slots/a") }
+
+  request = each(
+    Request.status,
+    :seal("a"),
+    :check("a"),
+    :move_entry(:switch("a")),
+    :move_entry(:booted("a")),
+  )
+  expect answer(edit boot, request).problem is not none
+  expect boot.wait() fails _
+}
