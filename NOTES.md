@@ -47,4 +47,5 @@
   mend it or remove it by hand.
 - Only root and the watcher's own user can send commands. They run one at a time, and one that was
   sent is carried out even if its sender is interrupted.
-- One watcher can use a boot folder. It exits with 1 if slots/ is moved or can't be watched.
+- One watcher can use a boot folder. It exits with 1 if slots/ is moved or can't be watched, and at
+  the next command if the boot folder is moved or replaced.

@@ -2,6 +2,7 @@
 //
 // `watch` runs the watcher. Every other command is a request to it.
 import cli
+import file_watch
 import io
 import system
 import unix
@@ -50,7 +51,12 @@ claim never uses io.Folder.rename except [BootFolder.publish, BootFolder.void_se
 claim never uses BootFolder.publish except [Keeper.move_entry]
 
 // What the watch reports has one way to go, and each step on it claims that it drops nothing.
-claim never uses unix.Watch except [SlotWatch.start, SlotWatch.read_changes]
+claim never uses unix.Watch except [
+  SlotWatch.start,
+  SlotWatch.read_changes,
+  file_watch.TreeWatch.close,
+]
+
 claim never uses SlotWatch.start except [Keeper.start]
 claim never uses SlotWatch.take_activity except [Keeper.apply_activity]
 

@@ -47,6 +47,7 @@ spec fn Activity.includes(self, earlier: Activity) -> Bool {
 }
 
 pub unique type SlotWatch {
+  path: Path,
   tree: file_watch.TreeWatch,
   pub readonly pending: Activity = Activity {},
   marker_count: Int = 0,
@@ -63,7 +64,7 @@ pub fn SlotWatch.start(path: Path, folder: io.Folder) -> SlotWatch {
     if name.starts_with(marker_prefix) { folder.remove(name, durable: false) }
   }
 
-  SlotWatch { tree: file_watch.watch_tree(path, []) }
+  SlotWatch { path, tree: file_watch.watch_tree(path, []) }
 }
 
 // Linux doesn't report a mount, so the watch may still be on the folder that's under this slot. If
@@ -93,15 +94,25 @@ pub type Pace = quick | slow
 pub fn SlotWatch.catch_up(edit self, folder: io.Folder) -> Pace {
   claim if succeeds {
     last SlotWatch.leave_marker returned marker
-      and last SlotWatch.read_to_marker(_, marker) returned some(pace)
-      and pace == result
+      and last SlotWatch.read_to_marker(_, marker) returned some(latest)
+      and latest == result
   }
 
-  tasks.limit_waits(marker_wait, () => {
+  // Linux doesn't report that a folder above this one was moved, or a link on the way repointed.
+  is_in_place = io.stat(@path) is some(named) and folder.stat()?.is_same_file(named) == true
+  pace = tasks.limit_waits(marker_wait, () => {
     loop {
-      if @read_to_marker(@leave_marker(folder)) is some(pace) { return pace }
+      if @read_to_marker(@leave_marker(folder)) is some(found) { return found }
     }
   })
+
+  // This comes last, so that the changes up to now aren't lost.
+  if not is_in_place {
+    @tree.close()
+    fail error.other("the slots folder was moved or removed")
+  }
+
+  pace
 }
 
 // Catching up may miss what changes while it runs, so this repeats it until it has been quick.

@@ -56,7 +56,8 @@ test "catching up fails if the watch is deaf" {
   io.make_folders("slots")
   io.make_folders("other")
   folder = io.Folder.open_to_edit("slots")
-  var watch = SlotWatch.start("other", folder)
+  var watch = SlotWatch.start("slots", folder)
+  watch.tree = file_watch.watch_tree("other", [])
   expect watch.catch_up(folder) fails _
 }
 
@@ -75,4 +76,14 @@ test "catching up is slow after a change to a folder, or a great many to files" 
 
   expect watch.catch_up(folder) == :slow
   expect watch.catch_up(folder) == :quick
+}
+
+test "a touch is still collected when a folder above has moved" {
+  io.make_folders("boot/slots/a")
+  folder = io.Folder.open_to_edit("boot/slots")
+  var watch = SlotWatch.start("boot/slots", folder)
+  io.create_new("boot/slots/a/kernel", replacing: none).close()
+  io.rename("boot", "old")
+  expect watch.catch_up(folder) fails _
+  expect watch.take_activity() == in_a(["kernel"])
 }
