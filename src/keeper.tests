@@ -440,6 +440,29 @@ test "sealing a slot that was mounted later sets the watch up afresh" {
   expect keeper.seals.state("a") == :intact and keeper.seals.state("b") == :void
 }
 
+// With more than 32 files, a tree is synced by syncing the one disk that its top is on.
+fn stage_many(slot: Str) {
+  for i in 0..40 { io.save("boot/slots/{slot}/{i}", "x", durable: false) }
+}
+
+test "a disk that's mounted inside a slot is synced by a seal" {
+  var keeper = two_sealed()
+  Fs.mount("boot/slots/b/lib")
+  stage_many("b")
+  io.save("boot/slots/b/lib/module", "module b", durable: false)
+  _ = keeper.seal("b")
+  Disk.restart(0)
+  expect io.read_text("boot/slots/b/lib/module") == "module b"
+}
+
+test "sealing a slot that has a later mount inside it sets the watch up afresh" {
+  var keeper = two_sealed()
+  Fs.mount("boot/slots/b/lib")
+  watches_before = Watch.add.calls.size
+  _ = keeper.seal("b")
+  expect Watch.add.calls.size > watches_before
+}
+
 table SlotName | slot: Slot {
   a            | "a"
   b            | "b"
