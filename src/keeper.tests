@@ -440,15 +440,12 @@ test "sealing a slot that was mounted later sets the watch up afresh" {
   expect keeper.seals.state("a") == :intact and keeper.seals.state("b") == :void
 }
 
-// With more than 32 files, a tree is synced by syncing the one disk that its top is on.
-fn stage_many(slot: Str) {
-  for i in 0..40 { io.save("boot/slots/{slot}/{i}", "x", durable: false) }
-}
-
 test "a disk that's mounted inside a slot is synced by a seal" {
   var keeper = two_sealed()
   Fs.mount("boot/slots/b/lib")
-  stage_many("b")
+
+  // With more than 32 files, a tree is synced by syncing the one disk that its top is on.
+  for i in 0..40 { io.save("boot/slots/b/{i}", "x", durable: false) }
   io.save("boot/slots/b/lib/module", "module b", durable: false)
   _ = keeper.seal("b")
   Disk.restart(0)
@@ -461,6 +458,32 @@ test "sealing a slot that has a later mount inside it sets the watch up afresh" 
   watches_before = Watch.add.calls.size
   _ = keeper.seal("b")
   expect Watch.add.calls.size > watches_before
+}
+
+test "wherever disks are mounted in a slot, it's watched, and matches its seal after a power cut" {
+  var keeper = running_a(), has_mount = false
+  folders: List<Path> = ["boot/slots/b", "boot/slots/b/lib", "boot/slots/b/lib/x", "boot/slots/b/y"]
+  for folder in folders {
+    io.make_folders(folder)
+    if each(false, true) {
+      Fs.mount(folder.display())
+      has_mount = true
+    }
+  }
+
+  for folder in folders {
+    for i in 0..40 { io.save("{folder}/{i}", "x", durable: false) }
+  }
+
+  _ = keeper.catch_up()
+  watches_before = Watch.add.calls.size
+  _ = keeper.seal("b")
+  expect (Watch.add.calls.size > watches_before) == has_mount
+
+  _ = take keeper
+  Disk.restart(0)
+  keeper = Keeper.start("boot")
+  expect not keeper.check("b").is_void
 }
 
 table SlotName | slot: Slot {
