@@ -34,8 +34,8 @@
 - Repeating a `switch` or a `booted` checks the slot and writes the same entry again.
 - If folders or thousands of files are changing in other slots, a switch waits up to 10 seconds for
   a lull just before its rename. Without one it's refused, and can be run again.
-- Starting the watcher counts as lost events, and so does sealing a slot that's a mount point. If
-  events are lost during a seal or a switch, that command is refused and can be run again.
+- Starting the watcher counts as lost events, and so does sealing a slot that is or has a mount
+  point. If events are lost during a seal or a switch, that command is refused and can be run again.
 - A sealed slot that can't be read keeps the rescan from completing, which holds up every switch.
   Moving its folder away voids its seal and ends that.
 - The log and `status` name up to 1,000 changed paths for a void seal, and only those that this run

@@ -98,6 +98,9 @@ pub fn BootFolder.sync_slot(self, slot: Slot) {
   }
 
   @slots.sync_tree(slot)
+
+  // That may have left out the disks that are mounted below it.
+  for path in slots.mount_points(@slots, slot) { @slots.sync_tree(path) }
   @top.sync("slots")
 }
 

@@ -114,7 +114,7 @@ pub fn Keeper.seal(edit self, slot: Slot) -> Size {
   claim if fails { seals.keeps_records(old @seals, @seals) }
 
   if not slots.list(@folder.slots).has(slot) { fail Refusal.no_folder(slot) }
-  @watch.follow_mount(@folder.slots, slot)
+  @watch.follow_mounts(@folder.slots, slot)
 
   // The staging's own events have to be out of the way, or they'd void the new seal.
   _ = @catch_up()

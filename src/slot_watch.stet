@@ -67,10 +67,10 @@ pub fn SlotWatch.start(path: Path, folder: io.Folder) -> SlotWatch {
   SlotWatch { path, tree: file_watch.watch_tree(path, []) }
 }
 
-// Linux doesn't report a mount, so the watch may still be on the folder that's under this slot. If
-// the slot is a mount point, this sets the watch up afresh, which is reported as lost events.
-pub fn SlotWatch.follow_mount(edit self, folder: io.Folder, slot: Slot) {
-  if folder.stat(slot)?.device != folder.stat()?.device { @tree.rescan() }
+// Linux doesn't report a mount, so the watch may still be on the folder that's under one. If the
+// slot has a mount point, this sets the watch up afresh, which is reported as lost events.
+pub fn SlotWatch.follow_mounts(edit self, folder: io.Folder, slot: Slot) {
+  if not slots.mount_points(folder, slot).is_empty() { @tree.rescan() }
 }
 
 // Returns what has been collected since the last call.

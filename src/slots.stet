@@ -24,6 +24,24 @@ pub fn list(slots: io.Folder) -> List<Slot> {
   slots.list().filter(entry => entry.stat.kind is :folder).filter_map(entry => Slot.of(entry.name))
 }
 
+// Returns each of the slot's folders, its own too, that's on another disk than the folder above.
+// The paths start with the slot's name.
+pub fn mount_points(slots: io.Folder, slot: Slot) -> List<Text> {
+  top = slots.stat(slot) else return []
+  var devices = Map<Text, Int>(), found = List<Text>()
+  devices[slot] = top.device
+  if slots.stat()?.device != top.device { found.push(slot) }
+  each_path(slots, slot, (path, _, metadata) => {
+    if metadata.kind is not :folder { return }
+    folder = "{slot}/{path}"
+    (parent, _) = folder.cut_last('/')
+    if devices.get(parent) != metadata.device { found.push(folder) }
+    devices[folder] = metadata.device
+  })
+
+  found
+}
+
 pub type Scan { pub readonly manifest: Manifest, stamps: Map<Text, Stamp> }
 
 // Enough metadata to tell that a path has changed without reading it again.
