@@ -191,6 +191,11 @@ pub fn Keeper.move_entry(edit self, move: Move) -> Entry {
       and fresh == scan.manifest
   }
 
+  // They were asked after all that was handed over had been applied.
+  claim before BootFolder.publish(_, _) {
+    after Keeper.apply_activity returned _ { Seals.objection returned none }
+  }
+
   // The fallback was scanned too, or that was tried.
   claim before BootFolder.publish(_, draft) {
     every slot: Slot {
@@ -212,6 +217,7 @@ pub fn Keeper.move_entry(edit self, move: Move) -> Entry {
       }
   }
 
+  // Nothing more was read from the watch after that.
   claim before SlotWatch.read_changes(_) { SlotWatch.catch_up_closely never returned _ }
 
   // Nothing was still being written in the slot, and the new copy of the entry was on the disk.

@@ -13,7 +13,7 @@ const marker_prefix = ".marker-"
 // A marker normally comes back at once. This only ends the wait if the watch has gone deaf.
 const marker_wait = 30s
 
-// This many changes to files take about a millisecond to read.
+// Steady writing raises far fewer changes than this during one catch-up. More are a backlog.
 const max_quick_changes = 1000
 
 // How long a switch waits for a lull in the other slots.
