@@ -4,13 +4,26 @@
 - **A slot is touched after the entry was switched to it, and before it has booted.** The spec says
   that a touch "keeps the entry where it was", so the entry stays, and still names that slot. The
   watcher logs an error, and `booted` won't release the fallback. Should it roll back by itself?
-- **The slot that a switch leaves has a void seal.** It becomes the fallback anyway, with a warning,
-  since refusing would trap the appliance on a damaged slot. So "the slot that the entry names" is
-  taken to be its `next` slot, and not its fallback.
+- **The slot that a switch leaves has a void seal.** It becomes the fallback anyway, since refusing
+  would trap the appliance on a damaged slot. So "the slot that the entry names" is taken to be its
+  `next` slot, and not its fallback. The warning is only in the log. Should `switch` print it too?
 - **A second switch comes before the first has booted.** It's refused, because the entry has room
   for one fallback and the spec would need two. `rollback` withdraws the first switch.
 - **Modes, owners and times** aren't in a seal, since the spec lists only names, sizes and contents.
   A `chmod` is a touch if the watcher sees it, but no scan finds one. Should a seal record them?
+- **Hard links from outside a slot, and folders over 4,096 bytes deep,** can be sealed, though a
+  write there raises no event. One that comes late in a switch is missed, and the entry then names
+  a changed slot. Should `seal` refuse such slots? That would rule out staging by `cp -al`.
+- **A symbolic link that leads out of a slot** is sealed as a link, so the file that it leads to can
+  change freely. Should `seal` refuse one? A root file system usually has many.
+- **A slot is changed and put back while the watcher is down,** or events are lost. Its seal stays
+  good if the rescan matches. Voiding it would mean sealing every slot again after each boot.
+- **The system can't tell whether a file is open for writing,** as when the watcher isn't root and
+  doesn't own it. The seal or switch goes ahead. Should it be refused?
+- **A sync of a slot fails.** That command fails, but the next may succeed although the disk lost
+  the bytes, which shows only after a reboot. Should the slot be refused until it's staged again?
+- **A command's `--socket` belongs to another boot folder's watcher.** That watcher carries it out
+  on its own folder, whatever `--boot` says. Should it refuse?
 
 ## Rules that must always hold
 1. Comparing a seal with a scan reports every added, removed or altered path, and nothing else.
@@ -40,6 +53,7 @@
   Moving its folder away voids its seal and ends that.
 - The log and `status` name up to 1,000 changed paths for a void seal, and only those that this run
   of the watcher has found. `.` is the slot's own folder. `check` lists every difference.
+- Control characters and bytes that aren't UTF-8 are printed as U+FFFD, so two paths can look alike.
 - If a void can't be saved, the watcher logs an error, and tries again at each event and command.
   Should it stop before that works, the seal comes back if the slot still matches it.
 - If a seal can't be saved, the slot gains no good seal by it, though a restart may show a void one.

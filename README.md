@@ -57,8 +57,10 @@ ahead, and it's only tested that a good one does.
   the slot has been synced, and the watch has caught up with no touch of it and no lost events.
 - **The entry is only replaced** if a scan made for that request equals the slot's seal, that seal
   isn't void, and no seal is waiting for a rescan. The slot and the new copy have been synced by
-  then, and a look at the slot since those syncs found nothing unsettled. What that look notices is
-  only tested. No other code in the program writes, renames or removes the entry.
+  then, and a look at the slot since those syncs found nothing unsettled. Last of all, the watch has caught
+  up with no touch of the slot and no lost events. No other code in the program writes, renames or
+  removes the entry.
+- **The fallback** isn't held to that. A switch tries to scan it, and goes ahead whatever it finds.
 - **The new copy** is a new file that holds just the wanted entry, in the form shown above. That
   text reads back as the same entry, and no other text is read as one.
 - **The rules for the entry** keep the slot before a switch as the fallback until `booted` names the
@@ -66,8 +68,8 @@ ahead, and it's only tested that a good one does.
   another slot, and a rollback with no fallback.
 - **Each change** that the watch reports in a sealed slot voids that seal before the watcher waits
   again or switches to that slot, and before it exits because the watch has ended. While the watcher
-  runs, the seal stays void until the slot is sealed again. The watcher tries to save each void, and it's only tested that it
-  tries again after a failure.
+  runs, the seal stays void until the slot is sealed again. The watcher tries to save each void, and
+  it's only tested that it tries again after a failure.
 - **After a start, or a report of lost events,** no seal is trusted until its slot has been scanned
   or sealed again.
 
@@ -77,6 +79,9 @@ ahead, and it's only tested that a good one does.
   names, names that aren't UTF-8 and a deep tree. Devices are only tried by faked metadata.
 - That the last look finds a file that's open for writing, or that was written after the scan read
   it, even with its size and modified time put back.
+- That no slow work comes between the last catch-up and the rename, whatever is staged elsewhere.
+- That disks mounted in a slot are synced and watched. Mounts are only tried on a fake disk.
+- That commands fail once the boot folder has been moved or replaced.
 - That the kernel reports each touch, and in order, which catching up relies on.
 - That seals and voids are loaded again after a restart, and that they, the entry and the slot's
   files survive a power cut.
@@ -90,10 +95,17 @@ queue and a slot of 20,000 files, and compare a seal with Python's own walk and 
 
 ## What it can't see
 
-- A write in the few system calls between a switch's last look and its rename doesn't stop the
+- A write in the few system calls between a switch's last catch-up and its rename doesn't stop the
   switch. It voids the seal just afterwards, like any later write.
 - Linux reports no write through a mapping or through a hard link outside the slot, no mount over a
   sealed slot, and nothing in a folder whose path is over 4,096 bytes. The next scan finds those
-  changes, and every switch makes one.
+  changes, and every switch makes one. But one that's made during the switch's last look at the
+  slot, which takes about a second for 80,000 files, can be missed and leaves the seal intact.
+- Linux only tells whether a file is open for writing if it's on a local disk, and the watcher is
+  root or owns it. Any other file is taken to be closed.
+- A bind mount from the same disk isn't recognized. Restart the watcher after making one in a slot.
 - A file that's changed and put back while the watcher is down, or while events are lost, leaves
   the seal intact.
+- After a sync of a slot has failed, its files may read back well and yet not be on the disk. Stage
+  them again before you seal it.
+- On a disk with no journal, such as FAT, a power cut during the rename can lose the entry.
