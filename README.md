@@ -28,7 +28,7 @@ Build it with `stet release -o out/bootslots`, and put `out` on your PATH.
 | `watch` | Watches `slots/`, and carries out the other commands, which fail without it |
 | `seal SLOT` | Syncs the slot, and records its paths, sizes and SHA-256 hashes |
 | `check SLOT` | Lists each path that was added, removed or altered since the seal |
-| `switch SLOT` | Rescans the slot and makes it the next boot. The slot before is rescanned too, and becomes the fallback |
+| `switch SLOT` | Makes the slot the next boot, and the one before it the fallback. Rescans both |
 | `booted SLOT` | Releases the fallback. Run it from the new slot, once that has come up |
 | `rollback` | Withdraws a switch that hasn't booted, and points the entry at the fallback |
 | `status` | Shows the entry, each slot's seal, and the paths that voided one |
@@ -57,9 +57,9 @@ ahead, and it's only tested that a good one does.
   the slot has been synced, and the watch has caught up with no touch of it and no lost events.
 - **The entry is only replaced** if a scan made for that request equals the slot's seal, that seal
   isn't void, and no seal is waiting for a rescan. The slot and the new copy have been synced by
-  then, and a look at the slot since those syncs found nothing unsettled. Last of all, the watch has caught
-  up with no touch of the slot and no lost events. No other code in the program writes, renames or
-  removes the entry.
+  then, and a look at the slot since those syncs found nothing unsettled. Last of all, the watch has
+  caught up with no touch of the slot and no lost events. No other code in the program writes,
+  renames or removes the entry.
 - **The fallback** isn't held to that. A switch tries to scan it, and goes ahead whatever it finds.
 - **The new copy** is a new file that holds just the wanted entry, in the form shown above. That
   text reads back as the same entry, and no other text is read as one.
