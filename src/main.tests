@@ -1,4 +1,5 @@
 // These tests run the real main on a simulated machine, as a watcher and as its clients.
+import file_details
 import io
 import net
 import sim
@@ -241,6 +242,60 @@ test "a write while the watcher is busy with another slot refuses the switch" {
 
     expect client.wait_for_exit(1m) == if had_switched { 0 } else { 1 }
     expect read_file("boot/entry") == if had_switched { trying_b } else { on_a }
+  })
+}
+
+// Starts a switch to b, and holds it in its last look before the rename, which has passed the
+// kernel. `after_scan` runs before that look begins.
+fn start_switch_held_late(after_scan: fn() fails io.Error) -> HostProcess {
+  scenarios.set_disk_fault(:slow(2s))
+  client = start_command("--boot boot switch b")
+  expect becomes_true(1m, () => read_file("boot/entry.new") == trying_b)
+  after_scan()
+  scenarios.set_disk_fault(:stalled("boot/slots/b/lib"))
+  _ = tasks.sleep(3s)
+  expect read_file("boot/entry") == on_a
+  client
+}
+
+// Lets the held command go on.
+fn finish(client: HostProcess) -> CommandResult {
+  scenarios.set_disk_fault(:ok)
+  exit_code = client.wait_for_exit(1m) else panic("the command is still running")
+  CommandResult { exit_code, stdout: client.stdout(), stderr: client.stderr() }
+}
+
+// A fake disk reports a write under the file's first name, so that's the one that is put outside.
+fn link_kernel(slot: Str) {
+  io.rename("boot/slots/{slot}/kernel", "link")
+  file_details.make_hard_link("link", "boot/slots/{slot}/kernel")
+  expect run("seal {slot}").exit_code == 0
+}
+
+// The watch doesn't report this.
+fn write_through_link(text: Str) { io.open_to_write("link", durable: false).write_at(0, text) }
+
+test "a write through a hard link after the scan refuses the switch, and voids the seal" {
+  running_a(_ => {
+    link_kernel("b")
+    client = start_switch_held_late(() => write_through_link("tampered"))
+    expect finish(client) == refusal("the seal of slot b is void", "changed kernel\n")
+    expect run("status").stdout.contains("slot b: void")
+    expect read_file("boot/entry") == on_a
+  })
+}
+
+test "a write through a hard link behind the last look fails the switch, and the entry stays" {
+  running_a(_ => {
+    link_kernel("b")
+    client = start_switch_held_late(() => {})
+    write_through_link("tampered")
+    expect finish(client)
+      == refusal("the entry was rewritten, but the seal of slot b is void", "changed kernel\n")
+    expect run("status").stdout.contains("slot b: void")
+
+    scenarios.power_loss()
+    expect read_file("boot/entry") == trying_b
   })
 }
 

@@ -156,17 +156,50 @@ def a_reader_only_sees_whole_entries():
 
 
 def a_large_slot_is_staged_sealed_and_switched_to():
-    for folder in range(200):
+    for folder in range(500):
         os.mkdir(f"boot/slots/b/{folder}")
         for name in range(100):
             Path(f"boot/slots/b/{folder}/{name}").write_text(f"{folder} {name}")
     with open("boot/slots/b/image", "wb") as image:
         image.truncate(1 << 28)
-    assert run("seal b") == "sealed b: 20,202 paths\n"
+    assert run("seal b") == "sealed b: 50,502 paths\n"
     run("switch b")
     run("rollback")
     os.rename("boot/slots/b/7/7", "boot/slots/b/7/seven")
     assert run("check b", 1) == "removed 7/7\nadded 7/seven\n"
+
+
+def start_switch_and_wait_for_draft():
+    """The last look at the slot begins once the new copy of the entry has been written."""
+    client = subprocess.Popen(COMMAND + ["switch", "b"], stdout=subprocess.PIPE, text=True)
+    while not os.path.exists("boot/entry.new") and client.poll() is None:
+        time.sleep(0.001)
+    return client
+
+
+def a_late_write_through_a_hard_link_fails_the_switch():
+    os.link("boot/slots/b/0/0", "link")
+    reseal_b()
+    run("switch b")
+    run("rollback")
+    for delay in [0, 0.05, 0.2]:
+        reseal_b()
+        client = start_switch_and_wait_for_draft()
+        time.sleep(delay)
+        watcher.send_signal(signal.SIGSTOP)
+        os.waitpid(watcher.pid, os.WUNTRACED)
+        is_in_time = entry.read_text() == ON_A
+        if is_in_time:
+            Path("link").write_text(f"written after {delay}")
+        watcher.send_signal(signal.SIGCONT)
+        output, _ = client.communicate(timeout=120)
+        assert (client.returncode, output) == (
+            (1, "changed 0/0\n") if is_in_time else (0, "next: b\nfallback: a\n")
+        ), (delay, client.returncode, output)
+        assert ("slot b: void" in run("status")) == is_in_time, delay
+        if entry.read_text() == TRYING_B:
+            run("rollback")
+    os.remove("link")
 
 
 for slot in "abc":
@@ -185,6 +218,7 @@ try:
         a_seal_has_what_python_finds,
         a_reader_only_sees_whole_entries,
         a_large_slot_is_staged_sealed_and_switched_to,
+        a_late_write_through_a_hard_link_fails_the_switch,
     ]:
         case()
         assert entry.read_text() == ON_A, case.__name__
