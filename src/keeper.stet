@@ -250,6 +250,25 @@ pub fn Keeper.move_entry(edit self, move: Move) -> Entry {
     after BootFolder.publish(_, _) returned _ { BootFolder.sync_entry returned _ }
   }
 
+  // It also means that the slot matched its seal at the rename. Nothing that's done beforehand can
+  // show that. So afterwards a new scan matched, and no path had changed since the earlier one.
+  claim if succeeds {
+    after BootFolder.publish(_, draft) returned _ {
+      last slots.scan(_, draft.entry.next) returned scan
+        and @seals.by_slot.get(draft.entry.next) == Seal { manifest: scan.manifest, state: :intact }
+        and last Scan.find_unsettled(_, _, draft.entry.next) returned none
+    }
+  }
+
+  // The watch had caught up with the rename too, with no touch of the slot and no loss.
+  claim if succeeds {
+    after BootFolder.publish(_, draft) returned _ {
+      last Keeper.catch_up returned since
+        and not since.events_lost
+        and not since.touched.has(draft.entry.next)
+    }
+  }
+
   current = @folder.read_entry()
   wanted = entry.after(current, move)
   slot = wanted.next

@@ -169,12 +169,15 @@ fn current_phase() -> Phase {
 }
 
 fn tamper_with_b(loses_events: Bool) {
-  path = "boot/slots/b/kernel"
-  if not loses_events { return write_file(path, "tampered") }
-
-  // A file that's set in this way has no event of its own.
-  scenarios.main_host().edit_disk(disk => { disk.files[path] = copy "tampered".bytes })
+  if not loses_events { return write_file("boot/slots/b/kernel", "tampered") }
+  set_kernel_unseen("b", "tampered")
   Watch.emit(-1, :events_lost, false, 0, [])
+}
+
+// A file that's set in this way has no event of its own, and keeps its times.
+fn set_kernel_unseen(slot: Str, text: Str) {
+  path = "boot/slots/{slot}/kernel"
+  scenarios.main_host().edit_disk(disk => { disk.files[path] = copy text.bytes })
 }
 
 test "a write at any point of a seal is either in the seal, or refuses or voids it" {
@@ -296,6 +299,65 @@ test "a write through a hard link behind the last look fails the switch, and the
 
     scenarios.power_loss()
     expect read_file("boot/entry") == trying_b
+  })
+}
+
+// Returns the command's result, and whether `write` ran, which it does before the nth file
+// operation unless the entry has been replaced by then.
+fn write_before_rename(
+  command: Str,
+  n: Int,
+  write: concurrent fn() fails io.Error,
+) -> (CommandResult, Bool) {
+  before = read_file("boot/entry")
+  (result, has_written) = sim.pause_at_file_operation(
+    n,
+    1s,
+    () => run(command),
+    _ => {
+      if read_file("boot/entry") != before { return false }
+      write() catch e { panic("the write failed: {e}") }
+      true
+    },
+  )
+  (result, has_written == true)
+}
+
+test "an unreported write at any point before the rename fails the command, and voids the seal" {
+  set_time_limit(120s)
+  (command, slot, before, after) = each(
+    ("switch b", "b", on_a, trying_b),
+    ("booted b", "b", trying_b, "next=b\n"),
+    ("rollback", "a", trying_b, on_a),
+  )
+
+  // A write within one tick of the disk's clock leaves the file's times as they were.
+  moves_times = each(true, false)
+  running_a(_ => {
+    if moves_times { link_kernel(slot) }
+    var n = 0
+    loop {
+      n += 1
+      write_file("boot/entry", before)
+      expect run("seal {slot}").exit_code == 0
+      text = n.zero_pad(8)  // This is as long as the kernel.
+      (result, has_written) = write_before_rename(command, n, () => {
+        if moves_times { write_through_link(text) } else { set_kernel_unseen(slot, text) }
+      })
+
+      if not has_written {
+        expect result.exit_code == 0 and read_file("boot/entry") == after
+        break
+      }
+
+      is_rewritten = read_file("boot/entry") != before
+      preface = if is_rewritten { "the entry was rewritten, but " } else { "" }
+      expect result == refusal("{preface}the seal of slot {slot} is void", "changed kernel\n")
+      expect read_file("boot/entry") == if is_rewritten { after } else { before }
+      expect run("status").stdout.contains("slot {slot}: void")
+    }
+
+    expect n > 20
   })
 }
 
