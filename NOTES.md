@@ -11,9 +11,6 @@
   for one fallback and the spec would need two. `rollback` withdraws the first switch.
 - **Modes, owners and times** aren't in a seal, since the spec lists only names, sizes and contents.
   A `chmod` is a touch if the watcher sees it, but no scan finds one. Should a seal record them?
-- **Hard links from outside a slot, and folders over 4,096 bytes deep,** can be sealed, though a
-  write there raises no event. One that comes late in a switch is missed, and the entry then names
-  a changed slot. Should `seal` refuse such slots? That would rule out staging by `cp -al`.
 - **A symbolic link that leads out of a slot** is sealed as a link, so the file that it leads to can
   change freely. Should `seal` refuse one? A root file system usually has many.
 - **A slot is changed and put back while the watcher is down,** or events are lost. Its seal stays
@@ -27,7 +24,8 @@
 
 ## Rules that must always hold
 1. Comparing a seal with a scan reports every added, removed or altered path, and nothing else.
-2. The entry is never switched to a slot that differs from its seal at that moment.
+2. If a switch, a `booted` or a rollback exits with 0, its slot matched its seal when the entry was
+   replaced. One that finds a difference before then leaves the entry alone.
 3. Touching a sealed slot voids its seal until it's sealed again, and doesn't move the entry.
 4. The entry is never seen half-written, even after a power cut.
 5. The slot that I switch away from stays my fallback until the new one has booted.
@@ -44,11 +42,15 @@
   writing, can't be sealed or switched to.
 - Sealing a slot again accepts whatever it holds, even if the entry names it.
 - `booted` and `rollback` check their slot as `switch` does, and are refused if its seal is void.
+- A slot may have hard links from outside it. A write through one is found by a scan.
+- A slot is checked again after the entry is replaced, and a change that's found then fails the
+  command, even if it came just after the rename. So do lost events, a file that's open for writing
+  and one that can't be read. The entry stays, and the message says that it was rewritten.
 - Repeating a `switch` or a `booted` checks the slot and writes the same entry again.
 - If folders or thousands of files are changing in other slots, a switch waits up to 10 seconds for
   a lull just before its rename. Without one it's refused, and can be run again.
 - Starting the watcher counts as lost events, and so does sealing a slot that is or has a mount
-  point. If events are lost during a seal or a switch, that command is refused and can be run again.
+  point. If events are lost during a seal or a switch, that command fails and can be run again.
 - A sealed slot that can't be read keeps the rescan from completing, which holds up every switch.
   Moving its folder away voids its seal and ends that.
 - The log and `status` name up to 1,000 changed paths for a void seal, and only those that this run

@@ -36,6 +36,10 @@ Build it with `stet release -o out/bootslots`, and put `out` on your PATH.
 A command exits with 0 if it's done, 1 if it was refused, failed or found a void seal, 2 for a bad
 command line or no answer from the watcher, and 3 if its output was lost.
 
+`switch`, `booted` and `rollback` read their slot before they replace the entry, and again
+afterwards. If the second reading finds a change, they name it and exit with 1, and say that the
+entry was rewritten. The new entry stays, so roll back or stage and seal the slot again.
+
 The boot loader reads `boot/entry`, whose second line is only there until the new slot has booted:
 
     next=b
@@ -60,6 +64,9 @@ ahead, and it's only tested that a good one does.
   then, and a look at the slot since those syncs found nothing unsettled. Last of all, the watch has
   caught up with no touch of the slot and no lost events. No other code in the program writes,
   renames or removes the entry.
+- **A switch, a `booted` or a rollback only succeeds** if, after the rename, a new scan matches the
+  slot's seal, that seal is intact, and another look finds nothing unsettled. The watch has caught
+  up again by then, with no touch of the slot and no lost events.
 - **The fallback** isn't held to that. A switch tries to scan it, and goes ahead whatever it finds.
 - **The new copy** is a new file that holds just the wanted entry, in the form shown above. That
   text reads back as the same entry, and no other text is read as one.
@@ -77,7 +84,7 @@ ahead, and it's only tested that a good one does.
 
 - That a scan finds every path, and records folders, links and devices. The tests have hidden
   names, names that aren't UTF-8 and a deep tree. Devices are only tried by faked metadata.
-- That the last look finds a file that's open for writing, or that was written after the scan read
+- That a look finds a file that's open for writing, or that was written after the scan read
   it, even with its size and modified time put back.
 - That no slow work comes between the last catch-up and the rename, whatever is staged elsewhere.
 - That disks mounted in a slot are synced and watched. Mounts are only tried on a fake disk.
@@ -89,18 +96,19 @@ ahead, and it's only tested that a good one does.
   and the commands' output and the log.
 
 The tests cut the power and fail the disk during a seal and a switch, and write to the slot before
-each of their file operations. They also compare generated runs of changes, lost events, power cuts
+each of their file operations, with and without an event. They also compare generated runs of changes, lost events, power cuts
 and commands with a plain model. The scripts in test/ use the real kernel, with an overflowed event
-queue and a slot of 20,000 files, and compare a seal with Python's own walk and hashes.
+queue and a slot of 50,000 files, and compare a seal with Python's own walk and hashes.
 
 ## What it can't see
 
-- A write in the few system calls between a switch's last catch-up and its rename doesn't stop the
-  switch. It voids the seal just afterwards, like any later write.
+- A write in the few system calls between a switch's last catch-up and its rename doesn't keep the
+  entry from being replaced. The command then fails, and the seal is void.
 - Linux reports no write through a mapping or through a hard link outside the slot, no mount over a
   sealed slot, and nothing in a folder whose path is over 4,096 bytes. The next scan finds those
-  changes, and every switch makes one. But one that's made during the switch's last look at the
-  slot, which takes about a second for 80,000 files, can be missed and leaves the seal intact.
+  changes, and every switch makes one on each side of its rename. So one that's made late in a
+  switch may only be found once the entry has been replaced. It's missed if it's also put back in
+  between, in a way that leaves the file's change time as it was.
 - Linux only tells whether a file is open for writing if it's on a local disk, and the watcher is
   root or owns it. Any other file is taken to be closed.
 - A bind mount from the same disk isn't recognized. Restart the watcher after making one in a slot.

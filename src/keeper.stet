@@ -1,6 +1,7 @@
 // The one owner of a boot folder. It applies what the watch reports to the seals, and carries out
 // the operator's requests, one at a time.
 import error
+import io
 import logging
 import ./boot_folder { BootFolder }
 import ./entry { Entry, Move }
@@ -45,6 +46,13 @@ Refusal is Shown {
       :events_lost => "change events were lost meanwhile, so try again"
     }
   }
+}
+
+// A move of the entry that failed after its rename. The new entry stays.
+pub data Rewritten { problem: LogLine, changed: List<Text> }
+
+Rewritten is Shown {
+  fn text(self) -> LogLine { "the entry was rewritten, but {@problem}" }
 }
 
 pub fn Keeper.start(path: Path) -> Keeper {
@@ -217,8 +225,10 @@ pub fn Keeper.move_entry(edit self, move: Move) -> Entry {
       }
   }
 
-  // Nothing more was read from the watch after that.
-  claim before SlotWatch.read_changes(_) { SlotWatch.catch_up_closely never returned _ }
+  // Nothing more was read from the watch between that and the rename.
+  claim before SlotWatch.read_changes(_) {
+    SlotWatch.catch_up_closely never returned _ or BootFolder.publish returned _
+  }
 
   // Nothing was still being written in the slot, and the new copy of the entry was on the disk.
   claim before BootFolder.publish(_, draft) {
@@ -287,6 +297,7 @@ pub fn Keeper.move_entry(edit self, move: Move) -> Entry {
 
     // Voiding another slot's seal takes a sync, so that's left for `tend`.
     if @watch.pending.concerns(slot) { _ = @apply_activity() }
+    if unsettled is not none { _ = @recheck(slot) }  // This voids the seal if the slot differs.
     if @seals.objection(slot, scan.manifest) is some(objection) { fail @refusal(slot, objection) }
     if unsettled is some(path) { fail Refusal.still_changing(slot, path) }
     @folder.publish(draft)
@@ -297,11 +308,27 @@ pub fn Keeper.move_entry(edit self, move: Move) -> Entry {
 
   // The entry has changed even if the sync fails, so the log comes first.
   @log_move(move, current, wanted)
-  @folder.sync_entry() catch e {
-    fail error.other("the entry was rewritten, but may not survive a power cut: {e}")
+  {
+    @folder.sync_entry() catch e { fail error.other("may not survive a power cut: {e}") }
+    @confirm(slot, scan) catch io.Error(e) { fail error.other("slot {slot} can't be checked: {e}") }
+  } catch e {
+    fail Rewritten { problem: "{e}", changed: @changed_paths(slot) }
   }
 
   wanted
+}
+
+// Fails unless the slot has matched its seal ever since `scan`. The change times show a write that
+// was put back, and a new scan shows one that left them as they were.
+fn Keeper.confirm(edit self, slot: Slot, scan: Scan) {
+  since = @catch_up()
+  unsettled = scan.find_unsettled(@folder.slots, slot)
+  _ = @recheck(slot)
+  if @seals.state(slot) == :void { fail @refusal(slot, :void) }
+  if unsettled is some(path) { fail Refusal.still_changing(slot, path) }
+  if since.events_lost {
+    fail error.other("change events were lost meanwhile, so check slot {slot}")
+  }
 }
 
 // Whatever this finds, the switch goes on, or the appliance would be trapped on a damaged slot.

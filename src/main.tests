@@ -145,8 +145,8 @@ test "of two switches at once, one wins and the fallback is kept" {
 }
 
 // Runs the command, and writes to slot b just before the watcher's nth file operation. Returns the
-// exit code and how far a switch had come by then, or none if there are fewer operations.
-fn interrupt(command: Str, n: Int, loses_events: Bool) -> (Int, Phase)? {
+// result and how far a switch had come by then, or none if there are fewer operations.
+fn interrupt(command: Str, n: Int, loses_events: Bool) -> (CommandResult, Phase)? {
   (result, phase) = sim.pause_at_file_operation(
     n,
     1s,
@@ -156,7 +156,7 @@ fn interrupt(command: Str, n: Int, loses_events: Bool) -> (Int, Phase)? {
       current_phase()
     },
   )
-  (result.exit_code, try phase)
+  (result, try phase)
 }
 
 type Phase = working | last_look | switched
@@ -198,7 +198,7 @@ test "a write at any point of a seal is either in the seal, or refuses or voids 
 
 // No program can stop a write that comes between its last look and its rename. So this tests that
 // every earlier one refuses the switch, that the gap has no slow work, and that a write in it still
-// voids the seal.
+// fails the command and voids the seal.
 test "a write at any point of a switch refuses it, up to the last look" {
   set_time_limit(120s)
   loses_events = each(false, true)
@@ -206,14 +206,16 @@ test "a write at any point of a switch refuses it, up to the last look" {
     var n = 0, has_looked = false, gap = 0
     loop {
       n += 1
-      (exit_code, phase) = interrupt("switch b", n, loses_events) else break
+      (result, phase) = interrupt("switch b", n, loses_events) else break
       if phase is :last_look { has_looked = true }
       if has_looked and phase is not :switched { gap += 1 }
-      if not has_looked { expect exit_code == 1 }
-      expect read_file("boot/entry") == if exit_code == 0 { trying_b } else { on_a }
+      if phase is not :switched { expect result.exit_code == 1 }
+      has_switched = result.exit_code == 0 or result.stderr.contains("the entry was rewritten")
+      if not has_looked { expect not has_switched }
+      expect read_file("boot/entry") == if has_switched { trying_b } else { on_a }
       expect run("status").stdout.contains("slot b: void")
 
-      if exit_code == 0 { expect run("rollback").exit_code == 0 }
+      if has_switched { expect run("rollback").exit_code == 0 }
       write_file("boot/slots/b/kernel", "kernel b")
       expect run("seal b").exit_code == 0
     }
@@ -241,9 +243,9 @@ test "a write while the watcher is busy with another slot refuses the switch" {
     _ = tasks.sleep(1s)
     had_switched = read_file("boot/entry") == trying_b
     write_file("boot/slots/b/kernel", "tampered")
-    scenarios.set_disk_fault(:ok)
 
-    expect client.wait_for_exit(1m) == if had_switched { 0 } else { 1 }
+    preface = if had_switched { "the entry was rewritten, but " } else { "" }
+    expect finish(client) == refusal("{preface}the seal of slot b is void", "changed kernel\n")
     expect read_file("boot/entry") == if had_switched { trying_b } else { on_a }
   })
 }
@@ -299,6 +301,47 @@ test "a write through a hard link behind the last look fails the switch, and the
 
     scenarios.power_loss()
     expect read_file("boot/entry") == trying_b
+  })
+}
+
+// Holds a switch that was held late again, while it syncs the entry that it has replaced.
+fn hold_after_rename() {
+  scenarios.set_disk_fault(:slow(2s))
+  expect becomes_true(1m, () => read_file("boot/entry") == trying_b)
+}
+
+test "a write that's put back just after the rename fails the switch, and keeps the seal" {
+  running_a(_ => {
+    link_kernel("b")
+    client = start_switch_held_late(() => {})
+    write_through_link("tampered")
+    hold_after_rename()
+    write_through_link("kernel b")
+    expect finish(client)
+      == refusal("the entry was rewritten, but slot b is still being changed, at kernel")
+    expect run("status").stdout.contains("slot b: sealed")
+    expect run("switch b").exit_code == 0
+  })
+}
+
+test "a switch fails if events are lost around its rename" {
+  running_a(_ => {
+    client = start_switch_held_late(() => {})
+    hold_after_rename()
+    Watch.emit(-1, :events_lost, false, 0, [])
+    expect finish(client)
+      == refusal("the entry was rewritten, but change events were lost meanwhile, so check slot b")
+    expect run("check b") == CommandResult { stdout: "b matches its seal\n" }
+  })
+}
+
+test "a switch fails if its slot can't be read after the rename" {
+  running_a(_ => {
+    client = start_switch_held_late(() => {})
+    hold_after_rename()
+    scenarios.main_host().edit_disk(disk => { disk.denied = ["boot/slots/b/kernel"] })
+    expect finish(client)
+      == refusal(`the entry was rewritten, but slot b can't be checked: "kernel": access is denied`)
   })
 }
 
@@ -401,7 +444,7 @@ fn stage_c(staging: Staging) {
   }
 }
 
-// Returns true if the switch went ahead, though b was written to before the rename.
+// Returns true if the entry was replaced, though b was written to before the rename.
 fn misses_write(staging: Staging, n: Int) -> Bool? {
   var missed: Bool? = none
   running_a(_ => {
@@ -420,7 +463,10 @@ fn misses_write(staging: Staging, n: Int) -> Bool? {
         current_phase()
       },
     )
-    if phase is some(:working | :last_look) { missed = exit_code == 0 }
+    if phase is some(:working | :last_look) {
+      expect exit_code == 1
+      missed = read_file("boot/entry") == trying_b
+    }
   })
 
   missed

@@ -20,7 +20,12 @@ pub fn answer(edit boot: Keeper, request: Request) -> Reply {
     :check(slot) => check(edit boot, slot)
     :move_entry(move) => Reply { output: entry_lines(boot.move_entry(move)) }
   } catch e {
-    changed: List<Text> = if e is keeper.Refusal(:void(_, paths)) { paths } else { [] }
+    changed: List<Text> = match e {
+      keeper.Refusal(:void(_, paths)) => paths
+      keeper.Rewritten(rewritten) => rewritten.changed
+      else => []
+    }
+
     Reply { output: changed.map(path => path_line("changed", path)).join(""), problem: "{e}" }
   }
 }
