@@ -93,6 +93,21 @@ test "a second watcher is refused, and leaves the first at work" {
   })
 }
 
+// Runs a command that's sent to the watcher of boot/, whatever `folder` is.
+fn run_naming(folder: Str, command: Str) -> CommandResult {
+  run_command("--boot {folder} --socket boot/control.sock {command}")
+}
+
+const other_folder = "this socket's watcher has another boot folder, so nothing was done"
+
+test "a switch that names another folder doesn't switch the watcher's" {
+  running_a(_ => {
+    write_file("other/slots/b/kernel", "another b")
+    expect run_naming("other", "switch b") == refusal(other_folder)
+    expect read_file("boot/entry") == on_a and read_file("other/entry") is none
+  })
+}
+
 test "a bad command line, or no watcher, exits with 2" {
   running_a(watcher => {
     expect run("seal ../a").exit_code == 2
