@@ -108,6 +108,34 @@ test "a switch that names another folder doesn't switch the watcher's" {
   })
 }
 
+const every_command: [Str] = ["status", "check b", "seal c", "switch b", "booted b", "rollback"]
+
+fn all_files() -> Map<Text, List<u8>> { scenarios.main_host().edit_disk(disk => copy disk.files) }
+
+test "no command does anything unless --boot is the watcher's folder" {
+  folder = each("other", "missing", "missing/boot", "boot/slots", "boot/entry", ".", "astray")
+  running_a(_ => {
+    write_file("other/slots/b/kernel", "another b")
+    file_details.make_symlink("other", "astray")
+    expect run("switch b").exit_code == 0
+    before = all_files()
+    for command in every_command { expect run_naming(folder, command) == refusal(other_folder) }
+    expect all_files() == before
+    expect run("status").exit_code == 0
+  })
+}
+
+test "every command accepts the watcher's folder by another path" {
+  folder = each("boot/", "./boot/.", "boot/slots/..", "/here/boot", "alias")
+  running_a(_ => {
+    file_details.make_symlink("boot", "alias")
+    for command in every_command {
+      write_file("boot/entry", trying_b)
+      expect run_naming(folder, command).exit_code == 0
+    }
+  })
+}
+
 test "a bad command line, or no watcher, exits with 2" {
   running_a(watcher => {
     expect run("seal ../a").exit_code == 2
