@@ -19,8 +19,6 @@
   doesn't own it. The seal or switch goes ahead. Should it be refused?
 - **A sync of a slot fails.** That command fails, but the next may succeed although the disk lost
   the bytes, which shows only after a reboot. Should the slot be refused until it's staged again?
-- **A command's `--socket` belongs to another boot folder's watcher.** That watcher carries it out
-  on its own folder, whatever `--boot` says. Should it refuse?
 
 ## Rules that must always hold
 1. Comparing a seal with a scan reports every added, removed or altered path, and nothing else.
@@ -30,6 +28,7 @@
 4. The entry is never seen half-written, even after a power cut.
 5. The slot that I switch away from stays my fallback until the new one has booted.
 6. After change events are lost, nothing is switched until every sealed slot has been scanned again.
+7. A command acts only on the boot folder that I named.
 
 ## Other rules
 - A slot is a folder in slots/ whose name is letters, digits, `.`, `_` and `-`, and starts with a
@@ -63,5 +62,7 @@
   mend it or remove it by hand.
 - Only root and the watcher's own user can send commands. They run one at a time, and one that was
   sent is carried out even if its sender is interrupted.
+- A command whose `--boot` isn't the watcher's folder, or doesn't exist, exits with 1. If no watcher
+  answers at its socket, it exits with 2 whatever `--boot` is.
 - One watcher can use a boot folder. It exits with 1 if slots/ is moved or can't be watched, and at
   the next command if the boot folder is moved or replaced.

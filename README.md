@@ -46,7 +46,8 @@ The boot loader reads `boot/entry`, whose second line is only there until the ne
     fallback=a
 
 Commands reach the watcher by `boot/control.sock`. If the disk can't hold a socket, as FAT can't,
-give every command the same `--socket PATH`.
+give every command the same `--socket PATH`. A command is refused unless its `--boot` leads to the
+watcher's folder, by any path.
 
 ## What's proved
 
@@ -73,6 +74,8 @@ ahead, and it's only tested that a good one does.
 - **The rules for the entry** keep the slot before a switch as the fallback until `booted` names the
   new one, or a rollback returns to it. They refuse only a second switch before then, a `booted` for
   another slot, and a rollback with no fallback.
+- **A command is only carried out** if the folder that it sent was found to be the watcher's. That
+  it sends the one that `--boot` leads to, and that two folders are told apart, is only tested.
 - **Each change** that the watch reports in a sealed slot voids that seal before the watcher waits
   again or switches to that slot, and before it exits because the watch has ended. While the watcher
   runs, the seal stays void until the slot is sealed again. The watcher tries to save each void, and

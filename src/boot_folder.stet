@@ -6,7 +6,7 @@
 //   voided/NAME   the same file, once the seal is void
 import error
 import io
-import json
+import json { Json }
 import logging
 import ./entry { Entry }
 import ./manifest { Manifest }
@@ -30,6 +30,21 @@ pub fn BootFolder.open(path: Path) -> BootFolder {
   for name in ["slots", "seals", "voided"] { top.make_folders(name) }
   slots_folder = top.subfolder("slots")
   BootFolder { path, top, slots: slots_folder, lock }
+}
+
+// Tells one folder from another, whichever path leads to it.
+pub data FolderId { device: Int, inode: Int }
+
+pub FolderId is Json
+
+// Returns none if nothing is there.
+pub fn id_at(path: Path) -> FolderId? {
+  found = try io.stat(path)
+  FolderId { device: found.device, inode: found.inode }
+}
+
+pub fn BootFolder.has_id(self, id: FolderId) -> Bool {
+  @top.stat() is some(own) and own.device == id.device and own.inode == id.inode
 }
 
 // A slot whose seal is damaged counts as unsealed.

@@ -1,7 +1,7 @@
 // The watcher's loop, and the Unix socket that commands reach it by. A connection carries one line
 // of JSON each way.
 import error
-import json
+import json { Json }
 import logging
 import net
 import sockets { Sockets }
@@ -9,6 +9,7 @@ import streams
 import system
 import tasks
 import unix { Process }
+import ./boot_folder { FolderId }
 import ./keeper { Keeper }
 import ./requests { Reply, Request }
 import ./slot_watch { SlotWatch }
@@ -17,6 +18,11 @@ const max_request_bytes = 1024
 
 // How long a client that stalls may hold up the watcher, in each direction.
 const client_wait = 5s
+
+// `folder` is what the command's --boot leads to, or none if that doesn't exist.
+data Message { folder: FolderId?, request: Request }
+
+Message is Json
 
 // Runs until the watch fails. Every change on disk is safe to cut short, so a signal may simply end
 // the process.
@@ -57,9 +63,22 @@ fn wait_for_change(edit boot: Keeper) -> error.Error? {
 fn serve_client(edit boot: Keeper, client: net.Conn) {
   claim before requests.answer(_, _) { last is_operator(client) returned true }
 
+  // A request is only carried out in the folder that came with it.
+  claim before requests.answer(_, request) {
+    last receive<Message> returned message
+      and message.request == request
+      and Keeper.require_folder(_, message.folder) returned _
+  }
+
   if not is_operator(client) { fail error.other("it's neither root nor the watcher's user") }
-  request = tasks.limit_waits(client_wait, () => receive<Request>(client, max_request_bytes))
-  reply = requests.answer(edit boot, request)
+  message = tasks.limit_waits(client_wait, () => receive<Message>(client, max_request_bytes))
+  reply = {
+    boot.require_folder(message.folder)
+    requests.answer(edit boot, message.request)
+  } catch e {
+    Reply { problem: "{e}" }
+  }
+
   tasks.limit_waits(client_wait, () => send(client, reply))
 }
 
@@ -69,10 +88,14 @@ fn is_operator(client: net.Conn) -> Bool {
 }
 
 // Waits as long as it takes, since the watcher may have a large slot to read.
-pub fn ask(socket: Path, request: Request) -> Reply {
+pub fn ask(folder: Path, socket: Path, request: Request) -> Reply {
   watcher = net.connect_at(socket) catch e { fail error.other("can't reach the watcher: {e}") }
+  named = boot_folder.id_at(folder) catch e {
+    return Reply { problem: "the boot folder can't be reached, so nothing was done: {e}" }
+  }
+
   {
-    send(watcher, request)
+    send(watcher, Message { folder: named, request })
     receive<Reply>(watcher, system.no_limit)
   } catch e {
     fail error.other("the watcher didn't answer, so look at the status: {e}")

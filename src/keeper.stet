@@ -3,7 +3,7 @@
 import error
 import io
 import logging
-import ./boot_folder { BootFolder }
+import ./boot_folder { BootFolder, FolderId }
 import ./entry { Entry, Move }
 import ./manifest { Difference }
 import ./seals { Objection, Seal, Seals, State }
@@ -34,6 +34,7 @@ pub type Refusal =
   | void(slot: Slot, changed: List<Text>)
   | still_changing(slot: Slot, path: Text)
   | events_lost
+  | other_folder
 
 Refusal is Shown {
   fn text(self) -> LogLine {
@@ -44,6 +45,7 @@ Refusal is Shown {
       :void(slot, _) => "the seal of slot {slot} is void"
       :still_changing(slot, path) => "slot {slot} is still being changed, at {path}"
       :events_lost => "change events were lost meanwhile, so try again"
+      :other_folder => "this socket's watcher has another boot folder, so nothing was done"
     }
   }
 }
@@ -80,6 +82,17 @@ pub fn Keeper.tend(edit self) {
       logging.error("the rescan is incomplete", [("reason", "{e}")])
     }
   }
+}
+
+// Fails unless a command has named this keeper's folder. Call `tend` next.
+pub fn Keeper.require_folder(edit self, named: FolderId?) {
+  claim if succeeds { named is some(id) and BootFolder.has_id(_, id) returned true }
+
+  if named is some(id) and @folder.has_id(id) { return }
+
+  // The command may be right, and this folder moved or replaced. Catching up then ends the watch.
+  if not @watch.is_in_place(@folder.slots) { _ = @catch_up() }
+  fail Refusal.other_folder
 }
 
 // Records what the slot holds now, in place of any earlier seal. Returns the number of paths.

@@ -67,6 +67,13 @@ claim never uses Seals.seal except [Keeper.seal]
 claim never uses Seals.restored except [Keeper.start]
 claim never uses Seals.recheck except [Keeper.recheck]
 
+// The claims on `serve_client` cover every way that a command is carried out.
+claim never uses Keeper.seal except [requests.answer]
+claim never uses Keeper.check except [requests.answer]
+claim never uses Keeper.status except [requests.answer]
+claim never uses Keeper.move_entry except [requests.answer]
+claim never uses requests.answer except [control.serve_client]
+
 // Seals the slots of a boot folder, and switches its boot entry between them.
 data Options {
   boot: cli.File,     // the folder that has slots/ and the entry
@@ -105,7 +112,7 @@ fn main() -> u8 {
     :status => :status
   }
 
-  ask(socket, request)
+  ask(folder, socket, request)
 }
 
 fn watch(folder: Path, socket: Path) -> u8 {
@@ -113,8 +120,11 @@ fn watch(folder: Path, socket: Path) -> u8 {
   0
 }
 
-fn ask(socket: Path, request: Request) -> u8 {
-  reply = control.ask(socket, request) catch e { return io.report(no_answer, "bootslots: {e}") }
+fn ask(folder: Path, socket: Path, request: Request) -> u8 {
+  reply = control.ask(folder, socket, request) catch e {
+    return io.report(no_answer, "bootslots: {e}")
+  }
+
   io.write_stdout(reply.output) catch e {
     return io.report(output_lost, "bootslots: output was lost: {e}")
   }

@@ -463,6 +463,15 @@ test "a switch doesn't succeed in a boot folder that was replaced during its sca
   })
 }
 
+test "the next command ends a watcher whose boot folder was replaced, though it names the new one" {
+  running_a(watcher => {
+    replace_boot_folder()
+    expect run_command("--boot boot --socket old/control.sock switch b").exit_code == 1
+    expect watcher.wait_for_exit(1m) == 1
+    expect read_file("old/entry") == on_a and read_file("boot/entry") == on_a
+  })
+}
+
 test "a switch that finds no lull in the other slots is refused, and can be run again" {
   running_a(_ => {
     client = start_held_switch()
@@ -531,7 +540,8 @@ test "whatever is staged in another slot, the gap before the rename is as short"
 test "a client that stalls or talks nonsense doesn't stop the watcher" {
   running_a(watcher => {
     client = net.connect_at("boot/control.sock")
-    client.add(each("", "nonsense\n", "\{\"seal\":\"../a\"}\n", "x".repeat(2000)))
+    bad_slot = `{"folder":null,"request":{"seal":"../a"}}` + "\n"
+    client.add(each("", "nonsense\n", bad_slot, "x".repeat(2000)))
     expect run("switch b").exit_code == 0
     expect watcher.stderr().contains("warn: dropped a client")
   })

@@ -84,6 +84,11 @@ pub fn SlotWatch.take_activity(edit self) -> Activity {
 // Collects the next changes, unless the task is canceled first.
 pub fn SlotWatch.wait(edit self) { _ = @read_changes() }
 
+// Linux doesn't report that a folder above this one was moved, or a link on the way repointed.
+pub fn SlotWatch.is_in_place(self, folder: io.Folder) -> Bool {
+  io.stat(@path) is some(named) and folder.stat()?.is_same_file(named) == true
+}
+
 // Whether there was much to do between creating a marker and reading of it.
 pub type Pace = quick | slow
 
@@ -98,8 +103,7 @@ pub fn SlotWatch.catch_up(edit self, folder: io.Folder) -> Pace {
       and latest == result
   }
 
-  // Linux doesn't report that a folder above this one was moved, or a link on the way repointed.
-  is_in_place = io.stat(@path) is some(named) and folder.stat()?.is_same_file(named) == true
+  is_in_place = @is_in_place(folder)
   pace = tasks.limit_waits(marker_wait, () => {
     loop {
       if @read_to_marker(@leave_marker(folder)) is some(found) { return found }

@@ -109,6 +109,27 @@ def a_change_while_the_watcher_is_down_is_found():
     hidden.unlink()
 
 
+def only_the_named_folder_is_switched():
+    def switch(folder, cwd="."):
+        command = [COMMAND[0], "--boot", folder, "--socket", os.path.relpath("socket", cwd)]
+        return subprocess.run(command + ["switch", "b"], cwd=cwd, capture_output=True, timeout=120)
+
+    reseal_b()
+    shutil.copytree("boot", "other")
+    os.symlink("loop", "loop")
+    for folder in ["other", "missing", "loop"]:
+        done = switch(folder)
+        assert (done.returncode, done.stdout) == (1, b""), done
+        assert b"nothing was done" in done.stderr, done
+        assert entry.read_text() == Path("other/entry").read_text() == ON_A
+
+    os.symlink("boot", "alias")
+    for folder, cwd in [("alias", "."), (".", "boot"), (os.path.abspath("boot"), "other")]:
+        assert switch(folder, cwd).returncode == 0, folder
+        assert entry.read_text() == TRYING_B
+        run("rollback")
+
+
 def item_at(path):
     if path.is_symlink():
         return {"link": os.readlink(path)}
@@ -215,6 +236,7 @@ try:
         a_write_through_a_mapping_is_found,
         a_write_in_an_overflowed_queue_is_found,
         a_change_while_the_watcher_is_down_is_found,
+        only_the_named_folder_is_switched,
         a_seal_has_what_python_finds,
         a_reader_only_sees_whole_entries,
         a_large_slot_is_staged_sealed_and_switched_to,
