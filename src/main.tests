@@ -4,6 +4,7 @@ import io
 import net
 import sim
 import sockets { Credentials, Sockets }
+import system
 import tasks
 import unix { Process }
 import server/scenarios {
@@ -83,6 +84,52 @@ test "a touch just before the watch ends still voids the seal" {
     io.rename("boot/elsewhere", "boot/slots")
     _ = start_watcher()
     expect run("switch b") == refusal("the seal of slot b is void")
+  })
+}
+
+// Stops the watcher for as long as `work` takes, and returns the next one.
+fn while_stopped(watcher: HostProcess, work: fn() fails io.Error) -> HostProcess {
+  watcher.signal(:term)
+  expect watcher.wait_for_exit(1m) == 143
+  work()
+  start_watcher()
+}
+
+fn add_shell_and_link_to_b() {
+  write_file("boot/slots/b/bin/sh", "shell")
+  file_details.make_symlink("kernel", "boot/slots/b/l")
+  expect run("seal b").exit_code == 0
+}
+
+test "a mode, an owner or a group that changed while the watcher was down is an alteration" {
+  running_a(watcher => {
+    add_shell_and_link_to_b()
+    _ = while_stopped(watcher, () => {
+      file_details.chmod("boot/slots/b/kernel", 0o4777)
+      file_details.chmod("boot/slots/b/bin", 0o700)
+      file_details.chown("boot/slots/b/bin/sh", 1234, none)
+      file_details.chown("boot/slots/b/l", none, 1234)
+    })
+
+    altered = "altered bin\naltered bin/sh\naltered kernel\naltered l\n"
+    expect run("check b") == refusal("the seal of slot b is void", altered)
+    expect run("switch b")
+      == refusal("the seal of slot b is void", altered.replace("altered", "changed"))
+    expect read_file("boot/entry") == on_a
+  })
+}
+
+test "a time that changed while the watcher was down isn't an alteration" {
+  running_a(watcher => {
+    add_shell_and_link_to_b()
+    long_ago = system.FileTime.from_seconds(1, 0)
+    _ = while_stopped(watcher, () => {
+      for path in ["kernel", "bin"] {
+        file_details.set_times("boot/slots/b/{path}", long_ago, long_ago)
+      }
+    })
+
+    expect run("check b") == CommandResult { stdout: "b matches its seal\n" }
   })
 }
 
