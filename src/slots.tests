@@ -49,6 +49,26 @@ test "a scan records each path's kind, size and contents, and follows no link" {
   ])
 }
 
+test "each bit of a mode, the owner and the group alter that path alone, whatever its kind" {
+  Fs.ignores_modes = true
+  slots = staged()
+  file_details.make_symlink("kernel", "slots/a/link")
+  file_details.make_pipe("slots/a/pipe", 0o600)
+  sealed = scan(slots, "a").manifest
+
+  path: Text = each("kernel", "lib", "link", "pipe")
+  mode = file_details.metadata_in(slots, "a/{path}")?.mode else panic("it was staged")
+  first = if path == "link" { 12 } else { 0 }  // A link's mode can't be changed.
+  match each(first..14) {
+    12 => file_details.chown("slots/a/{path}", 1234, none)
+    13 => file_details.chown("slots/a/{path}", none, 1234)
+    bit => file_details.chmod("slots/a/{path}", mode ^ (1 << bit))
+  }
+
+  expect manifest.compare(sealed, scan(slots, "a").manifest)
+    == Map.of_pairs([(path, manifest.Difference.altered)])
+}
+
 test "a scan records the whole of a file that takes many reads" {
   slots = staged()
   var image = List.filled(5_000_000, u8(0))
