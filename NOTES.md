@@ -9,8 +9,6 @@
   `next` slot, and not its fallback. The warning is only in the log. Should `switch` print it too?
 - **A second switch comes before the first has booted.** It's refused, because the entry has room
   for one fallback and the spec would need two. `rollback` withdraws the first switch.
-- **Modes, owners and times** aren't in a seal, since the spec lists only names, sizes and contents.
-  A `chmod` is a touch if the watcher sees it, but no scan finds one. Should a seal record them?
 - **A symbolic link that leads out of a slot** is sealed as a link, so the file that it leads to can
   change freely. Should `seal` refuse one? A root file system usually has many.
 - **A slot is changed and put back while the watcher is down,** or events are lost. Its seal stays
@@ -21,7 +19,8 @@
   the bytes, which shows only after a reboot. Should the slot be refused until it's staged again?
 
 ## Rules that must always hold
-1. Comparing a seal with a scan reports every added, removed or altered path, and nothing else.
+1. Comparing a seal with a scan reports every path that differs in anything that the seal recorded,
+   and no other.
 2. If a switch, a `booted` or a rollback exits with 0, its slot matched its seal when the entry was
    replaced. One that finds a difference before then leaves the entry alone.
 3. Touching a sealed slot voids its seal until it's sealed again, and doesn't move the entry.
@@ -37,6 +36,9 @@
 - Any change that's reported is a touch, even one that leaves the same bytes or only sets a time.
   `check` then lists nothing, and still exits with 1.
 - A seal also records folders, links' targets and devices' numbers. Links aren't followed.
+- A seal has no times or extended attributes, and no mode, owner or group for the slot's own folder.
+- A seal that was saved without modes, owners and groups is compared without them, until its slot is
+  sealed again.
 - An empty slot can't be sealed. A slot that changes during the scan, or has a file open for
   writing, can't be sealed or switched to.
 - Sealing a slot again accepts whatever it holds, even if the entry names it.

@@ -26,7 +26,7 @@ Build it with `stet release -o out/bootslots`, and put `out` on your PATH.
 | Command | What it does |
 |-|-|
 | `watch` | Watches `slots/`, and carries out the other commands, which fail without it |
-| `seal SLOT` | Syncs the slot, and records its paths, sizes and SHA-256 hashes |
+| `seal SLOT` | Syncs the slot, and records its paths, sizes, SHA-256 hashes, modes, owners and groups |
 | `check SLOT` | Lists each path that was added, removed or altered since the seal |
 | `switch SLOT` | Makes the slot the next boot, and the one before it the fallback. Rescans both |
 | `booted SLOT` | Releases the fallback. Run it from the new slot, once that has come up |
@@ -55,12 +55,13 @@ The proofs start at what the file watch and the folder walk report, and end at t
 sync and rename a file. They trust those to do their jobs. They say when a seal or a switch may go
 ahead, and it's only tested that a good one does.
 
-- **Comparing** two manifests reports every added, removed or altered path as what it is, and no
-  other. A file's size and hash cover all of its bytes, if it doesn't change while it's read.
-  Finding the files is only tested.
+- **Comparing** a seal with a scan reports every path that differs in anything that the seal
+  recorded, as added, removed or altered, and no other. A file's size and hash cover all of its
+  bytes, if it doesn't change while it's read. Finding the files, and recording their modes, owners
+  and groups, is only tested.
 - **Sealing** saves the manifest that it has just scanned, and then records the same one. By then
   the slot has been synced, and the watch has caught up with no touch of it and no lost events.
-- **The entry is only replaced** if a scan made for that request equals the slot's seal, that seal
+- **The entry is only replaced** if a scan made for that request matches the slot's seal, that seal
   isn't void, and no seal is waiting for a rescan. The slot and the new copy have been synced by
   then, and a look at the slot since those syncs found nothing unsettled. Last of all, the watch has
   caught up with no touch of the slot and no lost events. No other code in the program writes,
@@ -93,6 +94,7 @@ ahead, and it's only tested that a good one does.
 - That disks mounted in a slot are synced and watched. Mounts are only tried on a fake disk.
 - That commands fail once the boot folder has been moved or replaced.
 - That the kernel reports each touch, and in order, which catching up relies on.
+- That a seal from before modes and owners were recorded still loads.
 - That seals and voids are loaded again after a restart, and that they, the entry and the slot's
   files survive a power cut.
 - Which names are slots, which users may send commands, the paths that are reported for a void seal,
@@ -112,6 +114,8 @@ queue and a slot of 50,000 files, and compare a seal with Python's own walk and 
   changes, and every switch makes one on each side of its rename. So one that's made late in a
   switch may only be found once the entry has been replaced. It's missed if it's also put back in
   between, in a way that leaves the file's change time as it was.
+- No scan finds a change of times or extended attributes, or of the mode or owner of the slot's own
+  folder. An older seal has no modes or owners at all, until its slot is sealed again.
 - Linux only tells whether a file is open for writing if it's on a local disk, and the watcher is
   root or owns it. Any other file is taken to be closed.
 - A bind mount from the same disk isn't recognized. Restart the watcher after making one in a slot.

@@ -92,9 +92,9 @@ test "a seal reads back as it was saved" (saved: Manifest, raw_name: List<u8>) {
   items[system.decode_file_name(raw_name)] = :link(system.decode_file_name(raw_name))
   slot = Slot.of(each("a", "entry", "x".repeat(255))) else panic("it's a slot's name")
   folder = new_folder()
-  folder.save_seal(slot, Manifest { items })
-  expect folder.load_seals()
-    == Map.of_pairs([("{slot}", Seal { manifest: Manifest { items }, state: :unchecked })])
+  manifest = Manifest { ..saved, items }
+  folder.save_seal(slot, manifest)
+  expect folder.load_seals() == Map.of_pairs([("{slot}", Seal { manifest, state: :unchecked })])
 }
 
 test "a seal and its void each survive a power cut" {

@@ -278,7 +278,7 @@ pub fn Keeper.move_entry(edit self, move: Move) -> Entry {
   claim if succeeds {
     after BootFolder.publish(_, draft) returned _ {
       last slots.scan(_, draft.entry.next) returned scan
-        and @seals.by_slot.get(draft.entry.next) == Seal { manifest: scan.manifest, state: :intact }
+        and @seals.vouches_for(draft.entry.next, scan.manifest)
         and last Scan.find_unsettled(_, _, draft.entry.next) returned none
     }
   }

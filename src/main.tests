@@ -133,6 +133,39 @@ test "a time that changed while the watcher was down isn't an alteration" {
   })
 }
 
+// The program saved this of b before seals had modes and owners.
+const older_seal = `{"items":{"kernel":{"file":{"size":8,"sha256":`
+  + `"a2afa7113d7674bf812fc1f8296ab3d18ce624c784bfb5b80574372dcad97bc3"}},"lib":"folder",`
+  + `"lib/module":{"file":{"size":8,"sha256":`
+  + `"44d9032ff40ad789b264a6ee0de404f5cd3fd627231d7324ac14c48e5957a0e4"}}}}`
+
+test "an older seal is compared as before, until its slot is sealed again" {
+  running_a(first => {
+    second = while_stopped(first, () => {
+      write_file("boot/seals/b", older_seal)
+      file_details.chmod("boot/slots/b/kernel", 0o4777)
+    })
+
+    expect run("check b") == CommandResult { stdout: "b matches its seal\n" }
+    for command in ["switch b", "booted b", "seal b"] { expect run(command).exit_code == 0 }
+    expect second.stderr().lines().all(line => line.starts_with("info: "))
+
+    _ = while_stopped(second, () => file_details.chmod("boot/slots/b/kernel", 0o600))
+    expect run("check b") == refusal("the seal of slot b is void", "altered kernel\n")
+  })
+}
+
+test "an older seal still finds other contents" {
+  running_a(watcher => {
+    _ = while_stopped(watcher, () => {
+      write_file("boot/seals/b", older_seal)
+      write_file("boot/slots/b/kernel", "tampered")
+    })
+
+    expect run("check b") == refusal("the seal of slot b is void", "altered kernel\n")
+  })
+}
+
 test "a second watcher is refused, and leaves the first at work" {
   running_a(_ => {
     expect run("watch") == refusal("another watcher is using boot")

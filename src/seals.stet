@@ -1,5 +1,5 @@
 // Which slots are sealed, how far each seal can be trusted, and whether a switch may go ahead.
-import ./manifest { Difference, Manifest }
+import ./manifest { Difference, Manifest, differs_at, matches }
 
 pub type State =
   | intact     // The slot matched, and has been watched ever since.
@@ -75,10 +75,13 @@ pub fn Seals.recheck(edit self, slot: Str, fresh: Manifest) -> Map<Text, Differe
   require @by_slot.has(slot)
   spec before = old @by_slot[slot]
   claim @state(slot)
-    == if before.state != :void and before.manifest == fresh { State.intact } else { State.void }
-  claim every path: Text {
-    result.has(path) == (before.manifest.items.get(path) != fresh.items.get(path))
-  }
+    == if before.state != :void and matches(before.manifest, fresh) {
+      State.intact
+    } else {
+      State.void
+    }
+
+  claim every path: Text { result.has(path) == differs_at(before.manifest, fresh, path) }
 
   claim others_are_alone(old self, self, slot)
 
@@ -94,17 +97,20 @@ spec fn others_are_alone(was: Seals, now: Seals, slot: Str) -> Bool {
   }
 }
 
+pub spec fn Seals.vouches_for(self, slot: Str, fresh: Manifest) -> Bool {
+  @by_slot.get(slot) is some(seal) and seal.state == :intact and matches(seal.manifest, fresh)
+}
+
 pub type Objection = not_sealed | void | differs | rescan_due
 
 // Returns why the entry can't be pointed at this slot, given a fresh scan of it.
 pub fn Seals.objection(self, slot: Str, fresh: Manifest) -> Objection? {
   claim (result is none)
-    == (@by_slot.get(slot) == Seal { manifest: fresh, state: :intact }
-      and every _, seal in @by_slot { seal.state != :unchecked })
+    == (@vouches_for(slot, fresh) and every _, seal in @by_slot { seal.state != :unchecked })
 
   target = @by_slot.get(slot) else return :not_sealed
   if target.state is :void { return :void }
-  if target.manifest != fresh { return :differs }
+  if not manifest.compare(target.manifest, fresh).is_empty() { return :differs }
   if @by_slot.any((_, seal) => seal.state is :unchecked) { return :rescan_due }
   none
 }

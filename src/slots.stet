@@ -5,7 +5,7 @@ import io
 import sha256
 import system
 import unix
-import ./manifest { Contents, Item, Manifest }
+import ./manifest { Access, Contents, Item, Manifest }
 
 // A slot's name goes into the boot entry unquoted, so it can't hold a space or a line break.
 pub type Slot = Text
@@ -56,6 +56,12 @@ pub fn scan(slots: io.Folder, slot: Slot) -> Scan {
   var manifest = Manifest.empty(), stamps = Map<Text, Stamp>()
   each_path(slots, slot, (path, entry, metadata) => {
     manifest.items[path] = read_item(entry, metadata)
+    manifest.access[path] = Access {
+      mode: metadata.mode,
+      user: metadata.user,
+      group: metadata.group,
+    }
+
     stamps[path] = Stamp.of(metadata)
   })
 

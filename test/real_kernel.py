@@ -103,8 +103,10 @@ def a_change_while_the_watcher_is_down_is_found():
     stop_watcher()
     image.write_bytes(bytes(4_999_999) + b"x")
     hidden.touch()
+    kernel.chmod(0o4777)
     start_watcher()
-    assert run("switch b", 1) == "changed .hidden\nchanged image\n"
+    assert run("switch b", 1) == "changed .hidden\nchanged image\nchanged kernel\n"
+    kernel.chmod(0o644)
     image.unlink()
     hidden.unlink()
 
@@ -141,6 +143,11 @@ def item_at(path):
     return {"file": {"size": len(contents), "sha256": hashlib.sha256(contents).hexdigest()}}
 
 
+def access_at(path):
+    found = path.lstat()
+    return {"mode": found.st_mode & 0o7777, "user": found.st_uid, "group": found.st_gid}
+
+
 def a_seal_has_what_python_finds():
     top = Path("boot/slots/d")
     (top / ".config/empty").mkdir(parents=True)
@@ -149,10 +156,15 @@ def a_seal_has_what_python_finds():
     (top / ' -\n"é').symlink_to("../a")
     (top / "dangling").symlink_to("nowhere")
     os.mkfifo(top / "pipe")
+    os.chmod(top / ".config/.0", 0o4750)
+    os.chmod(top / ".config/empty", 0o3775)
+    if os.geteuid() == 0:
+        os.lchown(top / "dangling", 1234, 4_000_000_000)
     run("seal d")
     found = [Path(at, name) for at, folders, files in os.walk(top) for name in folders + files]
-    expected = {str(path.relative_to(top)): item_at(path) for path in found}
-    assert json.loads(Path("boot/seals/d").read_bytes()) == {"items": expected}
+    items = {str(path.relative_to(top)): item_at(path) for path in found}
+    access = {str(path.relative_to(top)): access_at(path) for path in found}
+    assert json.loads(Path("boot/seals/d").read_bytes()) == {"items": items, "access": access}
     shutil.rmtree(top)
 
 
