@@ -73,6 +73,20 @@ test "a touch is reported without being asked for, and the entry stays" {
   })
 }
 
+const switched_to_b = CommandResult { stdout: "next: b\nfallback: a\n" }
+const warning_of_a = "bootslots: warning: fallback a can't be trusted\n"
+
+test "a switch warns that its fallback is gone, and still goes ahead" {
+  running_a(_ => {
+    io.remove_tree("boot/slots/a")
+    for _ in 0..2 {
+      expect run("switch b") == CommandResult { ..switched_to_b, stderr: warning_of_a }
+    }
+
+    expect run("booted b") == CommandResult { stdout: "next: b\nfallback: (none)\n" }
+  })
+}
+
 test "a touch just before the watch ends still voids the seal" {
   running_a(watcher => {
     watcher.signal(:stop)
