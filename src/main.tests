@@ -541,6 +541,55 @@ test "an unreported write at any point before the rename fails the command, and 
   })
 }
 
+type Damage = nothing | touched | changed_unseen | removed | unreadable | never_sealed
+
+test "a switch warns of its fallback exactly when a rollback would be refused" {
+  (damage, is_repeat) = (each(Damage.all), each(false, true))
+  running_a(_ => {
+    // The name is printed as it is, whichever characters it has.
+    slot = "2027.01_rc-1"
+    write_file("boot/slots/{slot}/kernel", "kernel x")
+    if damage is not :never_sealed { expect run("seal {slot}").exit_code == 0 }
+    write_file("boot/entry", if is_repeat { "next=b\nfallback={slot}\n" } else { "next={slot}\n" })
+    match damage {
+      :nothing | :never_sealed => {}
+      :touched => write_file("boot/slots/{slot}/kernel", "kernel x")
+      :changed_unseen => set_kernel_unseen(slot, "tampered")
+      :removed => io.remove_tree("boot/slots/{slot}")
+      :unreadable =>
+        scenarios.main_host().edit_disk(disk => { disk.denied = ["boot/slots/{slot}/kernel"] })
+    }
+
+    warning = "bootslots: warning: fallback {slot} can't be trusted\n"
+    expect run("switch b") == CommandResult {
+      stdout: "next: b\nfallback: {slot}\n",
+      stderr: if damage is :nothing { "" } else { warning },
+    }
+
+    expect run("rollback").exit_code == if damage is :nothing { 0 } else { 1 }
+  })
+}
+
+test "a switch warns of a fallback that's touched after it was scanned" {
+  running_a(_ => {
+    client = start_switch_held_late(() => {})
+    io.open_to_write("boot/slots/a/kernel", durable: false).write_at(0, "tampered")
+    expect finish(client) == CommandResult { ..switched_to_b, stderr: warning_of_a }
+  })
+}
+
+test "a switch that fails warns of its fallback only if it has rewritten the entry" {
+  running_a(_ => {
+    io.remove_tree("boot/slots/a")
+    expect run("switch c") == refusal("slot c isn't sealed")
+
+    client = start_switch_held_late(() => {})
+    set_kernel_unseen("b", "tampered")
+    failed = refusal("the entry was rewritten, but the seal of slot b is void", "changed kernel\n")
+    expect finish(client) == CommandResult { ..failed, stderr: warning_of_a + failed.stderr }
+  })
+}
+
 fn replace_boot_folder() {
   io.rename("boot", "old")
   write_file("boot/slots/b/kernel", "another b")
