@@ -4,9 +4,6 @@
 - **A slot is touched after the entry was switched to it, and before it has booted.** The spec says
   that a touch "keeps the entry where it was", so the entry stays, and still names that slot. The
   watcher logs an error, and `booted` won't release the fallback. Should it roll back by itself?
-- **The slot that a switch leaves has a void seal.** It becomes the fallback anyway, since refusing
-  would trap the appliance on a damaged slot. So "the slot that the entry names" is taken to be its
-  `next` slot, and not its fallback. The warning is only in the log. Should `switch` print it too?
 - **A second switch comes before the first has booted.** It's refused, because the entry has room
   for one fallback and the spec would need two. `rollback` withdraws the first switch.
 - **A symbolic link that leads out of a slot** is sealed as a link, so the file that it leads to can
@@ -47,6 +44,8 @@
 - A slot is checked again after the entry is replaced, and a change that's found then fails the
   command, even if it came just after the rename. So do lost events, a file that's open for writing
   and one that can't be read. The entry stays, and the message says that it was rewritten.
+- The slot that a switch leaves becomes the fallback whatever its seal. A switch that has rewritten
+  the entry warns of a bad fallback even if it then fails, and one that's refused doesn't.
 - Repeating a `switch` or a `booted` checks the slot and writes the same entry again.
 - If folders or thousands of files are changing in other slots, a switch waits up to 10 seconds for
   a lull just before its rename. Without one it's refused, and can be run again.

@@ -40,6 +40,11 @@ command line or no answer from the watcher, and 3 if its output was lost.
 afterwards. If the second reading finds a change, they name it and exit with 1, and say that the
 entry was rewritten. The new entry stays, so roll back or stage and seal the slot again.
 
+If a switch leaves a fallback that's void, isn't sealed or can't be read, it still goes ahead, and
+prints this on standard error:
+
+    bootslots: warning: fallback a can't be trusted
+
 The boot loader reads `boot/entry`, whose second line is only there until the new slot has booted:
 
     next=b
@@ -70,6 +75,7 @@ ahead, and it's only tested that a good one does.
   slot's seal, that seal is intact, and another look finds nothing unsettled. The watch has caught
   up again by then, with no touch of the slot and no lost events.
 - **The fallback** isn't held to that. A switch tries to scan it, and goes ahead whatever it finds.
+  The warning is only tested.
 - **The new copy** is a new file that holds just the wanted entry, in the form shown above. That
   text reads back as the same entry, and no other text is read as one.
 - **The rules for the entry** keep the slot before a switch as the fallback until `booted` names the

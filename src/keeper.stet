@@ -50,13 +50,6 @@ Refusal is Shown {
   }
 }
 
-// A move of the entry that failed after its rename. The new entry stays.
-pub data Rewritten { problem: LogLine, changed: List<Text> }
-
-Rewritten is Shown {
-  fn text(self) -> LogLine { "the entry was rewritten, but {@problem}" }
-}
-
 pub fn Keeper.start(path: Path) -> Keeper {
   claim if succeeds {
     every _, seal in result.seals.by_slot { seal.state != :intact }
@@ -195,9 +188,18 @@ pub fn Keeper.status(self) -> Status {
   }
 }
 
-// Every change to the entry goes through here, a rollback too. Returns the new entry. Call `tend`
-// next.
-pub fn Keeper.move_entry(edit self, move: Move) -> Entry {
+// `untrusted_fallback` is the new entry's fallback, if it's void, isn't sealed or can't be read.
+pub data Moved { entry: Entry, untrusted_fallback: Slot? }
+
+// A move of the entry that failed after its rename. The new entry stays.
+pub data Rewritten { problem: LogLine, changed: List<Text>, untrusted_fallback: Slot? }
+
+Rewritten is Shown {
+  fn text(self) -> LogLine { "the entry was rewritten, but {@problem}" }
+}
+
+// Every change to the entry goes through here, a rollback too. Call `tend` next.
+pub fn Keeper.move_entry(edit self, move: Move) -> Moved {
   // The entry only changes as its rules say, from what the file held.
   claim before BootFolder.publish(_, draft) {
     any BootFolder.read_entry(_) returned current {
@@ -297,7 +299,7 @@ pub fn Keeper.move_entry(edit self, move: Move) -> Entry {
   slot = wanted.next
   _ = @catch_up()
   @rescan()
-  if wanted.fallback is some(fallback) { @recheck_fallback(fallback) }
+  is_fallback_read = wanted.fallback is some(fallback) and @recheck_fallback(fallback)
   (scan, _) = @recheck(slot)
   if @seals.state(slot) == :void { fail @refusal(slot, :void) }
 
@@ -325,15 +327,20 @@ pub fn Keeper.move_entry(edit self, move: Move) -> Entry {
     @folder.sync_entry() catch e { fail error.other("may not survive a power cut: {e}") }
     @confirm(slot, scan) catch io.Error(e) { fail error.other("slot {slot} can't be checked: {e}") }
   } catch e {
-    fail Rewritten { problem: "{e}", changed: @changed_paths(slot) }
+    untrusted_fallback = @untrusted_fallback(wanted, is_fallback_read)
+    fail Rewritten { problem: "{e}", changed: @changed_paths(slot), untrusted_fallback }
   }
 
-  wanted
+  Moved { entry: wanted, untrusted_fallback: @untrusted_fallback(wanted, is_fallback_read) }
 }
 
 // Fails unless the slot has matched its seal ever since `scan`. The change times show a write that
 // was put back, and a new scan shows one that left them as they were.
 fn Keeper.confirm(edit self, slot: Slot, scan: Scan) {
+  claim if succeeds {
+    last Keeper.catch_up returned since and not since.concerns(slot)
+  }
+
   since = @catch_up()
   unsettled = scan.find_unsettled(@folder.slots, slot)
   _ = @recheck(slot)
@@ -345,10 +352,19 @@ fn Keeper.confirm(edit self, slot: Slot, scan: Scan) {
 }
 
 // Whatever this finds, the switch goes on, or the appliance would be trapped on a damaged slot.
-fn Keeper.recheck_fallback(edit self, slot: Slot) {
+// Returns false if the slot couldn't be compared with a seal.
+fn Keeper.recheck_fallback(edit self, slot: Slot) -> Bool {
   _ = @recheck(slot) catch e {
     logging.warn("the fallback can't be checked", [("slot", "{slot}"), ("reason", "{e}")])
+    return false
   }
+
+  true
+}
+
+fn Keeper.untrusted_fallback(self, now: Entry, was_read: Bool) -> Slot? {
+  fallback = try now.fallback
+  if was_read and @seals.state(fallback) != :void { none } else { fallback }
 }
 
 fn Keeper.refusal(self, slot: Slot, objection: Objection) -> Refusal {

@@ -546,13 +546,13 @@ fn Model.point(edit self, next: SlotName, fallback: SlotName?) -> Bool {
 }
 
 fn Keeper.accepts(edit self, move: Move) -> Bool {
-  now = @move_entry(move) catch e {
+  moved = @move_entry(move) catch e {
     expect e is Refusal(:void(_, _) | :not_sealed(_)) | entry.Refusal(_)
     return false
   }
 
   // Each slot that the new entry names matches its seal, or is known not to.
-  for slot in [some(now.next), now.fallback].filter_map(named => named) {
+  for slot in [some(moved.entry.next), moved.entry.fallback].filter_map(named => named) {
     seal = @seals.by_slot[slot]
     expect seal.state is :void or seal.manifest == slots.scan(@folder.slots, slot).manifest
   }

@@ -125,6 +125,7 @@ fn ask(folder: Path, socket: Path, request: Request) -> u8 {
     return io.report(no_answer, "bootslots: {e}")
   }
 
+  if reply.warning is some(warning) { io.print_error("bootslots: warning: {warning}") }
   io.write_stdout(reply.output) catch e {
     return io.report(output_lost, "bootslots: output was lost: {e}")
   }

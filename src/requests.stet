@@ -7,8 +7,9 @@ import ./slots { Slot }
 
 pub type Request = status | seal(Slot) | check(Slot) | move_entry(Move)
 
-// `output` is for standard output. With a `problem`, the command has failed.
-pub data Reply { output: Text = "", problem: Text? = none }
+// `output` is for standard output, and `warning` for standard error. With a `problem`, the command
+// has failed.
+pub data Reply { output: Text = "", warning: Text? = none, problem: Text? = none }
 
 pub Request is Json
 pub Reply is Json
@@ -18,15 +19,20 @@ pub fn answer(edit boot: Keeper, request: Request) -> Reply {
     :status => status(edit boot)
     :seal(slot) => Reply { output: "sealed {slot}: {boot.seal(slot).with_noun("path", "paths")}\n" }
     :check(slot) => check(edit boot, slot)
-    :move_entry(move) => Reply { output: entry_lines(boot.move_entry(move)) }
-  } catch e {
-    changed: List<Text> = match e {
-      keeper.Refusal(:void(_, paths)) => paths
-      keeper.Rewritten(rewritten) => rewritten.changed
-      else => []
+    :move_entry(move) => {
+      moved = boot.move_entry(move)
+      Reply { output: entry_lines(moved.entry), warning: warning_of(moved.untrusted_fallback) }
     }
-
-    Reply { output: changed.map(path => path_line("changed", path)).join(""), problem: "{e}" }
+  } catch e {
+    match e {
+      keeper.Refusal(:void(_, paths)) => Reply { output: changed_lines(paths), problem: "{e}" }
+      keeper.Rewritten(rewritten) => Reply {
+        output: changed_lines(rewritten.changed),
+        warning: warning_of(rewritten.untrusted_fallback),
+        problem: "{e}",
+      }
+      else => Reply { problem: "{e}" }
+    }
   }
 }
 
@@ -53,6 +59,12 @@ fn check(edit boot: Keeper, slot: Slot) -> Reply {
 fn entry_lines(current: Entry) -> Text {
   "next: {current.next}\nfallback: {current.fallback else "(none)"}\n"
 }
+
+fn warning_of(untrusted_fallback: Slot?) -> Text? {
+  untrusted_fallback.map(slot => "fallback {slot} can't be trusted")
+}
+
+fn changed_lines(paths: [Text]) -> Text { paths.map(path => path_line("changed", path)).join("") }
 
 fn slot_lines(slot: SlotStatus) -> Text {
   state = match slot.state {
