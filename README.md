@@ -96,7 +96,8 @@ ahead, and it's only tested that a good one does.
   names, names that aren't UTF-8 and a deep tree. Devices are only tried by faked metadata.
 - That a look finds a file that's open for writing, or that was written after the scan read
   it, even with its size and modified time put back.
-- That no slow work comes between the last catch-up and the rename, whatever is staged elsewhere.
+- That no slow work comes between the last catch-up and the rename, whatever is staged elsewhere,
+  and that a switch waits 10 seconds for a lull there.
 - That disks mounted in a slot are synced and watched. Mounts are only tried on a fake disk.
 - That commands fail once the boot folder has been moved or replaced.
 - That the kernel reports each touch, and in order, which catching up relies on.

@@ -615,12 +615,25 @@ test "the next command ends a watcher whose boot folder was replaced, though it 
   })
 }
 
+// Starts a switch to b, and keeps the watcher at a new folder in c for that long.
+fn start_switch_with_c_busy(busy: Duration) -> HostProcess {
+  client = start_held_switch()
+  io.make_folders("boot/slots/c/new", durable: false)
+  scenarios.set_disk_fault(:stalled("boot/slots/c/new"))
+  _ = tasks.sleep(busy)
+  client
+}
+
+test "a switch waits for a lull in the other slots that comes within 10 seconds" {
+  running_a(_ => {
+    expect finish(start_switch_with_c_busy(each(2s, 9s))) == switched_to_b
+    expect read_file("boot/entry") == trying_b
+  })
+}
+
 test "a switch that finds no lull in the other slots is refused, and can be run again" {
   running_a(_ => {
-    client = start_held_switch()
-    write_file("boot/slots/c/new/module", "module c")
-    scenarios.set_disk_fault(:stalled("boot/slots/c/new"))
-    _ = tasks.sleep(15s)
+    client = start_switch_with_c_busy(12s)
     scenarios.set_disk_fault(:ok)
     expect client.wait_for_exit(1m) == 1 and read_file("boot/entry") == on_a
     expect client.stderr() == "bootslots: the slots are too busy, so try again\n"

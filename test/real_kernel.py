@@ -210,6 +210,15 @@ def start_switch_and_wait_for_draft():
     return client
 
 
+def a_new_folder_in_another_slot_does_not_stop_the_switch():
+    reseal_b()
+    client = start_switch_and_wait_for_draft()
+    os.mkdir("boot/slots/c/new")
+    client.communicate(timeout=120)
+    assert client.returncode == 0 and entry.read_text() == TRYING_B
+    run("rollback")
+
+
 def a_late_write_through_a_hard_link_fails_the_switch():
     os.link("boot/slots/b/0/0", "link")
     reseal_b()
@@ -252,6 +261,7 @@ try:
         a_seal_has_what_python_finds,
         a_reader_only_sees_whole_entries,
         a_large_slot_is_staged_sealed_and_switched_to,
+        a_new_folder_in_another_slot_does_not_stop_the_switch,
         a_late_write_through_a_hard_link_fails_the_switch,
     ]:
         case()
