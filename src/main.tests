@@ -87,6 +87,20 @@ test "a switch warns that its fallback is gone, and still goes ahead" {
   })
 }
 
+test "a switch from a slot that was never sealed warns the operator and the log" {
+  files: [(Str, [u8])] = [
+    ("boot/entry", on_a),
+    ("boot/slots/a/kernel", "kernel a"),
+    ("boot/slots/b/kernel", "kernel b"),
+  ]
+  scenarios.run(main, autostart: false, files: files, () => {
+    watcher = start_watcher()
+    expect run("seal b").exit_code == 0
+    expect run("switch b") == CommandResult { ..switched_to_b, stderr: warning_of_a }
+    expect watcher.stderr().lines().has(`warn: the fallback has no intact seal slot="a"`)
+  })
+}
+
 test "a touch just before the watch ends still voids the seal" {
   running_a(watcher => {
     watcher.signal(:stop)
