@@ -12,8 +12,6 @@
   good if the rescan matches. Voiding it would mean sealing every slot again after each boot.
 - **The system can't tell whether a file is open for writing,** as when the watcher isn't root and
   doesn't own it. The seal or switch goes ahead. Should it be refused?
-- **A sync of a slot fails.** That command fails, but the next may succeed although the disk lost
-  the bytes, which shows only after a reboot. Should the slot be refused until it's staged again?
 
 ## Rules that must always hold
 1. Comparing a seal with a scan reports every path that differs in anything that the seal recorded,
@@ -58,6 +56,8 @@
 - Control characters and bytes that aren't UTF-8 are printed as U+FFFD, so two paths can look alike.
 - If a void can't be saved, the watcher logs an error, and tries again at each event and command.
   Should it stop before that works, the seal comes back if the slot still matches it.
+- If a sync of a slot fails, in any command, the message says to stage the files again. Nothing
+  checks that this was done, so the command can simply be run again.
 - If a seal can't be saved, the slot gains no good seal by it, though a restart may show a void one.
 - A damaged seal is ignored, with an error in the log. A damaged entry is never overwritten, so
   mend it or remove it by hand.

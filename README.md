@@ -128,6 +128,6 @@ queue and a slot of 50,000 files, and compare a seal with Python's own walk and 
 - A bind mount from the same disk isn't recognized. Restart the watcher after making one in a slot.
 - A file that's changed and put back while the watcher is down, or while events are lost, leaves
   the seal intact.
-- After a sync of a slot has failed, its files may read back well and yet not be on the disk. Stage
-  them again before you seal it.
+- After a sync of a slot has failed, its files may read back well and yet not be on the disk. The
+  message says to stage them again, but a second `seal` goes ahead whether you have or not.
 - On a disk with no journal, such as FAT, a power cut during the rename can lose the entry.

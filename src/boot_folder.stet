@@ -105,18 +105,23 @@ spec fn has_synced(top: io.Folder, name: Str) -> Bool {
   any io.Folder.sync(folder, path) returned _ { folder == top and path == name }
 }
 
-// Makes a slot's files and its own name durable.
+// Makes a slot's files and its own name durable. A failed sync may lose bytes that still read back,
+// and a later one won't say so.
 pub fn BootFolder.sync_slot(self, slot: Slot) {
   claim if succeeds {
     any io.Folder.sync_tree(folder, path) returned _ { folder == @slots and path == slot }
       and has_synced(@top, "slots")
   }
 
-  @slots.sync_tree(slot)
+  {
+    @slots.sync_tree(slot)
 
-  // That may have left out the disks that are mounted below it.
-  for path in slots.mount_points(@slots, slot) { @slots.sync_tree(path) }
-  @top.sync("slots")
+    // That may have left out the disks that are mounted below it.
+    for path in slots.mount_points(@slots, slot) { @slots.sync_tree(path) }
+    @top.sync("slots")
+  } catch e {
+    fail error.other("slot {slot} couldn't be synced, so stage the files again: {e}")
+  }
 }
 
 // Returns none before the first switch.

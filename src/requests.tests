@@ -34,6 +34,15 @@ test "a refused switch says which files changed" {
     == Reply { output: "changed old\n", problem: "the seal of slot a is void" }
 }
 
+test "a failed sync of a slot says to stage the files again, and the command can be run again" {
+  var boot = with_a_sealed()
+  request = each(Request.seal("a"), :move_entry(:switch("a")))
+  Fs.failing_syncs = 1
+  problem = answer(edit boot, request).problem else panic("the sync failed")
+  expect problem.starts_with("slot a couldn't be synced, so stage the files again: ")
+  expect answer(edit boot, request).problem is none
+}
+
 test "the status has the entry and each slot, even one whose folder is gone" {
   var boot = with_a_sealed()
   expect answer(edit boot, :status) == Reply { output: "no entry yet\nslot a: sealed\n" }
