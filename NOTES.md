@@ -1,17 +1,9 @@
 # Notes
 
 ## Open questions about the spec
-- **A slot is touched after the entry was switched to it, and before it has booted.** The spec says
-  that a touch "keeps the entry where it was", so the entry stays, and still names that slot. The
-  watcher logs an error, and `booted` won't release the fallback. Should it roll back by itself?
-- **A second switch comes before the first has booted.** It's refused, because the entry has room
-  for one fallback and the spec would need two. `rollback` withdraws the first switch.
-- **A symbolic link that leads out of a slot** is sealed as a link, so the file that it leads to can
-  change freely. Should `seal` refuse one? A root file system usually has many.
-- **A slot is changed and put back while the watcher is down,** or events are lost. Its seal stays
-  good if the rescan matches. Voiding it would mean sealing every slot again after each boot.
-- **The system can't tell whether a file is open for writing,** as when the watcher isn't root and
-  doesn't own it. The seal or switch goes ahead. Should it be refused?
+- **The fallback can't be read, and hasn't been scanned since a start or lost events.** A switch is
+  meant to warn of an unreadable fallback and go ahead, but rule 6 forbids any switch until that
+  scan. The rule is kept, so the switch is refused. Should the fallback be let off?
 
 ## Rules that must always hold
 1. Comparing a seal with a scan reports every path that differs in anything that the seal recorded,

@@ -112,6 +112,12 @@ each of their file operations, with and without an event. They also compare gene
 and commands with a plain model. The scripts in test/ use the real kernel, with an overflowed event
 queue and a slot of 50,000 files, and compare a seal with Python's own walk and hashes.
 
+## What it doesn't do
+
+- A touch after a switch leaves the entry where it is. The watcher logs an error, and `booted` won't
+  release the fallback, but only `rollback` goes back.
+- A second switch is refused until the first has booted or been rolled back.
+
 ## What it can't see
 
 - A write in the few system calls between a switch's last catch-up and its rename doesn't keep the
@@ -125,9 +131,11 @@ queue and a slot of 50,000 files, and compare a seal with Python's own walk and 
   folder. An older seal has no modes or owners at all, until its slot is sealed again.
 - Linux only tells whether a file is open for writing if it's on a local disk, and the watcher is
   root or owns it. Any other file is taken to be closed.
+- A symbolic link is sealed as a link, wherever it leads. A file outside the slot that it leads to
+  can change freely.
 - A bind mount from the same disk isn't recognized. Restart the watcher after making one in a slot.
-- A file that's changed and put back while the watcher is down, or while events are lost, leaves
-  the seal intact.
+- A slot that's changed and put back unseen keeps its seal, as when the watcher is down or events
+  are lost.
 - After a sync of a slot has failed, its files may read back well and yet not be on the disk. The
   message says to stage them again, but a second `seal` goes ahead whether you have or not.
 - On a disk with no journal, such as FAT, a power cut during the rename can lose the entry.
