@@ -25,7 +25,7 @@
 - A seal also records folders, links' targets and devices' numbers. Links aren't followed.
 - A seal has no times or extended attributes, and no mode, owner or group for the slot's own folder.
 - A seal that was saved without modes, owners and groups is compared without them, until its slot is
-  sealed again.
+  sealed again. A release that doesn't record them ignores a newer seal as damaged.
 - An empty slot can't be sealed. A slot that changes during the scan, or has a file open for
   writing, can't be sealed or switched to.
 - Sealing a slot again accepts whatever it holds, even if the entry names it.
