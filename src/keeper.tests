@@ -1,3 +1,4 @@
+import file_details
 import io
 import system { Disks, FakeDisk, FakeLog }
 import unix { FakeWatch }
@@ -501,6 +502,7 @@ table FileName | path: Str {
 type Step =
   | write(SlotName, FileName, is_original: Bool, is_reported: Bool)
   | remove(SlotName, FileName)
+  | chmod_while_down(SlotName, FileName, is_private: Bool)
   | lose_events
   | power_cut
   | seal(SlotName)
@@ -512,7 +514,9 @@ type Step =
 type Steps = List<Step> where it.size <= 24
 
 // One slot, as NOTES.md describes it. Nothing here may call the real code.
-data ModelSlot { files: Map<Text, Text>, sealed: Map<Text, Text>? = none, is_void: Bool = false }
+data ModelSlot { files: ModelFiles, sealed: ModelFiles? = none, is_void: Bool = false }
+type ModelFiles = Map<Text, ModelFile>
+data ModelFile { text: Text, is_private: Bool = false }
 
 fn ModelSlot.touch(edit self) { @is_void = @sealed is not none }
 
@@ -551,6 +555,10 @@ fn Keeper.accepts(edit self, move: Move) -> Bool {
     return false
   }
 
+  // The fallback is warned of unless it has an intact seal.
+  is_doubted = moved.entry.fallback is some(kept) and @seals.state(kept) != :intact
+  expect moved.untrusted_fallback == if is_doubted { moved.entry.fallback } else { none }
+
   // Each slot that the new entry names matches its seal, or is known not to.
   for slot in [some(moved.entry.next), moved.entry.fallback].filter_map(named => named) {
     seal = @seals.by_slot[slot]
@@ -565,7 +573,7 @@ fn take_step(take keeper: Keeper, edit model: Model, step: Step) -> Keeper {
     :write(name, file, is_original, is_reported) => {
       path = "boot/slots/{name.slot}/{file.path}"
       text = "{if is_original { "kernel" } else { "KERNEL" }} {name.slot}"
-      model.slots[name].files[file.path] = text
+      model.slots[name].files.get_or_insert(file.path, ModelFile { text }).text = text
       if is_reported {
         io.save("boot/slots/{name.slot}/{file.path}", text)
         model.slots[name].touch()
@@ -576,6 +584,17 @@ fn take_step(take keeper: Keeper, edit model: Model, step: Step) -> Keeper {
     :remove(name, file) => if model.slots[name].files.swap_remove(file.path) is not none {
       io.remove("boot/slots/{name.slot}/{file.path}")
       model.slots[name].touch()
+    }
+    :chmod_while_down(name, file, is_private) => if model.slots[name].files.has(file.path) {
+      _ = keeper.catch_up()
+      _ = take keeper
+      path: Path = "boot/slots/{name.slot}/{file.path}"
+      file_details.chmod(path, if is_private { 0o600 } else { 0o644 })
+      io.sync(path)
+      model.slots[name].files[file.path].is_private = is_private
+      keeper = Keeper.start("boot")
+      keeper.tend()
+      for _, edit slot in model.slots { _ = slot.scan() }
     }
     :lose_events | :power_cut => {
       if step is :lose_events { lose_events() }
@@ -632,7 +651,7 @@ test "any run of changes, losses, power cuts and commands agrees with a plain mo
   io.make_folders("boot/slots/c/lib")
   model.slots[:c] = ModelSlot { files: Map() }
   for name in [SlotName.a, :b] {
-    files: Map<Text, Text> = Map.of_pairs([("kernel", "kernel {name.slot}")])
+    files: ModelFiles = Map.of_pairs([("kernel", ModelFile { text: "kernel {name.slot}" })])
     model.slots[name] = ModelSlot { files, sealed: files }
   }
 
