@@ -26,7 +26,7 @@ Build it with `stet release -o out/bootslots`, and put `out` on your PATH.
 | Command | What it does |
 |-|-|
 | `watch` | Watches `slots/`, and carries out the other commands, which fail without it |
-| `seal SLOT` | Syncs the slot, and records its paths, sizes, SHA-256 hashes, modes, owners and groups |
+| `seal SLOT` | Syncs the slot, and records its paths, sizes, SHA-256 hashes, modes and owners |
 | `check SLOT` | Lists each path that was added, removed or altered since the seal |
 | `switch SLOT` | Makes the slot the next boot, and the one before it the fallback. Rescans both |
 | `booted SLOT` | Releases the fallback. Run it from the new slot, once that has come up |
@@ -38,7 +38,8 @@ command line or no answer from the watcher, and 3 if its output was lost.
 
 `switch`, `booted` and `rollback` read their slot before they replace the entry, and again
 afterwards. If the second reading finds a change, they name it and exit with 1, and say that the
-entry was rewritten. The new entry stays, so roll back or stage and seal the slot again.
+entry was rewritten. The new entry stays, as after any touch, so such a `booted` has still released
+the fallback.
 
 If a switch leaves a fallback that's void, isn't sealed or can't be read, it still goes ahead, and
 prints this on standard error:
@@ -73,9 +74,10 @@ ahead, and it's only tested that a good one does.
   renames or removes the entry.
 - **A switch, a `booted` or a rollback only succeeds** if, after the rename, a new scan matches the
   slot's seal, that seal is intact, and another look finds nothing unsettled. The watch has caught
-  up again by then, with no touch of the slot and no lost events.
-- **The fallback** isn't held to that. A switch tries to scan it, and goes ahead whatever it finds.
-  The warning is only tested.
+  up again by then, with no touch of the slot and no lost events. That this finds every write from
+  before the rename is only tested.
+- **The fallback** isn't held to any of that. A switch tries to scan it, and goes ahead whatever it
+  finds. The warning is only tested.
 - **The new copy** is a new file that holds just the wanted entry, in the form shown above. That
   text reads back as the same entry, and no other text is read as one.
 - **The rules for the entry** keep the slot before a switch as the fallback until `booted` names the
@@ -94,8 +96,8 @@ ahead, and it's only tested that a good one does.
 
 - That a scan finds every path, and records folders, links and devices. The tests have hidden
   names, names that aren't UTF-8 and a deep tree. Devices are only tried by faked metadata.
-- That a look finds a file that's open for writing, or that was written after the scan read
-  it, even with its size and modified time put back.
+- That a look finds a file that's open for writing, or that was written after the scan read it,
+  even with its size and modified time put back.
 - That no slow work comes between the last catch-up and the rename, whatever is staged elsewhere,
   and that a switch waits 10 seconds for a lull there.
 - That disks mounted in a slot are synced and watched. Mounts are only tried on a fake disk.
@@ -108,9 +110,10 @@ ahead, and it's only tested that a good one does.
   and the commands' output and the log.
 
 The tests cut the power and fail the disk during a seal and a switch, and write to the slot before
-each of their file operations, with and without an event. They also compare generated runs of changes, lost events, power cuts
-and commands with a plain model. The scripts in test/ use the real kernel, with an overflowed event
-queue and a slot of 50,000 files, and compare a seal with Python's own walk and hashes.
+each of their file operations, with and without an event. They also compare generated runs of
+changes, lost events, power cuts and commands with a plain model. The scripts in test/ use the real
+kernel, with an overflowed event queue and a slot of 50,000 files, and compare a seal with Python's
+own walk and hashes.
 
 ## What it doesn't do
 

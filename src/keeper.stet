@@ -276,7 +276,7 @@ pub fn Keeper.move_entry(edit self, move: Move) -> Moved {
   }
 
   // It also means that the slot matched its seal at the rename. Nothing that's done beforehand can
-  // show that. So afterwards a new scan matched, and no path had changed since the earlier one.
+  // show that. So afterwards a new scan matched, and another look found nothing unsettled.
   claim if succeeds {
     after BootFolder.publish(_, draft) returned _ {
       last slots.scan(_, draft.entry.next) returned scan
