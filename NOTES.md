@@ -1,9 +1,7 @@
 # Notes
 
 ## Open questions about the spec
-- **The fallback can't be read, and hasn't been scanned since a start or lost events.** A switch is
-  meant to warn of an unreadable fallback and go ahead, but rule 6 forbids any switch until that
-  scan. The rule is kept, so the switch is refused. Should the fallback be let off?
+None.
 
 ## Rules that must always hold
 1. Comparing a seal with a scan reports every path that differs in anything that the seal recorded,
@@ -13,8 +11,12 @@
 3. Touching a sealed slot voids its seal until it's sealed again, and doesn't move the entry.
 4. The entry is never seen half-written, even after a power cut.
 5. The slot that I switch away from stays my fallback until the new one has booted.
-6. After change events are lost, nothing is switched until every sealed slot has been scanned again.
+6. After change events are lost, nothing is switched until every sealed slot has been scanned again,
+   or its seal is void.
 7. A command acts only on the boot folder that I named.
+8. While its fallback is good, a slot that hasn't booted is named no more often than its limit, even
+   across power cuts.
+9. `attempt` never names a slot whose seal is void, or that differs from its seal.
 
 ## Other rules
 - A slot is a folder in slots/ whose name is letters, digits, `.`, `_` and `-`, and starts with a
@@ -37,12 +39,21 @@
 - The slot that a switch leaves becomes the fallback whatever its seal. A switch that has rewritten
   the entry warns of a bad fallback even if it then fails, and one that's refused doesn't.
 - Repeating a `switch` or a `booted` checks the slot and writes the same entry again.
+- Tries belong to the entry. A switch after a rollback or a going back starts again from none used.
+- `attempt` checks the slot that it has chosen as a switch does, and once more just before it names
+  it. If that finds a change, it fails and doesn't choose again, so run it again.
+- `attempt` only voids a seal of its own accord once the chosen slot has been synced and looked at,
+  and any new entry drafted. If it fails after that, the seal stays void.
+- `attempt` doesn't go back from a slot that's out of tries until that slot's void is on the disk.
+  If it can't be saved, `attempt` fails. A seal that was void already is marked as out of tries too.
+- A slot that has become unreadable since its rescan isn't good, but `attempt` leaves its seal alone.
 - If folders or thousands of files are changing in other slots, a switch waits up to 10 seconds for
   a lull just before its rename. Without one it's refused, and can be run again.
 - Starting the watcher counts as lost events, and so does sealing a slot that is or has a mount
   point. If events are lost during a seal or a switch, that command fails and can be run again.
-- A sealed slot that can't be read keeps the rescan from completing, which holds up every switch.
-  Moving its folder away voids its seal and ends that.
+- A sealed slot that can't be read keeps the rescan from completing, which holds up every switch and
+  rollback, even if it's the fallback. Moving its folder away voids its seal and ends that, and so
+  does an `attempt` that has another slot to name.
 - The log and `status` name up to 1,000 changed paths for a void seal, and only those that this run
   of the watcher has found. `.` is the slot's own folder. `check` lists every difference.
 - Control characters and bytes that aren't UTF-8 are printed as U+FFFD, so two paths can look alike.
