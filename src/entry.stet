@@ -1,20 +1,31 @@
 // The boot entry: its text, and the ways that it may change.
 import ./slots { Slot }
 
+pub type Limit = Int where 1 <= it <= 99
+
+// How often the next slot has been started, and how often it may be.
+pub data Tries { used: Int, limit: Limit } where 0 <= used <= limit
+
 // There's a fallback from a switch until the new slot has booted.
-pub data Entry { next: Slot, fallback: Slot? = none } where fallback != next
+pub data Entry { next: Slot, fallback: Slot? = none, tries: Tries? = none }
+  where fallback != next and (tries is none or fallback is not none)
 
 // What the boot loader reads, as README.md gives it.
 pub spec fn spelling(entry: Entry) -> [u8] {
   first_line = "next=".bytes + entry.next + ['\n']
   fallback = entry.fallback else return first_line
-  first_line + "fallback=" + fallback + ['\n']
+  two_lines = first_line + "fallback=" + fallback + ['\n']
+  tries = entry.tries else return two_lines
+  two_lines + "tries=" + "{tries.used}" + ['/'] + "{tries.limit}" + ['\n']
 }
 
 pub fn Entry.file_text(self) -> Text {
   claim result == spelling(self)
 
-  if @fallback is some(fallback) { "next={@next}\nfallback={fallback}\n" } else { "next={@next}\n" }
+  var text = "next={@next}\n"
+  if @fallback is some(fallback) { text.add("fallback={fallback}\n") }
+  if @tries is some(tries) { text.add("tries={tries.used}/{tries.limit}\n") }
+  text
 }
 
 // Accepts only what `file_text` writes, so that a rewrite can't drop part of someone else's file.
@@ -26,9 +37,20 @@ pub fn parse(text: Str) -> Entry? {
 
   (first, rest) = (try text.strip_suffix("\n")).cut('\n')
   next = try Slot.of(try first.strip_prefix("next="))
-  second = rest else return Entry { next }
+  (second, last) = (rest else return Entry { next }).cut('\n')
   fallback = try Slot.of(try second.strip_prefix("fallback="))
-  if fallback == next { none } else { Entry { next, fallback } }
+  if fallback == next { return none }
+  third = last else return Entry { next, fallback }
+  Entry { next, fallback, tries: try parse_tries(try third.strip_prefix("tries=")) }
+}
+
+fn parse_tries(text: Str) -> Tries? {
+  (first, second) = text.cut('/')
+  used = try first.to_int()
+  limit = try Limit.of(try (try second).to_int())
+
+  // This rules out a sign or a leading zero.
+  if 0 <= used <= limit and text == "{used}/{limit}" { Tries { used, limit } } else { none }
 }
 
 pub proof fn reads_back(entry: Entry) { claim parse(entry.file_text()) == entry }

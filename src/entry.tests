@@ -44,3 +44,28 @@ test "any other text isn't an entry" {
   )
   expect parse(text) is none
 }
+
+fn tried(used: Int, limit: Limit) -> Entry { Entry { ..trying, tries: Tries { used, limit } } }
+
+test "an entry with a limit has a third line, and reads back" {
+  (used, limit) = each((0, 1), (1, 1), (2, 3), (9, 10), (10, 99), (99, 99))
+  text = "next=b\nfallback=a\ntries={used}/{limit}\n"
+  expect tried(used, limit).file_text() == text and parse(text) == tried(used, limit)
+}
+
+test "tries that the program couldn't have written make the entry damaged" {
+  tries =
+    each("4/3", "0/0", "01/3", "1/03", "1/100", "-0/3", "-1/3", "+1/3", "1", "1/", "1/3/3", "")
+  expect parse("next=b\nfallback=a\ntries={tries}\n") is none
+}
+
+test "the tries only come last, and after a fallback" {
+  text = each(
+    "next=b\ntries=1/3\n",
+    "next=b\ntries=1/3\nfallback=a\n",
+    "next=b\nfallback=a\ntries=1/3",
+    "next=b\nfallback=a\ntries=1/3\n\n",
+    "next=b\nfallback=a\ntries=1/3\ntries=1/3\n",
+  )
+  expect parse(text) is none
+}

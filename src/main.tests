@@ -744,3 +744,12 @@ test "a slot with the longest name can be sealed and switched to" {
     expect read_file("boot/entry") == "next={name}\nfallback=a\n"
   })
 }
+
+fn tried_b(tries: Str) -> Text { "{trying_b}tries={tries}\n" }
+
+test "the status has the tries of an entry that was written by hand" {
+  running_a(_ => {
+    write_file("boot/entry", tried_b("2/3"))
+    expect run("status").stdout.starts_with("next: b\nfallback: a\ntries: 2 of 3 used\nslot a: ")
+  })
+}

@@ -57,7 +57,9 @@ fn check(edit boot: Keeper, slot: Slot) -> Reply {
 }
 
 fn entry_lines(current: Entry) -> Text {
-  "next: {current.next}\nfallback: {current.fallback else "(none)"}\n"
+  lines = "next: {current.next}\nfallback: {current.fallback else "(none)"}\n"
+  tries = current.tries else return lines
+  "{lines}tries: {tries.used} of {tries.limit} used\n"
 }
 
 fn warning_of(untrusted_fallback: Slot?) -> Text? {
