@@ -55,15 +55,22 @@ fn parse_tries(text: Str) -> Tries? {
 
 pub proof fn reads_back(entry: Entry) { claim parse(entry.file_text()) == entry }
 
-pub type Move = switch(Slot) | booted(Slot) | rollback
+pub type Move = switch(Slot) | switch_with_limit(Slot, Limit) | booted(Slot) | rollback
 
-pub type Refusal = not_booted_yet(Slot) | not_next(Slot) | no_fallback
+pub type Refusal =
+  | not_booted_yet(Slot)
+  | other_limit(Slot)
+  | not_next(Slot)
+  | not_tried(Slot)
+  | no_fallback
 
 Refusal is Shown {
   fn text(self) -> LogLine {
     match self {
       :not_booted_yet(slot) => "slot {slot} hasn't booted yet, so boot it or roll back first"
+      :other_limit(slot) => "slot {slot} wasn't switched to with that limit, so roll back first"
       :not_next(slot) => "the entry doesn't name slot {slot} as the next boot"
+      :not_tried(slot) => "slot {slot} hasn't used a try, so it can't have booted"
       :no_fallback => "there's no fallback to roll back to"
     }
   }
@@ -73,13 +80,15 @@ Refusal is Shown {
 pub fn after(current: Entry?, move: Move) -> Entry {
   claim succeeds == match move {
     :switch(slot) => current?.fallback is none or current?.next == slot
-    :booted(slot) => current?.next == slot
+    :switch_with_limit(slot, limit) =>
+      current?.fallback is none or (current?.next == slot and current?.tries?.limit == limit)
+    :booted(slot) => current?.next == slot and current?.tries?.used != 0
     :rollback => current?.fallback is not none
   }
 
   claim if succeeds {
     match move {
-      :switch(slot) => result.next == slot
+      :switch(slot) | :switch_with_limit(slot, _) => result.next == slot
         and result.fallback == if current?.next == slot { current?.fallback } else { current?.next }
       :booted(slot) => result == Entry { next: slot }
       :rollback => result.next == current?.fallback and result.fallback is none
@@ -91,17 +100,39 @@ pub fn after(current: Entry?, move: Move) -> Entry {
     (result.fallback else result.next) == (was.fallback else was.next)
   }
 
-  match move {
-    :switch(slot) => {
-      was = current else return Entry { next: slot }
-      if was.next == slot { return was }
-      if was.fallback is not none { fail Refusal.not_booted_yet(was.next) }
-      Entry { next: slot, fallback: was.next }
+  // A new fallback comes with the limit that was asked for, and no try used.
+  claim if succeeds and current?.fallback is none and result.fallback is not none {
+    if move is :switch_with_limit(_, limit) {
+      result.tries == Tries { used: 0, limit }
+    } else {
+      result.tries is none
     }
+  }
+
+  // While a slot is waiting to boot, none of these gives it a try back or changes its limit.
+  claim if succeeds and current?.fallback is not none and result.fallback is not none {
+    current == result
+  }
+
+  match move {
+    :switch(slot) => after_switch(current, slot, none)
+    :switch_with_limit(slot, limit) => after_switch(current, slot, limit)
     :booted(slot) => {
       if current?.next != slot { fail Refusal.not_next(slot) }
+      if current?.tries?.used == 0 { fail Refusal.not_tried(slot) }
       Entry { next: slot }
     }
     :rollback => Entry { next: current?.fallback else fail Refusal.no_fallback }
   }
+}
+
+fn after_switch(current: Entry?, slot: Slot, limit: Limit?) -> Entry {
+  was = current else return Entry { next: slot }
+  if was.fallback is not none {
+    if was.next != slot { fail Refusal.not_booted_yet(was.next) }
+    if limit is not none and limit != was.tries?.limit { fail Refusal.other_limit(slot) }
+  }
+
+  if was.next == slot { return was }
+  Entry { next: slot, fallback: was.next, tries: limit.map(n => Tries { used: 0, limit: n }) }
 }

@@ -69,3 +69,23 @@ test "the tries only come last, and after a fallback" {
   )
   expect parse(text) is none
 }
+
+test "a limit only comes with a new fallback" {
+  expect after(settled, :switch_with_limit("b", 3)) == tried(0, 3)
+  expect after(none, :switch_with_limit("a", 3)) == settled
+  expect after(settled, :switch_with_limit("a", 3)) == settled
+}
+
+test "repeating a switch gives no tries back, and can't set another limit" {
+  expect after(tried(1, 3), each(Move.switch("b"), :switch_with_limit("b", 3))) == tried(1, 3)
+  expect after(each(tried(1, 3), trying), :switch_with_limit("b", each(1, 5))) fails :other_limit(
+    "b"
+  )
+  expect after(tried(1, 3), :switch_with_limit("c", 3)) fails :not_booted_yet("b")
+}
+
+test "a boot needs a try, and a boot or a rollback drops the tries" {
+  expect after(tried(0, 3), :booted("b")) fails :not_tried("b")
+  expect after(tried(each(1, 3), 3), :booted("b")) == Entry { next: "b" }
+  expect after(tried(each(0, 3), 3), :rollback) == settled
+}

@@ -382,13 +382,14 @@ fn Keeper.changed_paths(self, slot: Str) -> List<Text> {
 fn Keeper.log_move(self, move: Move, was: Entry?, now: Entry) {
   message: LogLine = match move {
     _ if was == now => "entry unchanged"
-    :switch(_) => "entry switched"
+    :switch(_) | :switch_with_limit(_, _) => "entry switched"
     :rollback => "entry rolled back"
     :booted(_) => "boot confirmed"
   }
 
   var fields: List<(LogLine, LogLine)> = [("next", "{now.next}")]
   if now.fallback is some(fallback) { fields.push(("fallback", "{fallback}")) }
+  if now.tries is some(tries) { fields.push(("tries", "{tries.used}/{tries.limit}")) }
   if was?.next is some(previous) and previous != now.next {
     fields.push(("previous", "{previous}"))
   }

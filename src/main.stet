@@ -8,6 +8,7 @@ import system
 import unix
 import ./boot_folder { BootFolder }
 import ./control
+import ./entry { Limit }
 import ./keeper { Keeper }
 import ./requests { Request }
 import ./seals { Seals }
@@ -82,13 +83,19 @@ data Options {
 }
 
 type Command =
-  | watch               // watch the slots, and serve the other commands
-  | seal(slot: Slot)    // record what a slot holds
-  | check(slot: Slot)   // list how a slot differs from its seal
-  | switch(slot: Slot)  // make a sealed slot the next boot
-  | booted(slot: Slot)  // report that the slot has booted, which releases the fallback
-  | rollback            // withdraw a switch, and go back to the fallback
-  | status              // show the entry and each slot's seal
+  | watch                       // watch the slots, and serve the other commands
+  | seal(slot: Slot)            // record what a slot holds
+  | check(slot: Slot)           // list how a slot differs from its seal
+  | switch(slot: Slot, Switch)  // make a sealed slot the next boot
+  | booted(slot: Slot)          // report that the slot has booted, which releases the fallback
+  | rollback                    // withdraw a switch, and go back to the fallback
+  | status                      // show the entry and each slot's seal
+
+data Switch {
+  tries: Limit?,  // go back to the fallback if the slot hasn't booted after N tries
+}
+
+Switch is cli.Cli { tries as "--tries N" }
 
 Options is cli.Cli {
   boot as "-b --boot FOLDER", socket as "--socket PATH", command as "COMMAND"
@@ -106,7 +113,8 @@ fn main() -> u8 {
     :watch => return watch(folder, socket)
     :seal(slot) => :seal(slot)
     :check(slot) => :check(slot)
-    :switch(slot) => :move_entry(:switch(slot))
+    :switch(slot, Switch { tries: none }) => :move_entry(:switch(slot))
+    :switch(slot, Switch { tries: some(limit) }) => :move_entry(:switch_with_limit(slot, limit))
     :booted(slot) => :move_entry(:booted(slot))
     :rollback => :move_entry(:rollback)
     :status => :status

@@ -753,3 +753,35 @@ test "the status has the tries of an entry that was written by hand" {
     expect run("status").stdout.starts_with("next: b\nfallback: a\ntries: 2 of 3 used\nslot a: ")
   })
 }
+
+test "a switch with a limit saves, prints and logs it" {
+  limit = each(1, 2, 99)
+  running_a(watcher => {
+    expect run("switch b --tries {limit}")
+      == CommandResult { stdout: "next: b\nfallback: a\ntries: 0 of {limit} used\n" }
+    expect read_file("boot/entry") == tried_b("0/{limit}")
+    expect watcher.stderr()
+      .ends_with("info: entry switched next=\"b\" fallback=\"a\" tries=0/{limit} previous=\"a\"\n")
+  })
+}
+
+test "a limit outside 1 to 99 exits with 2" {
+  running_a(_ => {
+    for limit in ["0", "100", "x", "-1", ""] {
+      expect run("switch b --tries {limit}").exit_code == 2
+    }
+
+    expect read_file("boot/entry") == on_a
+  })
+}
+
+test "a limit does nothing if the switch leaves no fallback" {
+  running_a(_ => {
+    io.remove("boot/entry")
+    for limit in [3, 5] {
+      expect run("switch a --tries {limit}")
+        == CommandResult { stdout: "next: a\nfallback: (none)\n" }
+      expect read_file("boot/entry") == on_a
+    }
+  })
+}
