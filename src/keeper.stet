@@ -198,7 +198,7 @@ Rewritten is Shown {
   fn text(self) -> LogLine { "the entry was rewritten, but {@problem}" }
 }
 
-// Every change to the entry goes through here, a rollback too. Call `tend` next.
+// Carries out a switch, a `booted` or a rollback. Call `tend` next.
 pub fn Keeper.move_entry(edit self, move: Move) -> Moved {
   // The entry only changes as its rules say, from what the file held.
   claim before BootFolder.publish(_, draft) {
@@ -214,22 +214,11 @@ pub fn Keeper.move_entry(edit self, move: Move) -> Moved {
       and fresh == scan.manifest
   }
 
-  // They were asked after all that was handed over had been applied.
-  claim before BootFolder.publish(_, _) {
-    after Keeper.apply_activity returned _ { Seals.objection returned none }
-  }
-
   // The fallback was scanned too, or that was tried.
   claim before BootFolder.publish(_, draft) {
     every slot: Slot {
       draft.entry.fallback != slot or Keeper.recheck(_, slot) called
     }
-  }
-
-  // The watch caught up closely after that scan, and after the look that follows it.
-  claim before BootFolder.publish(_, _) {
-    (after slots.scan(_, _) returned _ { SlotWatch.catch_up_closely returned _ })
-      and after Scan.find_unsettled(_, _, _) returned _ { SlotWatch.catch_up_closely returned _ }
   }
 
   // No touch of that slot was handed over at any point, and no touch or loss was waiting to be.
@@ -238,35 +227,6 @@ pub fn Keeper.move_entry(edit self, move: Move) -> Moved {
       and every SlotWatch.catch_up_closely(watch, _) returned _ {
         not watch.pending.events_lost and not watch.pending.touched.has(draft.entry.next)
       }
-  }
-
-  // Nothing more was read from the watch between that and the rename.
-  claim before SlotWatch.read_changes(_) {
-    SlotWatch.catch_up_closely never returned _ or BootFolder.publish returned _
-  }
-
-  // Nothing was still being written in the slot, and the new copy of the entry was on the disk.
-  claim before BootFolder.publish(_, draft) {
-    last Scan.find_unsettled(_, _, draft.entry.next) returned none
-      and last BootFolder.draft_entry(_, draft.entry) returned _
-  }
-
-  // That look came after the slow work, since it's all that finds a write that raises no event.
-  claim before Scan.find_unsettled(_, _, _) {
-    BootFolder.sync_slot returned _ and BootFolder.draft_entry returned _
-  }
-
-  claim BootFolder.draft_entry.calls.size <= 1
-
-  // Saving a void or logging may block, so the watch was asked again after any of that.
-  claim before BootFolder.publish(_, _) {
-    (after Keeper.apply_activity returned _ { SlotWatch.catch_up_closely returned _ })
-      and after Keeper.recheck returned _ { SlotWatch.catch_up_closely returned _ }
-  }
-
-  // The slot's files were on the disk too, as that scan found them.
-  claim before BootFolder.publish(_, draft) {
-    after slots.scan(_, _) returned _ { BootFolder.sync_slot(_, draft.entry.next) returned _ }
   }
 
   // Success means that the entry was replaced, and its folder synced.
@@ -303,35 +263,91 @@ pub fn Keeper.move_entry(edit self, move: Move) -> Moved {
   (scan, _) = @recheck(slot)
   if @seals.state(slot) == :void { fail @refusal(slot, :void) }
 
+  @replace_entry(wanted, scan)
+
+  // The entry has changed even if the sync fails, so the log comes first.
+  @log_move(move, current, wanted)
+  @secure_entry(slot, scan) catch e { fail @rewritten("{e}", wanted, is_fallback_read) }
+  Moved { entry: wanted, untrusted_fallback: @untrusted_fallback(wanted, is_fallback_read) }
+}
+
+// Every change to the entry goes through here. `scan` is of the slot that it's to name. Call
+// `secure_entry` next.
+fn Keeper.replace_entry(edit self, wanted: Entry, scan: Scan) {
+  // The seals were asked after all that was handed over had been applied.
+  claim before BootFolder.publish(_, _) {
+    after Keeper.apply_activity returned _ { Seals.objection returned none }
+  }
+
+  // The watch caught up closely after any scan, and after the last look.
+  claim before BootFolder.publish(_, _) {
+    (after slots.scan(_, _) returned _ { SlotWatch.catch_up_closely returned _ })
+      and after Scan.find_unsettled(_, _, _) returned _ { SlotWatch.catch_up_closely returned _ }
+  }
+
+  // Nothing more was read from the watch between that and the rename.
+  claim before SlotWatch.read_changes(_) {
+    SlotWatch.catch_up_closely never returned _ or BootFolder.publish returned _
+  }
+
+  // Nothing was still being written in the slot, and the new copy of the entry was on the disk.
+  claim before BootFolder.publish(_, draft) {
+    last Scan.find_unsettled(_, _, draft.entry.next) returned none
+      and last BootFolder.draft_entry(_, draft.entry) returned _
+  }
+
+  // That look came after the slow work, since it's all that finds a write that raises no event.
+  claim before Scan.find_unsettled(_, _, _) {
+    BootFolder.sync_slot returned _ and BootFolder.draft_entry returned _
+  }
+
+  claim BootFolder.draft_entry.calls.size <= 1
+
+  // Saving a void or logging may block, so the watch was asked again after any of that.
+  claim before BootFolder.publish(_, _) {
+    (after Keeper.apply_activity returned _ { SlotWatch.catch_up_closely returned _ })
+      and after Keeper.recheck returned _ { SlotWatch.catch_up_closely returned _ }
+  }
+
+  // The slot's files were on the disk too, as the latest scan found them.
+  claim before BootFolder.publish(_, draft) {
+    BootFolder.sync_slot(_, draft.entry.next) returned _
+      and after slots.scan(_, _) returned _ { BootFolder.sync_slot(_, draft.entry.next) returned _ }
+  }
+
   // All the slow work comes before the last look, so that the rename follows that at once.
-  @folder.sync_slot(slot)
+  @folder.sync_slot(wanted.next)
   {
     draft = @folder.draft_entry(wanted)
-    unsettled = scan.find_unsettled(@folder.slots, slot)
-    @watch.catch_up_closely(@folder.slots)
-
-    // Voiding another slot's seal takes a sync, so that's left for `tend`.
-    if @watch.pending.concerns(slot) { _ = @apply_activity() }
-    if unsettled is not none { _ = @recheck(slot) }  // This voids the seal if the slot differs.
-    if @seals.objection(slot, scan.manifest) is some(objection) { fail @refusal(slot, objection) }
-    if unsettled is some(path) { fail Refusal.still_changing(slot, path) }
+    @take_last_look(wanted.next, scan)
     @folder.publish(draft)
   } catch e {
     @folder.discard_draft() catch _ {}  // If it stays, the next draft replaces it.
     fail e
   }
+}
 
-  // The entry has changed even if the sync fails, so the log comes first.
-  @log_move(move, current, wanted)
-  {
-    @folder.sync_entry() catch e { fail error.other("may not survive a power cut: {e}") }
-    @confirm(slot, scan) catch io.Error(e) { fail error.other("slot {slot} can't be checked: {e}") }
-  } catch e {
-    untrusted_fallback = @untrusted_fallback(wanted, is_fallback_read)
-    fail Rewritten { problem: "{e}", changed: @changed_paths(slot), untrusted_fallback }
-  }
+// Fails unless the slot is still as `scan` found it, and the seals have no objection to it.
+fn Keeper.take_last_look(edit self, slot: Slot, scan: Scan) {
+  unsettled = scan.find_unsettled(@folder.slots, slot)
+  @watch.catch_up_closely(@folder.slots)
 
-  Moved { entry: wanted, untrusted_fallback: @untrusted_fallback(wanted, is_fallback_read) }
+  // Voiding another slot's seal takes a sync, so that's left for `tend`.
+  if @watch.pending.concerns(slot) { _ = @apply_activity() }
+  if unsettled is not none { _ = @recheck(slot) }  // This voids the seal if the slot differs.
+  if @seals.objection(slot, scan.manifest) is some(objection) { fail @refusal(slot, objection) }
+  if unsettled is some(path) { fail Refusal.still_changing(slot, path) }
+}
+
+// Syncs an entry that was just replaced, and checks its slot again.
+fn Keeper.secure_entry(edit self, slot: Slot, scan: Scan) {
+  @folder.sync_entry() catch e { fail error.other("may not survive a power cut: {e}") }
+  @confirm(slot, scan) catch io.Error(e) { fail error.other("slot {slot} can't be checked: {e}") }
+}
+
+fn Keeper.rewritten(self, problem: LogLine, now: Entry, is_fallback_read: Bool) -> Rewritten {
+  untrusted_fallback = @untrusted_fallback(now, is_fallback_read)
+  Rewritten { problem, changed: @changed_paths(now.next), untrusted_fallback }
 }
 
 // Fails unless the slot has matched its seal ever since `scan`. The change times show a write that

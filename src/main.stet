@@ -15,8 +15,8 @@ import ./seals { Seals }
 import ./slot_watch { SlotWatch }
 import ./slots { Slot }
 
-// The claims on `move_entry` cover every way that the entry is changed. To begin with, only these
-// calls may change a file.
+// The claims on `replace_entry` and its callers cover every way that the entry is changed. To begin
+// with, only these calls may change a file.
 claim never uses files except [
   files.read,
   io.Folder.open_to_edit,
@@ -49,7 +49,8 @@ claim before io.Folder.remove(_, path) {
 claim never uses io.Folder.create_new except [BootFolder.draft_entry, SlotWatch.leave_marker]
 claim never uses io.File.add except [BootFolder.draft_entry]
 claim never uses io.Folder.rename except [BootFolder.publish, BootFolder.void_seal]
-claim never uses BootFolder.publish except [Keeper.move_entry]
+claim never uses BootFolder.publish except [Keeper.replace_entry]
+claim never uses Keeper.replace_entry except [Keeper.move_entry]
 
 // What the watch reports has one way to go, and each step on it claims that it drops nothing.
 claim never uses unix.Watch except [
