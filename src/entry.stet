@@ -63,6 +63,7 @@ pub type Refusal =
   | not_next(Slot)
   | not_tried(Slot)
   | no_fallback
+  | no_good_slot
 
 Refusal is Shown {
   fn text(self) -> LogLine {
@@ -72,6 +73,7 @@ Refusal is Shown {
       :not_next(slot) => "the entry doesn't name slot {slot} as the next boot"
       :not_tried(slot) => "slot {slot} hasn't used a try, so it can't have booted"
       :no_fallback => "there's no fallback to roll back to"
+      :no_good_slot => "no slot that the entry names can be trusted, so there's none to start"
     }
   }
 }
@@ -135,4 +137,46 @@ fn after_switch(current: Entry?, slot: Slot, limit: Limit?) -> Entry {
 
   if was.next == slot { return was }
   Entry { next: slot, fallback: was.next, tries: limit.map(n => Tries { used: 0, limit: n }) }
+}
+
+pub fn Entry.is_out_of_tries(self) -> Bool { @tries is some(tries) and tries.used == tries.limit }
+
+// Returns what the entry becomes at a power-on. Its `next` is the slot to start.
+pub fn after_attempt(current: Entry, is_next_good: Bool, is_fallback_good: Bool) -> Entry {
+  spec can_go_back = is_fallback_good and current.fallback is not none
+  claim succeeds == (is_next_good or can_go_back)
+  claim if succeeds {
+    match current.tries {
+      none if is_next_good => result == current
+      some(was) if is_next_good and was.used < was.limit => result
+        == Entry { ..current, tries: Tries { ..was, used: was.used + 1 } }
+      _ if can_go_back => result.next == current.fallback and result.fallback is none
+      else => result == current
+    }
+  }
+
+  // Only a good slot is started.
+  claim if succeeds {
+    (is_next_good and result.next == current.next)
+      or (can_go_back and result.next == current.fallback)
+  }
+
+  // While there's a way back, each start of the new slot costs it one of its tries.
+  claim if succeeds and can_go_back and result.next == current.next and current.tries is some(was) {
+    result.tries is some(now) and now.limit == was.limit and was.used < now.used <= was.limit
+  }
+
+  // The slot that's known to work is never forgotten.
+  claim if succeeds {
+    (result.fallback else result.next) == (current.fallback else current.next)
+  }
+
+  if is_next_good and not current.is_out_of_tries() {
+    tries = current.tries else return current
+    return Entry { ..current, tries: Tries { ..tries, used: tries.used + 1 } }
+  }
+
+  if is_fallback_good and current.fallback is some(fallback) { return Entry { next: fallback } }
+  if not is_next_good { fail Refusal.no_good_slot }
+  current
 }

@@ -89,3 +89,21 @@ test "a boot needs a try, and a boot or a rollback drops the tries" {
   expect after(tried(each(1, 3), 3), :booted("b")) == Entry { next: "b" }
   expect after(tried(each(0, 3), 3), :rollback) == settled
 }
+
+test "a good slot is started while it has a try left or no limit, whatever its fallback" {
+  is_fallback_good = each(true, false)
+  expect after_attempt(settled, true, is_fallback_good) == settled
+  expect after_attempt(trying, true, is_fallback_good) == trying
+  expect after_attempt(tried(0, 1), true, is_fallback_good) == tried(1, 1)
+  expect after_attempt(tried(98, 99), true, is_fallback_good) == tried(99, 99)
+}
+
+test "a slot that's bad or out of tries gives way to a good fallback" {
+  expect after_attempt(each(trying, tried(0, 3), tried(3, 3)), false, true) == settled
+  expect after_attempt(tried(3, 3), true, true) == settled
+}
+
+test "with nowhere to go back to, a slot is started only if it's good" {
+  expect after_attempt(tried(3, 3), true, false) == tried(3, 3)
+  expect after_attempt(each(settled, trying, tried(3, 3)), false, false) fails :no_good_slot
+}
