@@ -28,6 +28,7 @@ pub unique type Keeper {
   claim every method except [seal] { seals.keeps_records(old @seals, @seals) }
 
 pub type Refusal =
+  | no_entry
   | no_folder(Slot)
   | empty(Slot)
   | not_sealed(Slot)
@@ -39,6 +40,7 @@ pub type Refusal =
 Refusal is Shown {
   fn text(self) -> LogLine {
     match self {
+      :no_entry => "there's no entry yet"
       :no_folder(slot) => "slot {slot} has no folder"
       :empty(slot) => "slot {slot} is empty"
       :not_sealed(slot) => "slot {slot} isn't sealed"
@@ -271,6 +273,65 @@ pub fn Keeper.move_entry(edit self, move: Move) -> Moved {
   Moved { entry: wanted, untrusted_fallback: @untrusted_fallback(wanted, is_fallback_read) }
 }
 
+// `left` is the slot that the entry went back from, if it did.
+pub data Chosen { slot: Slot, left: Left?, untrusted_fallback: Slot? }
+pub data Left { slot: Slot, is_out_of_tries: Bool }
+
+// Chooses the slot to start at a power-on, and counts its try or goes back. Call `tend` next.
+pub fn Keeper.attempt(edit self) -> Chosen {
+  current = @folder.read_entry() else fail Refusal.no_entry
+  _ = @catch_up()
+  @rescan()
+  fallback_scan = if current.fallback is some(fallback) { @scan_if_good(fallback) } else { none }
+  next_scan = @scan_if_good(current.next)
+  is_fallback_good = fallback_scan is not none
+  wanted = entry.after_attempt(current, next_scan is not none, is_fallback_good)
+  slot = wanted.next
+  goes_back = slot != current.next
+  scan = (if goes_back { fallback_scan } else { next_scan }) else panic("a good slot was chosen")
+  is_out_of_tries = current.is_out_of_tries()
+
+  if wanted == current {
+    @folder.sync_slot(slot)
+    @take_last_look(slot, scan)
+    @log_entry("slot chosen", current, wanted)
+  } else {
+    @replace_entry(wanted, scan)
+    @log_entry(describe_attempt(goes_back, is_out_of_tries), current, wanted)
+    {
+      @secure_entry(slot, scan)
+
+      // The slot has to match when it's named, which is a whole scan later than the rename.
+      @take_last_look(slot, scan)
+    } catch e {
+      fail @rewritten("{e}", wanted, is_fallback_good)
+    }
+  }
+
+  Chosen {
+    slot,
+    left: if goes_back { Left { slot: current.next, is_out_of_tries } } else { none },
+    untrusted_fallback: @untrusted_fallback(wanted, is_fallback_good),
+  }
+}
+
+table describe_attempt(goes_back: Bool, is_out_of_tries: Bool) -> LogLine {
+  false | _     => "try used"
+  true  | true  => "went back from a slot that's out of tries"
+  true  | false => "went back from a slot that can't be trusted"
+}
+
+// Returns none unless the slot can be read, and matches a seal that isn't void.
+fn Keeper.scan_if_good(edit self, slot: Slot) -> Scan? {
+  if @seals.state(slot) is none | some(:void) { return none }
+  (scan, _) = @recheck(slot) catch e {
+    logging.warn("the slot can't be checked", [("slot", "{slot}"), ("reason", "{e}")])
+    return none
+  }
+
+  if @seals.state(slot) == :void { none } else { scan }
+}
+
 // Every change to the entry goes through here. `scan` is of the slot that it's to name. Call
 // `secure_entry` next.
 fn Keeper.replace_entry(edit self, wanted: Entry, scan: Scan) {
@@ -380,7 +441,8 @@ fn Keeper.recheck_fallback(edit self, slot: Slot) -> Bool {
 
 fn Keeper.untrusted_fallback(self, now: Entry, was_read: Bool) -> Slot? {
   fallback = try now.fallback
-  if was_read and @seals.state(fallback) != :void { none } else { fallback }
+  is_void = @seals.state(fallback) == :void or @watch.pending.touched.has(fallback)
+  if was_read and not is_void { none } else { fallback }
 }
 
 fn Keeper.refusal(self, slot: Slot, objection: Objection) -> Refusal {
@@ -403,6 +465,10 @@ fn Keeper.log_move(self, move: Move, was: Entry?, now: Entry) {
     :booted(_) => "boot confirmed"
   }
 
+  @log_entry(message, was, now)
+}
+
+fn Keeper.log_entry(self, message: LogLine, was: Entry?, now: Entry) {
   var fields: List<(LogLine, LogLine)> = [("next", "{now.next}")]
   if now.fallback is some(fallback) { fields.push(("fallback", "{fallback}")) }
   if now.tries is some(tries) { fields.push(("tries", "{tries.used}/{tries.limit}")) }

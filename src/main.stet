@@ -50,7 +50,7 @@ claim never uses io.Folder.create_new except [BootFolder.draft_entry, SlotWatch.
 claim never uses io.File.add except [BootFolder.draft_entry]
 claim never uses io.Folder.rename except [BootFolder.publish, BootFolder.void_seal]
 claim never uses BootFolder.publish except [Keeper.replace_entry]
-claim never uses Keeper.replace_entry except [Keeper.move_entry]
+claim never uses Keeper.replace_entry except [Keeper.move_entry, Keeper.attempt]
 
 // What the watch reports has one way to go, and each step on it claims that it drops nothing.
 claim never uses unix.Watch except [
@@ -74,6 +74,7 @@ claim never uses Keeper.seal except [requests.answer]
 claim never uses Keeper.check except [requests.answer]
 claim never uses Keeper.status except [requests.answer]
 claim never uses Keeper.move_entry except [requests.answer]
+claim never uses Keeper.attempt except [requests.answer]
 claim never uses requests.answer except [control.serve_client]
 
 // Seals the slots of a boot folder, and switches its boot entry between them.
@@ -84,13 +85,14 @@ data Options {
 }
 
 type Command =
-  | watch                       // watch the slots, and serve the other commands
-  | seal(slot: Slot)            // record what a slot holds
-  | check(slot: Slot)           // list how a slot differs from its seal
+  | watch  // watch the slots, and serve the other commands
+  | seal(slot: Slot)  // record what a slot holds
+  | check(slot: Slot)  // list how a slot differs from its seal
   | switch(slot: Slot, Switch)  // make a sealed slot the next boot
-  | booted(slot: Slot)          // report that the slot has booted, which releases the fallback
-  | rollback                    // withdraw a switch, and go back to the fallback
-  | status                      // show the entry and each slot's seal
+  | booted(slot: Slot)  // report that the slot has booted, which releases the fallback
+  | rollback  // withdraw a switch, and go back to the fallback
+  | attempt  // print the slot to start at this power-on, and count its try or go back
+  | status  // show the entry and each slot's seal
 
 data Switch {
   tries: Limit?,  // go back to the fallback if the slot hasn't booted after N tries
@@ -118,6 +120,7 @@ fn main() -> u8 {
     :switch(slot, Switch { tries: some(limit) }) => :move_entry(:switch_with_limit(slot, limit))
     :booted(slot) => :move_entry(:booted(slot))
     :rollback => :move_entry(:rollback)
+    :attempt => :attempt
     :status => :status
   }
 

@@ -216,7 +216,9 @@ test "a switch that names another folder doesn't switch the watcher's" {
   })
 }
 
-const every_command: [Str] = ["status", "check b", "seal c", "switch b", "booted b", "rollback"]
+const every_command: [Str] = [
+  "status", "check b", "seal c", "switch b", "booted b", "rollback", "attempt",
+]
 
 fn all_files() -> Map<Text, List<u8>> { scenarios.main_host().edit_disk(disk => copy disk.files) }
 
@@ -783,5 +785,128 @@ test "a limit does nothing if the switch leaves no fallback" {
         == CommandResult { stdout: "next: a\nfallback: (none)\n" }
       expect read_file("boot/entry") == on_a
     }
+  })
+}
+
+fn run_all(commands: [Str]) {
+  for command in commands { expect run(command).exit_code == 0 }
+}
+
+fn naming(slot: Str, stderr: Str = "") -> CommandResult {
+  CommandResult { stdout: "{slot}\n", stderr }
+}
+
+const b_is_out_of_tries = "bootslots: warning: slot b is out of tries, so going back to a\n"
+const b_is_untrusted = "bootslots: warning: slot b can't be trusted, so going back to a\n"
+const no_good_slot = "no slot that the entry names can be trusted, so there's none to start"
+
+fn restart(watcher: HostProcess) -> HostProcess {
+  watcher.signal(:kill)
+  expect watcher.wait_for_exit(1m) is not none
+  start_watcher()
+}
+
+test "a slot that never boots is named for each of its tries, and then the entry goes back" {
+  running_a(first => {
+    run_all(["switch b --tries 2"])
+    var watcher = first
+    for (result, text, logged) in [
+      (naming("b"), tried_b("1/2"), `try used next="b" fallback="a" tries=1/2`),
+      (naming("b"), tried_b("2/2"), `try used next="b" fallback="a" tries=2/2`),
+      (
+        naming("a", b_is_out_of_tries),
+        on_a,
+        `went back from a slot that's out of tries next="a" previous="b"`,
+      ),
+      (naming("a"), on_a, `slot chosen next="a"`),
+    ] {
+      watcher = restart(watcher)
+      expect run("attempt") == result and read_file("boot/entry") == text
+      expect watcher.stderr().ends_with("info: {logged}\n")
+    }
+  })
+}
+
+test "a slot that boots on its last try stays, and later attempts don't write the entry" {
+  running_a(_ => {
+    run_all(["switch b --tries 1"])
+    expect run("booted b") == refusal("slot b hasn't used a try, so it can't have booted")
+    expect read_file("boot/entry") == tried_b("0/1")
+    expect run("attempt") == naming("b")
+    expect run("booted b") == CommandResult { stdout: "next: b\nfallback: (none)\n" }
+
+    inode = io.stat("boot/entry")?.inode
+    for _ in 0..3 {
+      expect run("attempt") == naming("b")
+      expect read_file("boot/entry") == "next=b\n" and io.stat("boot/entry")?.inode == inode
+    }
+  })
+}
+
+test "no repeat gives a try back, a rollback keeps the seal, and a plain switch has no limit" {
+  other_limit = refusal("slot b wasn't switched to with that limit, so roll back first")
+  running_a(_ => {
+    run_all(["switch b --tries 3", "attempt"])
+    for command in ["switch b", "switch b --tries 3", "seal b"] {
+      expect run(command).exit_code == 0 and read_file("boot/entry") == tried_b("1/3")
+    }
+
+    expect run("switch b --tries 5") == other_limit and read_file("boot/entry") == tried_b("1/3")
+    expect run("rollback").exit_code == 0 and read_file("boot/entry") == on_a
+    expect run("status").stdout.contains("slot b: sealed\n")
+
+    run_all(["switch b"])
+    expect run("switch b --tries 3") == other_limit
+    for _ in 0..5 {
+      expect run("attempt") == naming("b") and read_file("boot/entry") == trying_b
+    }
+  })
+}
+
+test "an attempt goes back from a slot that was changed" {
+  (command, is_watched) = (each("switch b --tries 3", "switch b"), each(true, false))
+  running_a(first => {
+    run_all([command])
+    before = read_file("boot/entry")
+    if is_watched { write_file("boot/slots/b/kernel", "tampered") }
+    watcher = if is_watched {
+      first
+    } else {
+      while_stopped(first, () => write_file("boot/slots/b/kernel", "tampered"))
+    }
+
+    expect run("status").exit_code == 0 and read_file("boot/entry") == before
+    expect run("attempt") == naming("a", b_is_untrusted) and read_file("boot/entry") == on_a
+    expect run("status").stdout.contains("slot b: void\n")
+    expect watcher.stderr()
+      .contains(`info: went back from a slot that can't be trusted next="a" previous="b"`)
+  })
+}
+
+test "with nowhere to go back to, a slot that's out of tries is named until it's changed too" {
+  running_a(_ => {
+    run_all(["switch b --tries 1", "attempt"])
+    write_file("boot/slots/a/kernel", "tampered")
+    expect run("attempt") == naming("b", warning_of_a) and read_file("boot/entry") == tried_b("1/1")
+    expect run("status").stdout.contains("slot b: sealed\n")
+
+    write_file("boot/slots/b/kernel", "tampered")
+    expect run("attempt") == refusal(no_good_slot) and read_file("boot/entry") == tried_b("1/1")
+  })
+}
+
+test "an attempt takes an entry that was written by hand, unless it's damaged or missing" {
+  running_a(_ => {
+    write_file("boot/entry", tried_b("2/3"))
+    expect run("attempt") == naming("b") and read_file("boot/entry") == tried_b("3/3")
+
+    for text in ["4/3", "0/0", "01/3", "1/100"].map(tried_b) + ["next=b\ntries=1/3\n"] {
+      write_file("boot/entry", text)
+      expect run("attempt") == refusal(`"boot/entry" isn't a valid boot entry`)
+      expect read_file("boot/entry") == text
+    }
+
+    io.remove("boot/entry")
+    expect run("attempt") == refusal("there's no entry yet") and read_file("boot/entry") is none
   })
 }

@@ -5,7 +5,7 @@ import ./entry { Entry, Move }
 import ./keeper { Keeper, SlotStatus }
 import ./slots { Slot }
 
-pub type Request = status | seal(Slot) | check(Slot) | move_entry(Move)
+pub type Request = status | seal(Slot) | check(Slot) | move_entry(Move) | attempt
 
 // `output` is for standard output, and `warning` for standard error. With a `problem`, the command
 // has failed.
@@ -19,6 +19,7 @@ pub fn answer(edit boot: Keeper, request: Request) -> Reply {
     :status => status(edit boot)
     :seal(slot) => Reply { output: "sealed {slot}: {boot.seal(slot).with_noun("path", "paths")}\n" }
     :check(slot) => check(edit boot, slot)
+    :attempt => attempt(edit boot)
     :move_entry(move) => {
       moved = boot.move_entry(move)
       Reply { output: entry_lines(moved.entry), warning: warning_of(moved.untrusted_fallback) }
@@ -54,6 +55,19 @@ fn check(edit boot: Keeper, slot: Slot) -> Reply {
   lines =
     found.differences.keys().sorted().map(path => path_line(found.differences[path].name, path))
   Reply { output: lines.join(""), problem: "the seal of slot {slot} is void" }
+}
+
+// Whatever this prints is taken for the slot to start, so a failure doesn't list the changed paths.
+fn attempt(edit boot: Keeper) -> Reply {
+  chosen = boot.attempt() catch e {
+    untrusted = if e is keeper.Rewritten(rewritten) { rewritten.untrusted_fallback } else { none }
+    return Reply { warning: warning_of(untrusted), problem: "{e}" }
+  }
+
+  output = "{chosen.slot}\n"
+  left = chosen.left else return Reply { output, warning: warning_of(chosen.untrusted_fallback) }
+  reason = if left.is_out_of_tries { "is out of tries" } else { "can't be trusted" }
+  Reply { output, warning: "slot {left.slot} {reason}, so going back to {chosen.slot}" }
 }
 
 fn entry_lines(current: Entry) -> Text {
