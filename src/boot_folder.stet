@@ -1,9 +1,10 @@
 // The files that the watcher keeps in the boot folder.
 //
-//   entry         the boot entry
-//   slots/NAME/   a slot's files
-//   seals/NAME    its manifest, while it's sealed
-//   voided/NAME   the same file, once the seal is void
+//   entry               the boot entry
+//   slots/NAME/         a slot's files
+//   seals/NAME          its manifest, while it's sealed
+//   voided/NAME         the same file, once the seal is void
+//   out-of-tries/NAME   the same again, once the slot has also run out of tries
 import error
 import io
 import json { Json }
@@ -51,8 +52,14 @@ pub fn BootFolder.has_id(self, id: FolderId) -> Bool {
 pub fn BootFolder.load_seals(self) -> Map<Text, Seal> {
   var loaded = Map<Text, Seal>()
 
-  // If a crash left a slot in both folders, the file in seals/ is the newer.
-  for (folder, state) in [("voided", State.void), ("seals", State.unchecked)] {
+  // A file only moves from seals/ to voided/ to out-of-tries/. So if a crash left a slot in several
+  // folders, the one that has moved least is the newest.
+  for folder in ["out-of-tries", "voided", "seals"] {
+    is_out_of_tries = folder == "out-of-tries"
+
+    // It's made when it's first needed.
+    if is_out_of_tries and not @top.exists(folder) { continue }
+    state = if folder == "seals" { State.unchecked } else { State.void }
     for name in @top.list_names(folder) {
       slot = Slot.of(name) else continue
       saved = @top.read("{folder}/{slot}")
@@ -61,7 +68,7 @@ pub fn BootFolder.load_seals(self) -> Map<Text, Seal> {
         continue
       }
 
-      loaded[slot] = Seal { manifest, state }
+      loaded[slot] = Seal { manifest, state, is_out_of_tries }
     }
   }
 
@@ -77,7 +84,10 @@ pub fn BootFolder.save_seal(self, slot: Slot, manifest: Manifest) {
   @top.save("seals/{slot}", json.encode(manifest))
 }
 
-pub fn BootFolder.remove_void_seal(self, slot: Slot) { @top.remove("voided/{slot}") }
+pub fn BootFolder.remove_void_seal(self, slot: Slot) {
+  if @top.exists("out-of-tries") { @top.remove("out-of-tries/{slot}") }
+  @top.remove("voided/{slot}")
+}
 
 // This is a rename so that it still works when staging has filled the disk. After a failure at any
 // point, calling it again finishes the job.
@@ -99,6 +109,30 @@ pub fn BootFolder.void_seal(self, slot: Str) {
   io.sync(@path)
   @top.sync("voided")
   @top.sync("seals")
+}
+
+// Voids the seal, and saves why. This too can be called again after a failure.
+pub fn BootFolder.void_out_of_tries(self, slot: Slot) {
+  claim if succeeds {
+    BootFolder.void_seal(_, slot) returned _ and has_synced(@top, "out-of-tries")
+  }
+
+  claim before io.Folder.rename(folder, from, to, _, into) {
+    folder == @top
+      and into is none
+      and ((from == "seals/{slot}" and to == "voided/{slot}")
+        or (from == "voided/{slot}" and to == "out-of-tries/{slot}"))
+  }
+
+  @void_seal(slot)
+  @top.make_folders("out-of-tries", durable: false)
+  io.sync(@path)
+  if @top.exists("voided/{slot}") {
+    @top.rename("voided/{slot}", "out-of-tries/{slot}", durable: false)
+  }
+
+  @top.sync("out-of-tries")
+  @top.sync("voided")
 }
 
 spec fn has_synced(top: io.Folder, name: Str) -> Bool {

@@ -128,3 +128,25 @@ test "only one watcher can have the folder" {
   _folder = new_folder()
   expect BootFolder.open("boot") fails _
 }
+
+test "a slot that ran out of tries is loaded as that, until a newer seal or void is saved" {
+  folder = new_folder()
+  slot = Slot.of(each("a", "x".repeat(255))) else panic("it's a slot's name")
+  for path in ["old", "new"] {
+    // The earlier round's file is left in place, as by a crash.
+    manifest = holding(path)
+    folder.save_seal(slot, manifest)
+    expect folder.load_seals()[slot] == Seal { manifest, state: :unchecked }
+    folder.void_seal(slot)
+    expect folder.load_seals()[slot] == Seal { manifest, state: :void }
+
+    for _ in 0..2 {
+      folder.void_out_of_tries(slot)
+      folder.void_seal(slot)
+      expect folder.load_seals()[slot] == Seal { manifest, state: :void, is_out_of_tries: true }
+    }
+  }
+
+  folder.remove_void_seal(slot)
+  expect folder.load_seals().is_empty()
+}

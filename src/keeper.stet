@@ -176,7 +176,7 @@ pub fn Keeper.check(edit self, slot: Slot) -> Comparison {
 pub data Status { entry: Entry?, slots: List<SlotStatus> }
 
 // `state` is none for a slot that isn't sealed.
-pub data SlotStatus { name: Text, state: State?, changed: List<Text> }
+pub data SlotStatus { name: Text, state: State?, is_out_of_tries: Bool, changed: List<Text> }
 
 // Lists each slot that has a folder or a seal, as of the last events that were applied.
 pub fn Keeper.status(self) -> Status {
@@ -184,9 +184,12 @@ pub fn Keeper.status(self) -> Status {
   for slot in slots.list(@folder.slots) { names.add(slot) }
   Status {
     entry: @folder.read_entry(),
-    slots: names.keys()
-      .sorted()
-      .map(name => SlotStatus { name, state: @seals.state(name), changed: @changed_paths(name) }),
+    slots: names.keys().sorted().map(name => SlotStatus {
+      name,
+      state: @seals.state(name),
+      is_out_of_tries: @seals.by_slot.get(name)?.is_out_of_tries == true,
+      changed: @changed_paths(name),
+    }),
   }
 }
 
@@ -290,13 +293,14 @@ pub fn Keeper.attempt(edit self) -> Chosen {
   goes_back = slot != current.next
   scan = (if goes_back { fallback_scan } else { next_scan }) else panic("a good slot was chosen")
   is_out_of_tries = current.is_out_of_tries()
+  voids = Voids { out_of_tries: if goes_back and is_out_of_tries { current.next } else { none } }
 
   if wanted == current {
     @folder.sync_slot(slot)
     @take_last_look(slot, scan)
     @log_entry("slot chosen", current, wanted)
   } else {
-    @replace_entry(wanted, scan)
+    @replace_entry(wanted, scan, voids)
     @log_entry(describe_attempt(goes_back, is_out_of_tries), current, wanted)
     {
       @secure_entry(slot, scan)
@@ -332,9 +336,40 @@ fn Keeper.scan_if_good(edit self, slot: Slot) -> Scan? {
   if @seals.state(slot) == :void { none } else { scan }
 }
 
+// The seals that have to be voided before an attempt can name its slot.
+data Voids { out_of_tries: Slot? = none }
+
+// A void can't be taken back, and may leave nothing to start. So this first fails if the chosen
+// slot wouldn't be named anyway.
+fn Keeper.void_for(edit self, chosen: Slot, scan: Scan, voids: Voids) {
+  if voids == Voids {} { return }
+
+  unsettled = scan.find_unsettled(@folder.slots, chosen)
+  meanwhile = @catch_up()
+  if unsettled is not none { _ = @recheck(chosen) }
+  if @seals.state(chosen) == :void { fail @refusal(chosen, :void) }
+  if unsettled is some(path) { fail Refusal.still_changing(chosen, path) }
+  if meanwhile.events_lost { fail Refusal.events_lost }
+
+  if voids.out_of_tries is some(slot) { @void_out_of_tries(slot) }
+}
+
+// Unlike other voids, this one has to be on the disk before the caller goes on.
+fn Keeper.void_out_of_tries(edit self, slot: Slot) {
+  was = @seals.state(slot) else return
+  @seals.touch(slot)
+  if was is not :void { logging.warn("seal voided", [("slot", "{slot}")]) }
+  @folder.void_out_of_tries(slot) catch e {
+    @unsaved_voids.add(slot)
+    fail error.other("slot {slot} is out of tries, but its void couldn't be saved: {e}")
+  }
+
+  @seals.mark_out_of_tries(slot)
+}
+
 // Every change to the entry goes through here. `scan` is of the slot that it's to name. Call
 // `secure_entry` next.
-fn Keeper.replace_entry(edit self, wanted: Entry, scan: Scan) {
+fn Keeper.replace_entry(edit self, wanted: Entry, scan: Scan, voids: Voids = Voids {}) {
   // The seals were asked after all that was handed over had been applied.
   claim before BootFolder.publish(_, _) {
     after Keeper.apply_activity returned _ { Seals.objection returned none }
@@ -380,6 +415,7 @@ fn Keeper.replace_entry(edit self, wanted: Entry, scan: Scan) {
   @folder.sync_slot(wanted.next)
   {
     draft = @folder.draft_entry(wanted)
+    @void_for(wanted.next, scan, voids)
     @take_last_look(wanted.next, scan)
     @folder.publish(draft)
   } catch e {

@@ -38,17 +38,29 @@ claim never uses files except [
 claim before io.Folder.sync(_, path) { path != "" }
 
 // These are never given the entry's name.
-claim before io.Folder.make_folders(_, path) { path is "slots" | "seals" | "voided" }
+claim before io.Folder.make_folders(_, path) {
+  path is "slots" | "seals" | "voided" | "out-of-tries"
+}
+
 claim before io.Folder.save(_, path) { path.starts_with("seals/") }
 
 claim before io.Folder.remove(_, path) {
-  path.starts_with("voided/") or path.starts_with(".marker-") or path == "entry.new"
+  path.starts_with("voided/")
+    or path.starts_with("out-of-tries/")
+    or path.starts_with(".marker-")
+    or path == "entry.new"
 }
 
 // The rest have only these callers, whose own claims say which files they change.
 claim never uses io.Folder.create_new except [BootFolder.draft_entry, SlotWatch.leave_marker]
 claim never uses io.File.add except [BootFolder.draft_entry]
-claim never uses io.Folder.rename except [BootFolder.publish, BootFolder.void_seal]
+
+claim never uses io.Folder.rename except [
+  BootFolder.publish,
+  BootFolder.void_seal,
+  BootFolder.void_out_of_tries,
+]
+
 claim never uses BootFolder.publish except [Keeper.replace_entry]
 claim never uses Keeper.replace_entry except [Keeper.move_entry, Keeper.attempt]
 

@@ -800,6 +800,10 @@ const b_is_out_of_tries = "bootslots: warning: slot b is out of tries, so going 
 const b_is_untrusted = "bootslots: warning: slot b can't be trusted, so going back to a\n"
 const no_good_slot = "no slot that the entry names can be trusted, so there's none to start"
 
+fn status_of(slot: Str) -> Text? {
+  run("status").stdout.lines().filter_map(line => line.strip_prefix("slot {slot}: ")).first()
+}
+
 fn restart(watcher: HostProcess) -> HostProcess {
   watcher.signal(:kill)
   expect watcher.wait_for_exit(1m) is not none
@@ -823,7 +827,16 @@ test "a slot that never boots is named for each of its tries, and then the entry
       watcher = restart(watcher)
       expect run("attempt") == result and read_file("boot/entry") == text
       expect watcher.stderr().ends_with("info: {logged}\n")
+      expect not watcher.stderr().contains("error: ")
     }
+
+    _ = restart(watcher)
+    expect status_of("b") == "void, out of tries"
+    expect run("switch b") == refusal("the seal of slot b is void")
+    run_all(["seal b"])
+    expect status_of("b") == "sealed"
+    run_all(["switch b --tries 2"])
+    expect read_file("boot/entry") == tried_b("0/2")
   })
 }
 
@@ -908,5 +921,53 @@ test "an attempt takes an entry that was written by hand, unless it's damaged or
 
     io.remove("boot/entry")
     expect run("attempt") == refusal("there's no entry yet") and read_file("boot/entry") is none
+  })
+}
+
+test "a slot that's out of tries is reported as that, even if it was changed or unsealed too" {
+  is_sealed = each(true, false)
+  running_a(watcher => {
+    run_all(["switch b --tries 1", "attempt"])
+    _ = while_stopped(watcher, () => {
+      if is_sealed {
+        write_file("boot/slots/b/kernel", "tampered")
+      } else {
+        io.remove("boot/seals/b")
+      }
+    })
+
+    expect run("attempt") == naming("a", b_is_out_of_tries)
+    for _ in 0..2 {
+      expect status_of("b") == if is_sealed { "void, out of tries" } else { "not sealed" }
+      scenarios.power_loss()
+      _ = start_watcher()
+    }
+  })
+}
+
+test "a slot that's out of tries keeps its seal while its fallback can't be gone back to" {
+  running_a(_ => {
+    run_all(["switch b --tries 1", "attempt"])
+    writer = io.open_to_write("boot/slots/a/kernel")
+    expect run("attempt") == refusal("slot a is still being changed, at kernel")
+    expect status_of("b") == "sealed"
+
+    writer.close()
+    expect run("attempt") == naming("b", warning_of_a)
+  })
+}
+
+test "the entry doesn't go back until the void is saved" {
+  running_a(_ => {
+    run_all(["switch b --tries 1", "attempt"])
+    write_file("boot/out-of-tries", "in the way")
+    result = run("attempt")
+    expect result.exit_code == 1 and result.stdout == ""
+    expect result.stderr.contains("slot b is out of tries, but its void couldn't be saved")
+    expect read_file("boot/entry") == tried_b("1/1")
+
+    io.remove("boot/out-of-tries")
+    expect run("attempt") == naming("a", b_is_out_of_tries)
+    expect status_of("b") == "void, out of tries"
   })
 }

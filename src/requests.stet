@@ -87,6 +87,7 @@ fn slot_lines(slot: SlotStatus) -> Text {
     none => "not sealed"
     some(:intact) => "sealed"
     some(:unchecked) => "sealed, awaiting a rescan"
+    some(:void) if slot.is_out_of_tries => "void, out of tries"
     some(:void) => "void"
   }
 

@@ -6,7 +6,8 @@ pub type State =
   | unchecked  // Changes may have been missed, so the slot has to be scanned again.
   | void
 
-pub data Seal { manifest: Manifest, state: State }
+// `is_out_of_tries` says why a seal is void.
+pub data Seal { manifest: Manifest, state: State, is_out_of_tries: Bool = false }
 
 pub type Seals { pub readonly by_slot: Map<Text, Seal> }
   // Only sealing a slot again changes what its seal recorded, or brings a void one back.
@@ -57,6 +58,13 @@ pub fn Seals.touch(edit self, slot: Str) {
 
   edit seal = @by_slot.get(slot) else return
   seal.state = :void
+}
+
+pub fn Seals.mark_out_of_tries(edit self, slot: Str) {
+  claim every other: Text { @state(other) == (old self).state(other) }
+
+  edit seal = @by_slot.get(slot) else return
+  seal.is_out_of_tries = true
 }
 
 pub fn Seals.lose_events(edit self) {
