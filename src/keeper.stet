@@ -72,11 +72,7 @@ pub fn Keeper.tend(edit self) {
 
   @retry_voids()
   _ = @apply_activity()
-  if @should_try_rescan {
-    @rescan() catch e {
-      logging.error("the rescan is incomplete", [("reason", "{e}")])
-    }
-  }
+  if @should_try_rescan { @try_rescan() }
 }
 
 // Fails unless a command has named this keeper's folder. Call `tend` next.
@@ -284,7 +280,7 @@ pub data Left { slot: Slot, is_out_of_tries: Bool }
 pub fn Keeper.attempt(edit self) -> Chosen {
   current = @folder.read_entry() else fail Refusal.no_entry
   _ = @catch_up()
-  @rescan()
+  @try_rescan()
   fallback_scan = if current.fallback is some(fallback) { @scan_if_good(fallback) } else { none }
   next_scan = @scan_if_good(current.next)
   is_fallback_good = fallback_scan is not none
@@ -293,10 +289,16 @@ pub fn Keeper.attempt(edit self) -> Chosen {
   goes_back = slot != current.next
   scan = (if goes_back { fallback_scan } else { next_scan }) else panic("a good slot was chosen")
   is_out_of_tries = current.is_out_of_tries()
-  voids = Voids { out_of_tries: if goes_back and is_out_of_tries { current.next } else { none } }
+
+  // No loss has been applied since the rescan, so a slot that's still unchecked couldn't be read.
+  voids = Voids {
+    unreadable: @seals.unchecked_slots(),
+    out_of_tries: if goes_back and is_out_of_tries { current.next } else { none },
+  }
 
   if wanted == current {
     @folder.sync_slot(slot)
+    @void_for(slot, scan, voids)
     @take_last_look(slot, scan)
     @log_entry("slot chosen", current, wanted)
   } else {
@@ -337,7 +339,7 @@ fn Keeper.scan_if_good(edit self, slot: Slot) -> Scan? {
 }
 
 // The seals that have to be voided before an attempt can name its slot.
-data Voids { out_of_tries: Slot? = none }
+data Voids { unreadable: List<Text> = [], out_of_tries: Slot? = none }
 
 // A void can't be taken back, and may leave nothing to start. So this first fails if the chosen
 // slot wouldn't be named anyway.
@@ -352,6 +354,12 @@ fn Keeper.void_for(edit self, chosen: Slot, scan: Scan, voids: Voids) {
   if meanwhile.events_lost { fail Refusal.events_lost }
 
   if voids.out_of_tries is some(slot) { @void_out_of_tries(slot) }
+  for slot in voids.unreadable {
+    if @seals.state(slot) != :unchecked { continue }
+    logging.warn("giving up on a slot that can't be read", [("slot", "{slot}")])
+    @seals.touch(slot)
+    @record_void(slot)
+  }
 }
 
 // Unlike other voids, this one has to be on the disk before the caller goes on.
@@ -561,6 +569,12 @@ fn Keeper.apply_activity(edit self) -> Activity {
   }
 
   activity
+}
+
+fn Keeper.try_rescan(edit self) {
+  @rescan() catch e {
+    logging.error("the rescan is incomplete", [("reason", "{e}")])
+  }
 }
 
 // Scans each slot whose changes may have been missed. One that can't be read stays unchecked, and

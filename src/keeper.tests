@@ -508,13 +508,23 @@ type Step =
   | seal(SlotName)
   | check(SlotName)
   | switch(SlotName)
+  | switch_with_limit(SlotName, SmallLimit)
   | booted(SlotName)
   | rollback
+  | attempt
+
+type SmallLimit = Int where 1 <= it <= 3
 
 type Steps = List<Step> where it.size <= 24
 
 // One slot, as NOTES.md describes it. Nothing here may call the real code.
-data ModelSlot { files: ModelFiles, sealed: ModelFiles? = none, is_void: Bool = false }
+data ModelSlot {
+  files: ModelFiles,
+  sealed: ModelFiles? = none,
+  is_void: Bool = false,
+  is_out_of_tries: Bool = false,
+}
+
 type ModelFiles = Map<Text, ModelFile>
 data ModelFile { text: Text, is_private: Bool = false }
 
@@ -539,14 +549,59 @@ fn ModelSlot.differences(self) -> Map<Text, Difference> {
   found
 }
 
-data Model { slots: Map<SlotName, ModelSlot>, next: SlotName, fallback: SlotName? }
+data Model {
+  slots: Map<SlotName, ModelSlot>,
+  next: SlotName,
+  fallback: SlotName?,
+  used: Int = 0,
+  limit: Int? = none,
+}
 
 // Returns true if the entry may be pointed there.
 fn Model.point(edit self, next: SlotName, fallback: SlotName?) -> Bool {
   if fallback is some(kept) { _ = @slots[kept].scan() }
   if not @slots[next].scan() { return false }
   (@next, @fallback) = (next, fallback)
+  if fallback is none { (@used, @limit) = (0, none) }
   true
+}
+
+fn Model.switch_with_limit(edit self, name: SlotName, limit: Int) -> Bool {
+  if @fallback is not none {
+    return name == @next and @limit == limit and @point(name, @fallback)
+  }
+
+  if name == @next { return @point(name, none) }
+  if not @point(name, @next) { return false }
+  @limit = limit
+  true
+}
+
+// These are the four cases of README.md, in order.
+fn Model.attempt(edit self) -> Chosen? {
+  next = @next
+  is_next_good = @slots[next].scan()
+  is_fallback_good = @fallback is some(kept) and @slots[kept].scan()
+  has_try = @limit != @used
+  untrusted_fallback = if is_fallback_good { none } else { @fallback?.slot }
+  staying = Chosen { slot: next.slot, left: none, untrusted_fallback }
+  if is_next_good and has_try {
+    if @limit is not none { @used += 1 }
+    return staying
+  }
+
+  if is_fallback_good and @fallback is some(kept) {
+    if not has_try {
+      @slots[next].touch()
+      @slots[next].is_out_of_tries = true
+    }
+
+    expect @point(kept, none)
+    left = Left { slot: next.slot, is_out_of_tries: not has_try }
+    return Chosen { slot: kept.slot, left, untrusted_fallback: none }
+  }
+
+  if is_next_good { staying } else { none }
 }
 
 fn Keeper.accepts(edit self, move: Move) -> Bool {
@@ -626,8 +681,17 @@ fn take_step(take keeper: Keeper, edit model: Model, step: Step) -> Keeper {
       } else {
         model.fallback is none and model.point(name, model.next)
       }
-    :booted(name) =>
-      expect keeper.accepts(:booted(name.slot)) == (name == model.next and model.point(name, none))
+    :switch_with_limit(name, limit) => expect keeper.accepts(:switch_with_limit(name.slot, limit))
+      == model.switch_with_limit(name, limit)
+    :booted(name) => expect keeper.accepts(:booted(name.slot))
+      == (name == model.next
+        and (model.limit is none or model.used > 0)
+        and model.point(name, none))
+    :attempt => if model.attempt() is some(chosen) {
+      expect keeper.attempt() == chosen
+    } else {
+      expect keeper.attempt() fails entry.Refusal.no_good_slot
+    }
     :rollback => expect keeper.accepts(:rollback)
       == (model.fallback is some(fallback) and model.point(fallback, none))
   }
@@ -644,6 +708,7 @@ test "after any unseen change, a move of the entry leaves no named slot wrongly 
 
 test "any run of changes, losses, power cuts and commands agrees with a plain model" (
   is_trying_b: Bool,
+  first_limit: SmallLimit?,
   steps: Steps,
 ) {
   set_time_limit(120s)
@@ -655,10 +720,62 @@ test "any run of changes, losses, power cuts and commands agrees with a plain mo
     model.slots[name] = ModelSlot { files, sealed: files }
   }
 
-  first: List<Step> = if is_trying_b { [:switch(:b)] } else { [] }
-  for step in first + steps + SlotName.all.map(name => Step.check(name)) {
+  first: List<Step> = match first_limit {
+    _ if not is_trying_b => []
+    some(limit) => [:switch_with_limit(:b, limit), :attempt]
+    none => [:switch(:b)]
+  }
+
+  checks = SlotName.all.map(name => Step.check(name))
+  for step in first + steps + checks + [Step.attempt, :power_cut] {
     keeper = take_step(keeper, edit model, step)
     second_line = if model.fallback is some(name) { "fallback={name.slot}\n" } else { "" }
-    expect entry_text() == "next={model.next.slot}\n{second_line}"
+    third_line = if model.limit is some(limit) { "tries={model.used}/{limit}\n" } else { "" }
+    expect entry_text() == "next={model.next.slot}\n{second_line}{third_line}"
+    expect keeper.status().slots.map(slot => slot.is_out_of_tries)
+      == SlotName.all.map(name => model.slots[name].is_out_of_tries)
   }
+}
+
+// Starts a keeper as at a power-on, and returns the slot that it names, if any.
+fn power_on() -> Slot? {
+  {
+    var keeper = Keeper.start("boot")
+    keeper.tend()
+    some(keeper.attempt().slot)
+  } catch _ {
+    none
+  }
+}
+
+test "wherever the power or the disk fails, a slot isn't named past its limit, and the entry goes back" {
+  set_time_limit(120s)
+  var keeper = running_a()
+  _ = keeper.move_entry(:switch_with_limit("b", 1))
+  _ = take keeper
+
+  // The first round uses the try, and the second goes back.
+  (faulty_round, is_power_cut, changes) = (each(0, 1), each(true, false), each(0..=50))
+  seed = each(0..3)
+  var named = List<Slot>()
+  for round in 0..4 {
+    if round == faulty_round {
+      if is_power_cut { Disk.power_loss_after = changes } else { Fs.failing_changes = [changes] }
+    }
+
+    if power_on() is some(slot) {
+      named.push(slot)
+    } else {
+      expect round == faulty_round and changes < 50
+    }
+
+    Fs.failing_changes = []
+    Disk.power_loss_after = -1
+    Disk.restart(seed)
+    if entry_text() == on_a {
+      expect BootFolder.open("boot").load_seals()["b"].is_out_of_tries
+    }
+  }
+
+  expect named.count(slot => slot == "b") <= 1 and named.last() == "a" and entry_text() == on_a
 }

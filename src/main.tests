@@ -377,13 +377,15 @@ test "a write at any point of a switch refuses it, up to the last look" {
   })
 }
 
-// Starts a switch to b, and holds it in its scan until the disk's fault is changed.
-fn start_held_switch() -> HostProcess {
+// Starts a command, and holds it in its scan of b until the disk's fault is changed.
+fn start_held(command: Str) -> HostProcess {
   scenarios.set_disk_fault(:stalled("boot/slots/b/lib"))
-  client = start_command("--boot boot switch b")
+  client = start_command("--boot boot {command}")
   _ = tasks.sleep(1s)
   client
 }
+
+fn start_held_switch() -> HostProcess { start_held("switch b") }
 
 test "a write while the watcher is busy with another slot refuses the switch" {
   running_a(_ => {
@@ -969,5 +971,181 @@ test "the entry doesn't go back until the void is saved" {
     io.remove("boot/out-of-tries")
     expect run("attempt") == naming("a", b_is_out_of_tries)
     expect status_of("b") == "void, out of tries"
+  })
+}
+
+fn set_unreadable(names: [Str]) {
+  paths = names.map(slot => "boot/slots/{slot}/kernel")
+  scenarios.main_host().edit_disk(disk => { disk.denied = paths })
+}
+
+// Runs a scene in which c is sealed too, and those slots couldn't be read since a restart.
+fn with_unreadable(names: [Str], commands: [Str], scene: fn()) {
+  running_a(watcher => {
+    run_all(["seal c"])
+    run_all(commands)
+    _ = while_stopped(watcher, () => set_unreadable(names))
+    scene()
+  })
+}
+
+const awaiting = "sealed, awaiting a rescan"
+
+test "an attempt voids a next slot that can't be read, and goes back, where a rollback is refused" {
+  has_tries_left = each(true, false)
+  with_unreadable(
+    ["b"],
+    ["switch b --tries {if has_tries_left { 3 } else { 1 }}", "attempt"],
+    () => {
+      expect run("rollback").exit_code == 1 and status_of("b") == awaiting
+      expect run("attempt")
+        == naming("a", if has_tries_left { b_is_untrusted } else { b_is_out_of_tries })
+      expect read_file("boot/entry") == on_a
+      expect status_of("b") == if has_tries_left { "void" } else { "void, out of tries" }
+    },
+  )
+}
+
+test "an attempt voids any other slot that can't be read, for good, and goes on" {
+  (slot, warning) = each(("c", ""), ("a", warning_of_a))
+  (command, text) = each(("switch b --tries 3", tried_b("1/3")), ("switch b", trying_b))
+  with_unreadable([slot], [command], () => {
+    expect run("attempt") == naming("b", warning) and read_file("boot/entry") == text
+    scenarios.power_loss()
+    set_unreadable([])
+    _ = start_watcher()
+    for name in ["a", "b", "c"] {
+      expect status_of(name) == if name == slot { "void" } else { "sealed" }
+    }
+  })
+}
+
+test "an attempt with no slot to name voids none" {
+  with_unreadable(["a", "b", "c"], ["switch b --tries 3"], () => {
+    expect run("attempt") == refusal(no_good_slot) and read_file("boot/entry") == tried_b("0/3")
+    for slot in ["a", "b", "c"] { expect status_of(slot) == awaiting }
+  })
+}
+
+fn attempt_losing_events() -> CommandResult {
+  client = start_held("attempt")
+  Watch.emit(-1, :events_lost, false, 0, [])
+  finish(client)
+}
+
+type Obstacle = damaged_entry | open_file | blocked_draft | lost_events
+
+test "an attempt that something else holds up doesn't void a slot that can't be read" {
+  obstacle = each(Obstacle.all)
+  with_unreadable(["c"], ["switch b --tries 3"], () => {
+    expect status_of("c") == awaiting
+    if obstacle is :damaged_entry { write_file("boot/entry", "next=b") }
+    if obstacle is :blocked_draft { write_file("boot/entry.new/file", "in the way") }
+    _writer = io.open_to_write(if obstacle is :open_file { "boot/slots/b/kernel" } else { "other" })
+    before = read_file("boot/entry")
+
+    result = if obstacle is :lost_events { attempt_losing_events() } else { run("attempt") }
+    expect result.exit_code == 1 and result.stdout == "" and read_file("boot/entry") == before
+
+    write_file("boot/entry", on_a)  // There's no status with a damaged one.
+    expect ["a", "b", "c"].map(slot => status_of(slot) else "") == ["sealed", "sealed", awaiting]
+  })
+}
+
+test "an attempt goes back from a slot that has become unreadable, and leaves its seal" {
+  running_a(_ => {
+    run_all(["switch b --tries 3"])
+    set_unreadable(["b"])
+    expect run("attempt") == naming("a", b_is_untrusted) and status_of("b") == "sealed"
+  })
+}
+
+test "attempts at the same time each use a try of their own" {
+  running_a(_ => {
+    run_all(["switch b --tries 2"])
+    results = simulate(only: [], () => tasks.map([1, 2, 3], _ => run("attempt")))
+    expect results.sorted_by(result => result.stdout[..])
+      == [naming("a", b_is_out_of_tries), naming("b"), naming("b")]
+  })
+}
+
+test "whatever fails during an attempt, a try that was named is on the disk" {
+  set_time_limit(120s)
+  running_a(watcher => {
+    run_all(["switch b --tries 1"])
+    result = simulate(() => run("attempt"))
+    watcher.signal(:kill)
+    scenarios.power_loss()
+    text = read_file("boot/entry")
+    if result.stdout == "b\n" { expect text == tried_b("1/1") }
+    if result.stdout == "a\n" { expect text == on_a }
+    if result.exit_code != 0 { expect result.stdout == "" }
+    expect text == tried_b("0/1") or text == tried_b("1/1") or text == on_a
+  })
+}
+
+// As with a switch's rename, no program can stop a write in the few steps after its last look.
+test "a write at any point of an attempt keeps its slot from being named, up to the last look" {
+  set_time_limit(120s)
+  (slot, before) = each(("b", trying_b), ("b", tried_b("0/3")), ("a", tried_b("3/3")))
+  running_a(_ => {
+    var n = 0, gap = 0
+    loop {
+      n += 1
+      write_file("boot/entry", before)
+      run_all(["seal a", "seal b"])
+      (result, wrote) = sim.pause_at_file_operation(
+        n,
+        1s,
+        () => run("attempt"),
+        _ => { write_file("boot/slots/{slot}/kernel", n.zero_pad(8)) },
+      )
+
+      if wrote is none { break }
+      if result == naming(slot) or result == naming(slot, b_is_out_of_tries) {
+        gap += 1
+      } else {
+        expect gap == 0 and result.stdout != "{slot}\n"
+        expect (result.exit_code == 0) == (result.stdout != "")
+      }
+
+      expect status_of(slot) == "void"
+    }
+
+    expect n > 20 and gap <= 7
+  })
+}
+
+test "an attempt that fails after counting a try prints nothing, warns, and keeps it counted" {
+  running_a(_ => {
+    run_all(["switch b --tries 3"])
+    io.remove_tree("boot/slots/a")
+    scenarios.set_disk_fault(:slow(2s))
+    client = start_command("--boot boot attempt")
+    expect becomes_true(5m, () => read_file("boot/entry") == tried_b("1/3"))
+    set_kernel_unseen("b", "tampered")
+    failed = refusal("the entry was rewritten, but the seal of slot b is void")
+    expect finish(client) == CommandResult { ..failed, stderr: warning_of_a + failed.stderr }
+    expect read_file("boot/entry") == tried_b("1/3")
+  })
+}
+
+test "an attempt warns of a fallback that's touched after it was scanned" {
+  command = each("switch b", "switch b --tries 3")
+  running_a(_ => {
+    run_all([command])
+    client = start_held("attempt")
+    io.open_to_write("boot/slots/a/kernel", durable: false).write_at(0, "tampered")
+    expect finish(client) == naming("b", warning_of_a)
+  })
+}
+
+test "an attempt fails if events are lost meanwhile, and can be run again" {
+  before = each(trying_b, tried_b("0/3"), tried_b("3/3"))
+  running_a(_ => {
+    write_file("boot/entry", before)
+    expect attempt_losing_events() == refusal("change events were lost meanwhile, so try again")
+    expect read_file("boot/entry") == before and status_of("b") == "sealed"
+    expect run("attempt").exit_code == 0
   })
 }
