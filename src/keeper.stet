@@ -5,7 +5,7 @@ import io
 import logging
 import ./boot_folder { BootFolder, FolderId }
 import ./entry { Entry, Move }
-import ./manifest { Difference }
+import ./manifest { Difference, Manifest }
 import ./seals { Objection, Seal, Seals, State }
 import ./slot_watch { Activity, SlotWatch }
 import ./slots { Scan, Slot }
@@ -278,16 +278,70 @@ pub data Left { slot: Slot, is_out_of_tries: Bool }
 
 // Chooses the slot to start at a power-on, and counts its try or goes back. Call `tend` next.
 pub fn Keeper.attempt(edit self) -> Chosen {
+  // The rule is asked once, about what the file held.
+  claim entry.after_attempt.calls.size <= 1
+  claim before entry.after_attempt(current) {
+    any BootFolder.read_entry(_) returned held { held == current }
+  }
+
+  // The entry is only replaced by the rule's answer, and only if that's a change.
+  claim before BootFolder.publish(_, draft) {
+    last entry.after_attempt(current) returned wanted
+      and draft.entry == wanted
+      and wanted != current
+  }
+
+  // As in `move_entry`, its slot was scanned, the seals had no objection, and it wasn't touched.
+  claim before BootFolder.publish(_, draft) {
+    last Seals.objection(_, draft.entry.next, fresh) returned none
+      and has_scanned(draft.entry.next, fresh)
+  }
+
+  claim before BootFolder.publish(_, draft) {
+    (every SlotWatch.take_activity returned taken { not taken.touched.has(draft.entry.next) })
+      and every SlotWatch.catch_up_closely(watch, _) returned _ {
+        not watch.pending.events_lost and not watch.pending.touched.has(draft.entry.next)
+      }
+  }
+
+  // A slot that's out of tries is voided before the entry goes back from it.
+  claim before BootFolder.publish(_, draft) {
+    last entry.after_attempt(current) returned _
+      and (draft.entry.next == current.next
+        or not current.is_out_of_tries()
+        or Keeper.void_out_of_tries(_, current.next) returned _)
+  }
+
+  // The slot that's named is the rule's, and a try or a going back is on the disk by then.
+  claim if succeeds {
+    last entry.after_attempt(current) returned wanted
+      and result.slot == wanted.next
+      and (wanted == current or BootFolder.publish returned _)
+      and after BootFolder.publish(_, _) returned _ { BootFolder.sync_entry returned _ }
+  }
+
+  // Its seal is intact and matches a scan that this call made, and no seal awaits a rescan.
+  claim if succeeds {
+    last Seals.objection(_, result.slot, fresh) returned none
+      and has_scanned(result.slot, fresh)
+      and @seals.vouches_for(result.slot, fresh)
+  }
+
+  // After all the scans, a look found it settled.
+  claim if succeeds {
+    after slots.scan(_, _) returned _ { last Scan.find_unsettled(_, _, result.slot) returned none }
+  }
+
+  // Last of all, the watch caught up, and no touch of it or loss is waiting to be applied.
+  claim if succeeds {
+    (after Scan.find_unsettled(_, _, _) returned _ { SlotWatch.catch_up_closely returned _ })
+      and not @watch.pending.concerns(result.slot)
+  }
+
   current = @folder.read_entry() else fail Refusal.no_entry
-  _ = @catch_up()
-  @try_rescan()
-  fallback_scan = if current.fallback is some(fallback) { @scan_if_good(fallback) } else { none }
-  next_scan = @scan_if_good(current.next)
-  is_fallback_good = fallback_scan is not none
-  wanted = entry.after_attempt(current, next_scan is not none, is_fallback_good)
+  Plan { wanted, scan, is_fallback_good } = @plan_attempt(current)
   slot = wanted.next
   goes_back = slot != current.next
-  scan = (if goes_back { fallback_scan } else { next_scan }) else panic("a good slot was chosen")
   is_out_of_tries = current.is_out_of_tries()
 
   // No loss has been applied since the rescan, so a slot that's still unchecked couldn't be read.
@@ -321,6 +375,44 @@ pub fn Keeper.attempt(edit self) -> Chosen {
   }
 }
 
+// `scan` is of the slot that `wanted` names.
+data Plan { wanted: Entry, scan: Scan, is_fallback_good: Bool }
+
+fn Keeper.plan_attempt(edit self, current: Entry) -> Plan {
+  // The rule is told what was just found of each slot.
+  claim before entry.after_attempt(asked, is_next_good, is_fallback_good) {
+    asked == current
+      and is_next_good == (last Keeper.scan_if_good(_, current.next) returned some(_))
+      and every slot: Slot {
+        current.fallback != slot
+          or (last Keeper.scan_if_good(_, slot) returned found
+            and is_fallback_good == (found is not none))
+      }
+  }
+
+  claim if succeeds { has_scanned(result.wanted.next, result.scan.manifest) }
+
+  claim if succeeds {
+    @seals.state(result.wanted.next) == :intact
+      and every SlotWatch.take_activity returned taken { not taken.touched.has(result.wanted.next) }
+  }
+
+  _ = @catch_up()
+  @try_rescan()
+  prove every SlotWatch.take_activity returned taken {
+    every slot: Text {
+      not taken.touched.has(slot) or @seals.state(slot) is none | some(:void)
+    }
+  }
+
+  fallback_scan = if current.fallback is some(fallback) { @scan_if_good(fallback) } else { none }
+  next_scan = @scan_if_good(current.next)
+  is_fallback_good = fallback_scan is not none
+  wanted = entry.after_attempt(current, next_scan is not none, is_fallback_good)
+  scan = if wanted.next == current.next { next_scan } else { fallback_scan }
+  Plan { wanted, scan: scan else panic("only a good slot is chosen"), is_fallback_good }
+}
+
 table describe_attempt(goes_back: Bool, is_out_of_tries: Bool) -> LogLine {
   false | _     => "try used"
   true  | true  => "went back from a slot that's out of tries"
@@ -329,6 +421,21 @@ table describe_attempt(goes_back: Bool, is_out_of_tries: Bool) -> LogLine {
 
 // Returns none unless the slot can be read, and matches a seal that isn't void.
 fn Keeper.scan_if_good(edit self, slot: Slot) -> Scan? {
+  claim if result is some(scan) { has_scanned(slot, scan.manifest) }
+  claim every other: Text {
+    other == slot or @seals.state(other) == (old @seals).state(other)
+  }
+
+  claim if result is some(scan) {
+    @seals.vouches_for(slot, scan.manifest)
+      and (old @seals).state(slot) is some(:intact | :unchecked)
+  } else {
+    (old @seals).state(slot) is none | some(:void)
+      or slots.scan(_, slot) failed _
+      or (last slots.scan(_, slot) returned scan
+        and not manifest.matches(@seals.by_slot[slot].manifest, scan.manifest))
+  }
+
   if @seals.state(slot) is none | some(:void) { return none }
   (scan, _) = @recheck(slot) catch e {
     logging.warn("the slot can't be checked", [("slot", "{slot}"), ("reason", "{e}")])
@@ -344,6 +451,14 @@ data Voids { unreadable: List<Text> = [], out_of_tries: Slot? = none }
 // A void can't be taken back, and may leave nothing to start. So this first fails if the chosen
 // slot wouldn't be named anyway.
 fn Keeper.void_for(edit self, chosen: Slot, scan: Scan, voids: Voids) {
+  claim if succeeds and voids.out_of_tries is some(slot) {
+    Keeper.void_out_of_tries(_, slot) returned _
+  }
+
+  claim if succeeds and (old @seals).state(chosen) is not none {
+    every SlotWatch.take_activity returned taken { not taken.touched.has(chosen) }
+  }
+
   if voids == Voids {} { return }
 
   unsettled = scan.find_unsettled(@folder.slots, chosen)
@@ -354,7 +469,19 @@ fn Keeper.void_for(edit self, chosen: Slot, scan: Scan, voids: Voids) {
   if meanwhile.events_lost { fail Refusal.events_lost }
 
   if voids.out_of_tries is some(slot) { @void_out_of_tries(slot) }
-  for slot in voids.unreadable {
+  @void_unreadable(voids.unreadable)
+}
+
+fn Keeper.void_unreadable(edit self, names: [Text]) {
+  // No seal is voided but those, and none whose slot has been rescanned.
+  claim every slot: Text {
+    @seals.state(slot) == (old @seals).state(slot)
+      or (names.has(slot)
+        and (old @seals).state(slot) == :unchecked
+        and @seals.state(slot) == :void)
+  }
+
+  for slot in names {
     if @seals.state(slot) != :unchecked { continue }
     logging.warn("giving up on a slot that can't be read", [("slot", "{slot}")])
     @seals.touch(slot)
@@ -364,6 +491,10 @@ fn Keeper.void_for(edit self, chosen: Slot, scan: Scan, voids: Voids) {
 
 // Unlike other voids, this one has to be on the disk before the caller goes on.
 fn Keeper.void_out_of_tries(edit self, slot: Slot) {
+  claim if succeeds and (old @seals).state(slot) is not none {
+    @seals.state(slot) == :void and BootFolder.void_out_of_tries(_, slot) returned _
+  }
+
   was = @seals.state(slot) else return
   @seals.touch(slot)
   if was is not :void { logging.warn("seal voided", [("slot", "{slot}")]) }
@@ -434,6 +565,20 @@ fn Keeper.replace_entry(edit self, wanted: Entry, scan: Scan, voids: Voids = Voi
 
 // Fails unless the slot is still as `scan` found it, and the seals have no objection to it.
 fn Keeper.take_last_look(edit self, slot: Slot, scan: Scan) {
+  claim if succeeds {
+    @seals.vouches_for(slot, scan.manifest) and not @watch.pending.concerns(slot)
+  }
+
+  claim if succeeds {
+    identical(@seals, old @seals)
+      and SlotWatch.take_activity never called
+      and slots.scan never called
+  }
+
+  claim if succeeds {
+    every SlotWatch.catch_up_closely(watch, _) returned _ { not watch.pending.concerns(slot) }
+  }
+
   unsettled = scan.find_unsettled(@folder.slots, slot)
   @watch.catch_up_closely(@folder.slots)
 
@@ -534,6 +679,13 @@ pub fn Keeper.catch_up(edit self) -> Activity {
     last Keeper.apply_activity returned applied and identical(applied, result)
   }
 
+  // Each touch that was handed over has voided its slot's seal.
+  claim every SlotWatch.take_activity returned taken {
+    every slot: Text {
+      not taken.touched.has(slot) or (old @seals).state(slot) is none or @seals.state(slot) == :void
+    }
+  }
+
   _ = @watch.catch_up(@folder.slots)
   @apply_activity()
 }
@@ -572,6 +724,8 @@ fn Keeper.apply_activity(edit self) -> Activity {
 }
 
 fn Keeper.try_rescan(edit self) {
+  claim adds_no_seal(old @seals, @seals) and SlotWatch.take_activity never called
+
   @rescan() catch e {
     logging.error("the rescan is incomplete", [("reason", "{e}")])
   }
@@ -612,6 +766,14 @@ fn Keeper.recheck(edit self, slot: Slot) -> (Scan, Map<Text, Difference>) {
   }
 
   (scan, differences)
+}
+
+spec fn has_scanned(slot: Slot, found: Manifest) -> Bool {
+  any slots.scan(_, name) returned scan { name == slot and identical(scan.manifest, found) }
+}
+
+spec fn adds_no_seal(was: Seals, now: Seals) -> Bool {
+  every slot: Text { was.state(slot) is not none or now.state(slot) is none }
 }
 
 spec fn saves_new_voids(was: Seals, now: Seals) -> Bool {
