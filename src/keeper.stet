@@ -679,6 +679,10 @@ pub fn Keeper.catch_up(edit self) -> Activity {
     last Keeper.apply_activity returned applied and identical(applied, result)
   }
 
+  claim if succeeds {
+    every SlotWatch.take_activity returned taken { identical(taken, result) }
+  }
+
   // Each touch that was handed over has voided its slot's seal.
   claim every SlotWatch.take_activity returned taken {
     every slot: Text {
