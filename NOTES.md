@@ -46,7 +46,9 @@ None.
   and any new entry drafted. If it fails after that, the seal stays void.
 - `attempt` doesn't go back from a slot that's out of tries until that slot's void is on the disk.
   If it can't be saved, `attempt` fails. A seal that was void already is marked as out of tries too.
-- A slot that has become unreadable since its rescan isn't good, but `attempt` leaves its seal alone.
+- A slot that became unreadable after its rescan isn't good, but that doesn't void its seal.
+- A release without `attempt` takes an entry with tries for damaged, and a slot that's void and out
+  of tries for one that isn't sealed.
 - If folders or thousands of files are changing in other slots, a switch waits up to 10 seconds for
   a lull just before its rename. Without one it's refused, and can be run again.
 - Starting the watcher counts as lost events, and so does sealing a slot that is or has a mount

@@ -29,6 +29,8 @@ Build it with `stet release -o out/bootslots`, and put `out` on your PATH.
 | `seal SLOT` | Syncs the slot, and records its paths, sizes, SHA-256 hashes, modes and owners |
 | `check SLOT` | Lists each path that was added, removed or altered since the seal |
 | `switch SLOT` | Makes the slot the next boot, and the one before it the fallback. Rescans both |
+| `switch SLOT --tries N` | The same, but `attempt` goes back after N tries, from 1 to 99 |
+| `attempt` | Prints the slot to start. Run it at each power-on |
 | `booted SLOT` | Releases the fallback. Run it from the new slot, once that has come up |
 | `rollback` | Withdraws a switch that hasn't booted, and points the entry at the fallback |
 | `status` | Shows the entry, each slot's seal, and the paths that voided one |
@@ -54,6 +56,45 @@ The boot loader reads `boot/entry`, whose second line is only there until the ne
 Commands reach the watcher by `boot/control.sock`. If the disk can't hold a socket, as FAT can't,
 give every command the same `--socket PATH`. A command is refused unless its `--boot` leads to the
 watcher's folder, by any path.
+
+## Going back by itself
+
+Have the first stage start the watcher, run `attempt`, and start the slot that it prints. Here an
+update never comes up, so nothing runs `booted`:
+
+    echo three > boot/slots/a/kernel
+    bootslots --boot boot seal a
+    bootslots --boot boot switch a --tries 2   # next: a, fallback: b, tries: 0 of 2 used
+    bootslots --boot boot attempt              # a
+    bootslots --boot boot attempt              # a
+    bootslots --boot boot attempt              # b, and a warning that a is out of tries
+    bootslots --boot boot status               # slot a: void, out of tries
+
+A limit adds a third line to the entry, such as `tries=1/2`, with the tries used and the limit. It
+only exists beside a fallback, so `booted` and `rollback` drop it, and `--tries` does nothing if the
+switch leaves no fallback. Repeating the switch or sealing again gives no tries back, and a repeat
+with another limit is refused. So is `booted`, until a try has been used.
+
+A slot is good if it can be read, and matches a seal that isn't void. `attempt` takes the first of
+these that applies:
+
+1. The next slot is good, and has a try left or no limit. It's named. With a limit, a try is used,
+   and is on the disk first. Otherwise the entry isn't written.
+2. The fallback is good. The entry goes back as by `rollback`, and the fallback is named, with one
+   of these warnings. A slot that's out of tries first has its seal voided.
+
+       bootslots: warning: slot a is out of tries, so going back to b
+       bootslots: warning: slot a can't be trusted, so going back to b
+
+3. The next slot is good, but out of tries. It's named, and the entry stays.
+4. Otherwise, and with a missing or damaged entry, it exits with 1, and the entry stays.
+
+In 1 and 3, it warns of a bad fallback as `switch` does. Whatever else would fail a switch to the
+chosen slot fails `attempt` too. It then prints nothing on standard output, and a try that was
+counted stays used.
+
+A sealed slot that can't be read for its rescan holds up every switch and rollback. If such slots
+are all that keeps `attempt` from naming one, it voids their seals and goes on.
 
 ## What's proved
 
@@ -81,8 +122,20 @@ ahead, and it's only tested that a good one does.
 - **The new copy** is a new file that holds just the wanted entry, in the form shown above. That
   text reads back as the same entry, and no other text is read as one.
 - **The rules for the entry** keep the slot before a switch as the fallback until `booted` names the
-  new one, or a rollback returns to it. They refuse only a second switch before then, a `booted` for
-  another slot, and a rollback with no fallback.
+  new one, or a rollback or an `attempt` returns to it. Until then, no switch changes the tries.
+  They refuse only a second switch or another limit before then, a `booted` for another slot or with
+  no try used, a rollback with no fallback, and an `attempt` with no good slot.
+- **An `attempt` only succeeds** with the slot that the four cases above choose, given the entry's
+  file and a try at scanning each of its slots whose seal isn't void. So while the fallback is good,
+  each time that it chooses a slot with a limit, one of that slot's remaining tries is used, and the
+  entry has been replaced and synced. That this adds up to the limit across power cuts is only
+  tested.
+- **The slot that it chooses** has an intact seal that matches a scan made for that request. A look
+  since the last scan found nothing unsettled, and the watch has then caught up with no touch of the
+  slot and no lost events. That the command prints this slot, and nothing if it fails, is only
+  tested.
+- **Before going back** from a sealed slot that's out of tries, its seal is void and the calls that
+  save that have succeeded. Which unreadable slots are voided, and when, is only tested.
 - **A command is only carried out** if the folder that it sent was found to be the watcher's. That
   it sends the one that `--boot` leads to, and that two folders are told apart, is only tested.
 - **Each change** that the watch reports in a sealed slot voids that seal before the watcher waits
@@ -104,27 +157,29 @@ ahead, and it's only tested that a good one does.
 - That commands fail once the boot folder has been moved or replaced.
 - That the kernel reports each touch, and in order, which catching up relies on.
 - That a seal from before modes and owners were recorded still loads.
-- That seals and voids are loaded again after a restart, and that they, the entry and the slot's
-  files survive a power cut.
+- That seals and voids are loaded again after a restart, with whether a slot is out of tries, and
+  that they, the entry and the slot's files survive a power cut.
 - Which names are slots, which users may send commands, the paths that are reported for a void seal,
   and the commands' output and the log.
 
-The tests cut the power and fail the disk during a seal and a switch, and write to the slot before
-each of their file operations, with and without an event. They also compare generated runs of
-changes, lost events, power cuts and commands with a plain model. The scripts in test/ use the real
-kernel, with an overflowed event queue and a slot of 50,000 files, and compare a seal with Python's
-own walk and hashes.
+The tests cut the power and fail the disk during a seal, a switch and an attempt, and write to the
+slot before each of their file operations, for the first two also without an event. They compare
+generated runs of changes, lost events, power cuts and commands with a plain model. The scripts in
+test/ use the real kernel, with an overflowed event queue and a slot of 50,000 files, and compare a
+seal with Python's own walk and hashes.
 
 ## What it doesn't do
 
 - A touch after a switch leaves the entry where it is. The watcher logs an error, and `booted` won't
-  release the fallback, but only `rollback` goes back.
+  release the fallback, but only `rollback` or the next `attempt` goes back.
 - A second switch is refused until the first has booted or been rolled back.
 
 ## What it can't see
 
 - A write in the few system calls between a switch's last catch-up and its rename doesn't keep the
   entry from being replaced. The command then fails, and the seal is void.
+- A write after `attempt` has last caught up doesn't keep the slot from being named, and nor does an
+  unreported one to a file that its last look has passed.
 - Linux reports no write through a mapping or through a hard link outside the slot, no mount over a
   sealed slot, and nothing in a folder whose path is over 4,096 bytes. The next scan finds those
   changes, and every switch makes one on each side of its rename. So one that's made late in a
