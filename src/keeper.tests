@@ -748,7 +748,7 @@ fn power_on() -> Slot? {
   }
 }
 
-test "wherever the power or the disk fails, a slot isn't named past its limit, and the entry goes back" {
+test "wherever the power or the disk fails, a slot is named within its limit, and then left" {
   set_time_limit(120s)
   var keeper = running_a()
   _ = keeper.move_entry(:switch_with_limit("b", 1))

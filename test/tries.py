@@ -1,5 +1,5 @@
 #!/usr/bin/env python3
-"""Takes the built program, $PROGRAM, through updates that never boot. It runs in an empty folder."""
+"""Takes the built $PROGRAM through updates that never boot. It runs in an empty folder."""
 import os
 import signal
 import subprocess
