@@ -1,14 +1,17 @@
 # Notes
 
 ## Open questions about the spec
-None.
+- Should `clear` ever take the fallback? The ticket's refusals leave it out, but clearing it would
+  leave no way back from a slot that hasn't booted, against rule 5. So it's refused until `booted`
+  or a rollback, even if its seal is void or its folder is gone.
 
 ## Rules that must always hold
 1. Comparing a seal with a scan reports every path that differs in anything that the seal recorded,
    and no other.
 2. If a switch, a `booted` or a rollback exits with 0, its slot matched its seal when the entry was
    replaced. One that finds a difference before then leaves the entry alone.
-3. Touching a sealed slot voids its seal until it's sealed again, and doesn't move the entry.
+3. Touching a sealed slot voids its seal until it's sealed again or cleared, and doesn't move the
+   entry.
 4. The entry is never seen half-written, even after a power cut.
 5. The slot that I switch away from stays my fallback until the new one has booted.
 6. After change events are lost, nothing is switched until every sealed slot has been scanned again,
@@ -17,6 +20,9 @@ None.
 8. While its fallback is good, a slot that hasn't booted is named no more often than its limit, even
    across power cuts.
 9. `attempt` never names a slot whose seal is void, or that differs from its seal.
+10. Once `clear` has exited with 0, neither the slot's old files nor its seal comes back, even after
+    a power cut.
+11. Clearing a slot removes no file that's outside it, but for its seal.
 
 ## Other rules
 - A slot is a folder in slots/ whose name is letters, digits, `.`, `_` and `-`, and starts with a
@@ -49,6 +55,14 @@ None.
 - A slot that became unreadable after its rescan isn't good, but that doesn't void its seal.
 - A release without `attempt` takes an entry with tries for damaged, and a slot that's void and out
   of tries for one that isn't sealed.
+- `clear` voids the seal first, and drops it last. It stops at the first path that it can't remove,
+  and changes no mode to get at one. A seal then stays void, and is still listed by `status`.
+- `clear` doesn't enter a mount inside the slot, which is a path that can't be removed. A slot whose
+  own folder is a mount point is emptied like any other.
+- `clear` fails if the folder isn't empty at the end, as when the slot is being staged meanwhile.
+- `clear` drops a damaged seal too. A link or a file in place of the slot's folder is left alone.
+- `clear` syncs the entry before it changes anything, so that a power cut can't bring back an older
+  entry that names the slot.
 - If folders or thousands of files are changing in other slots, a switch waits up to 10 seconds for
   a lull just before its rename. Without one it's refused, and can be run again.
 - Starting the watcher counts as lost events, and so does sealing a slot that is or has a mount
