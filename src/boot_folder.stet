@@ -158,6 +158,39 @@ pub fn BootFolder.sync_slot(self, slot: Slot) {
   }
 }
 
+// Removes all that's in the slot's folder, for good, and returns the number of paths. It stops at
+// the first that can't be removed.
+//
+// A folder is only entered if it's on the slot's disk, and its removal has failed for not being
+// empty. That keeps out of a bind mount too, since Linux refuses any mount point as busy.
+pub fn BootFolder.empty_slot(self, slot: Slot) -> Int {
+  top = "slots/{slot}"
+  device = @top.stat(top)?.device
+  var left = @leftovers_in(top), count = 0
+  while left.pop() is some(next) {
+    @top.remove(next.path, durable: false) catch e {
+      if e.reason is not :not_empty or next.was_entered { fail e }
+      if @top.stat(next.path)?.device != device { fail @top.error(next.path, :busy) }
+      left.push(Leftover { ..next, was_entered: true })
+      left.append(@leftovers_in(next.path))
+      continue
+    }
+
+    count += 1
+  }
+
+  // Something may have been added or renamed meanwhile.
+  if not @top.list_names(top).is_empty() { fail @top.error(top, :not_empty) }
+  @top.sync(top)
+  count
+}
+
+data Leftover { path: Text, was_entered: Bool = false }
+
+fn BootFolder.leftovers_in(self, folder: Str) -> List<Leftover> {
+  @top.list_names(folder).map(name => Leftover { path: "{folder}/{name}" })
+}
+
 // Returns none before the first switch.
 pub fn BootFolder.read_entry(self) -> Entry? {
   claim before io.Folder.read_text(folder, path) { folder == @top and path == entry_name }
