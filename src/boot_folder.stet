@@ -16,6 +16,7 @@ import ./slots { Slot }
 
 const entry_name = "entry"
 const draft_name = "entry.new"
+const seal_folders: [Str] = ["seals", "voided", "out-of-tries"]
 
 // Once a sync has failed, so do all later ones on that handle. So the two open folders are synced
 // by name.
@@ -87,6 +88,18 @@ pub fn BootFolder.save_seal(self, slot: Slot, manifest: Manifest) {
 pub fn BootFolder.remove_void_seal(self, slot: Slot) {
   if @top.exists("out-of-tries") { @top.remove("out-of-tries/{slot}") }
   @top.remove("voided/{slot}")
+}
+
+// Unlike `load_seals`, this counts a damaged one.
+pub fn BootFolder.has_seal(self, slot: Slot) -> Bool {
+  seal_folders.any(folder => @top.exists(folder) and @top.list_names(folder).has(slot))
+}
+
+// Removes the slot's seal for good, with any older one that a crash left behind.
+pub fn BootFolder.remove_seal(self, slot: Slot) {
+  for folder in seal_folders {
+    if @top.exists(folder) { @top.remove("{folder}/{slot}") }
+  }
 }
 
 // This is a rename so that it still works when staging has filled the disk. After a failure at any

@@ -217,3 +217,26 @@ test "a folder that's swapped for a link doesn't lead the removal out of the slo
   expect files_of_a.all(path => Fs.files.has(path))
   if turn is 0 | 119 { expect Fs.was_swapped() == (turn == 0) }  // So no lookup was left out.
 }
+
+test "a seal is removed for good, wherever its copies are, and even if they're damaged" {
+  folder = new_folder()
+  folder.save_seal("a", holding("x"))
+  copies = ["seals", "voided", "out-of-tries"].filter(_ => each(true, false))
+  for name in copies {
+    io.make_folders("boot/{name}")
+    io.save("boot/{name}/b", each(json.encode(holding("x")), "junk"))
+  }
+
+  expect folder.has_seal("b") == not copies.is_empty()
+  folder.remove_seal("b")
+  Disk.restart(each(0..3))
+  expect Fs.files.keys() == ["boot/seals/a"]
+}
+
+test "a seal is removed even if the empty voided/ was tidied away" {
+  folder = new_folder()
+  folder.save_seal("b", holding("x"))
+  io.remove("boot/voided")
+  folder.remove_seal("b")
+  expect not folder.has_seal("b")
+}

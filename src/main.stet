@@ -45,7 +45,8 @@ claim before io.Folder.make_folders(_, path) {
 claim before io.Folder.save(_, path) { path.starts_with("seals/") }
 
 claim before io.Folder.remove(_, path) {
-  path.starts_with("voided/")
+  path.starts_with("seals/")
+    or path.starts_with("voided/")
     or path.starts_with("out-of-tries/")
     or path.starts_with("slots/")
     or path.starts_with(".marker-")

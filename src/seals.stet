@@ -10,9 +10,10 @@ pub type State =
 pub data Seal { manifest: Manifest, state: State, is_out_of_tries: Bool = false }
 
 pub type Seals { pub readonly by_slot: Map<Text, Seal> }
-  // Only sealing a slot again changes what its seal recorded, or brings a void one back.
-  claim every method except [seal] { keeps_records(old self, self) }
-  // Short of that, only a scan makes a seal intact.
+  // Only sealing a slot again changes what its seal recorded, or brings a void one back, and only
+  // `remove` drops one.
+  claim every method except [seal, remove] { keeps_records(old self, self) }
+  // Short of sealing, only a scan makes a seal intact.
   claim every method except [seal, recheck] {
     every slot: Text {
       if @state(slot) == :intact { (old self).state(slot) == :intact }
@@ -38,7 +39,7 @@ pub fn Seals.restored(take saved: Map<Text, Seal>) -> Seals {
   seals
 }
 
-// Returns none if the slot has never been sealed.
+// Returns none if the slot has no seal.
 pub fn Seals.state(self, slot: Str) -> State? { @by_slot.get(slot)?.state }
 
 pub fn Seals.unchecked_slots(self) -> List<Text> {
@@ -50,6 +51,13 @@ pub fn Seals.seal(edit self, slot: Str, take manifest: Manifest) {
   claim others_are_alone(old self, self, slot)
 
   @by_slot[slot] = Seal { manifest, state: :intact }
+}
+
+pub fn Seals.remove(edit self, slot: Str) {
+  claim @state(slot) is none
+  claim others_are_alone(old self, self, slot)
+
+  @by_slot.swap_remove(slot)
 }
 
 pub fn Seals.touch(edit self, slot: Str) {

@@ -42,3 +42,12 @@ test "after lost events, no switch is allowed until every sealed slot has been s
 test "saved seals have to be checked again" {
   expect Seals.restored(two_sealed().by_slot).unchecked_slots() == ["a", "b"]
 }
+
+test "a seal that's removed no longer holds up a switch to another slot" {
+  var seals = two_sealed()
+  seals.lose_events()
+  _ = seals.recheck("b", holding("b"))
+  seals.remove("a")
+  expect seals.objection("a", holding("a")) == :not_sealed
+  expect seals.objection("b", holding("b")) is none
+}
