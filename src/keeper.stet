@@ -24,12 +24,16 @@ pub unique type Keeper {
   // This is cleared by each try, so that an unreadable slot isn't scanned again at every event.
   should_try_rescan: Bool = true,
 }
-  // Only sealing a slot again changes what its seal recorded, or brings a void one back.
-  claim every method except [seal] { seals.keeps_records(old @seals, @seals) }
+  // Only sealing a slot again changes what its seal recorded, or brings a void one back, and only
+  // clearing it drops its seal.
+  claim every method except [seal, clear] { seals.keeps_records(old @seals, @seals) }
 
 pub type Refusal =
   | no_entry
   | no_folder(Slot)
+  | no_slot(Slot)
+  | is_next(Slot)
+  | is_fallback(Slot)
   | empty(Slot)
   | not_sealed(Slot)
   | void(slot: Slot, changed: List<Text>)
@@ -42,6 +46,9 @@ Refusal is Shown {
     match self {
       :no_entry => "there's no entry yet"
       :no_folder(slot) => "slot {slot} has no folder"
+      :no_slot(slot) => "slot {slot} has neither a folder nor a seal"
+      :is_next(slot) => "slot {slot} is the next boot"
+      :is_fallback(slot) => "slot {slot} is the fallback until the new slot has booted"
       :empty(slot) => "slot {slot} is empty"
       :not_sealed(slot) => "slot {slot} isn't sealed"
       :void(slot, _) => "the seal of slot {slot} is void"
@@ -158,6 +165,41 @@ pub fn Keeper.seal(edit self, slot: Slot) -> Size {
   }
 
   size
+}
+
+// Empties the slot's folder, and drops its seal. Returns the number of paths. Call `tend` next.
+pub fn Keeper.clear(edit self, slot: Slot) -> Int {
+  // This ends the watch if the folder was moved. Otherwise it's skipped, as the disk may be full.
+  if not @watch.is_in_place(@folder.slots) { _ = @catch_up() }
+
+  current = @folder.read_entry()
+  if current?.next == slot { fail Refusal.is_next(slot) }
+  if current?.fallback == slot { fail Refusal.is_fallback(slot) }
+  has_folder = slots.list(@folder.slots).has(slot)
+  was = @seals.state(slot)
+  if not has_folder and was is none and not @folder.has_seal(slot) { fail Refusal.no_slot(slot) }
+
+  // The seal is void until the last step, so that after a failure the slot isn't trusted, and can
+  // be cleared again even if it has no folder.
+  if was is some(:intact | :unchecked) {
+    @seals.touch(slot)
+    @record_void(slot)
+  }
+
+  var count = 0
+  {
+    if has_folder { count = @folder.empty_slot(slot) }
+    @folder.remove_seal(slot)
+  } catch e {
+    logging.error("the slot couldn't be cleared", [("slot", "{slot}"), ("reason", "{e}")])
+    fail error.other("slot {slot} couldn't be cleared: {e}")
+  }
+
+  @seals.remove(slot)
+  @unsaved_voids.swap_remove(slot)
+  @changed.swap_remove(slot)
+  logging.info("cleared", [("slot", "{slot}"), ("paths", "{count}")])
+  count
 }
 
 pub data Comparison { differences: Map<Text, Difference>, is_void: Bool }

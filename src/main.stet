@@ -83,12 +83,27 @@ claim never uses Seals.seal except [Keeper.seal]
 claim never uses Seals.restored except [Keeper.start]
 claim never uses Seals.recheck except [Keeper.recheck]
 
+// Only `Keeper.clear` drops a seal, or removes anything from a slot.
+claim never uses io.Folder.remove except [
+  BootFolder.empty_slot,
+  BootFolder.remove_seal,
+  BootFolder.remove_void_seal,
+  BootFolder.discard_draft,
+  SlotWatch.start,
+  SlotWatch.leave_marker,
+]
+
+claim never uses BootFolder.empty_slot except [Keeper.clear]
+claim never uses BootFolder.remove_seal except [Keeper.clear]
+claim never uses Seals.remove except [Keeper.clear]
+
 // The claims on `serve_client` cover every way that a command is carried out.
 claim never uses Keeper.seal except [requests.answer]
 claim never uses Keeper.check except [requests.answer]
 claim never uses Keeper.status except [requests.answer]
 claim never uses Keeper.move_entry except [requests.answer]
 claim never uses Keeper.attempt except [requests.answer]
+claim never uses Keeper.clear except [requests.answer]
 claim never uses requests.answer except [control.serve_client]
 
 // Seals the slots of a boot folder, and switches its boot entry between them.
@@ -106,6 +121,7 @@ type Command =
   | booted(slot: Slot)  // report that the slot has booted, which releases the fallback
   | rollback  // withdraw a switch, and go back to the fallback
   | attempt  // print the slot to start at this power-on, and count its try or go back
+  | clear(slot: Slot)  // remove all that a slot holds, and its seal
   | status  // show the entry and each slot's seal
 
 data Switch {
@@ -135,6 +151,7 @@ fn main() -> u8 {
     :booted(slot) => :move_entry(:booted(slot))
     :rollback => :move_entry(:rollback)
     :attempt => :attempt
+    :clear(slot) => :clear(slot)
     :status => :status
   }
 

@@ -5,7 +5,7 @@ import ./entry { Entry, Move }
 import ./keeper { Keeper, SlotStatus }
 import ./slots { Slot }
 
-pub type Request = status | seal(Slot) | check(Slot) | move_entry(Move) | attempt
+pub type Request = status | seal(Slot) | check(Slot) | move_entry(Move) | attempt | clear(Slot)
 
 // `output` is for standard output, and `warning` for standard error. With a `problem`, the command
 // has failed.
@@ -17,7 +17,8 @@ pub Reply is Json
 pub fn answer(edit boot: Keeper, request: Request) -> Reply {
   match request {
     :status => status(edit boot)
-    :seal(slot) => Reply { output: "sealed {slot}: {boot.seal(slot).with_noun("path", "paths")}\n" }
+    :seal(slot) => count_reply("sealed", slot, boot.seal(slot))
+    :clear(slot) => count_reply("cleared", slot, boot.clear(slot))
     :check(slot) => check(edit boot, slot)
     :attempt => attempt(edit boot)
     :move_entry(move) => {
@@ -35,6 +36,10 @@ pub fn answer(edit boot: Keeper, request: Request) -> Reply {
       else => Reply { problem: "{e}" }
     }
   }
+}
+
+fn count_reply(word: Str, slot: Slot, count: Int) -> Reply {
+  Reply { output: "{word} {slot}: {count.with_noun("path", "paths")}\n" }
 }
 
 fn status(edit boot: Keeper) -> Reply {

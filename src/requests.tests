@@ -73,6 +73,7 @@ test "the status is still given when nothing can be written" {
 test "no request succeeds once the boot folder has been moved or replaced" {
   var boot = with_a_sealed()
   expect answer(edit boot, :move_entry(:switch("a"))).problem is none
+  Fs.write_file("boot/slots/b/kernel", "kernel b")
   io.rename("boot", "old")
   if each(true, false) { io.make_folders("boot/slots/a") }
 
@@ -82,7 +83,9 @@ test "no request succeeds once the boot folder has been moved or replaced" {
     :check("a"),
     :move_entry(:switch("a")),
     :move_entry(:booted("a")),
+    :clear("b"),
   )
   expect answer(edit boot, request).problem is not none
+  expect io.exists("old/slots/b/kernel")
   expect boot.wait() fails _
 }
