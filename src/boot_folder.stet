@@ -171,6 +171,9 @@ pub fn BootFolder.sync_slot(self, slot: Slot) {
   }
 }
 
+// Makes it durable which folder each slot has, if any.
+pub fn BootFolder.sync_slot_names(self) { @top.sync("slots") }
+
 // Removes all that's in the slot's folder, for good, and returns the number of paths. It stops at
 // the first that can't be removed.
 //
@@ -264,6 +267,12 @@ pub fn BootFolder.publish(self, take _draft: Draft) {
   claim never uses files except [io.Folder.rename]
 
   @top.rename(draft_name, entry_name, durable: false)
+}
+
+// Makes the entry durable as it was found, whoever wrote it.
+pub fn BootFolder.sync_found_entry(self) {
+  @top.sync(entry_name)
+  @sync_entry()
 }
 
 pub fn BootFolder.sync_entry(self) {

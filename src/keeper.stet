@@ -179,6 +179,9 @@ pub fn Keeper.clear(edit self, slot: Slot) -> Int {
   was = @seals.state(slot)
   if not has_folder and was is none and not @folder.has_seal(slot) { fail Refusal.no_slot(slot) }
 
+  // Otherwise a power cut could bring back an older entry, which names this slot.
+  @folder.sync_found_entry()
+
   // The seal is void until the last step, so that after a failure the slot isn't trusted, and can
   // be cleared again even if it has no folder.
   if was is some(:intact | :unchecked) {
@@ -189,6 +192,7 @@ pub fn Keeper.clear(edit self, slot: Slot) -> Int {
   var count = 0
   {
     if has_folder { count = @folder.empty_slot(slot) }
+    @folder.sync_slot_names()  // The folder may have been removed or replaced by hand.
     @folder.remove_seal(slot)
   } catch e {
     logging.error("the slot couldn't be cleared", [("slot", "{slot}"), ("reason", "{e}")])
