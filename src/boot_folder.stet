@@ -18,6 +18,9 @@ const entry_name = "entry"
 const draft_name = "entry.new"
 const seal_folders: [Str] = ["seals", "voided", "out-of-tries"]
 
+// A removal raises up to three events, and Linux's queue holds 16,384 by default.
+const removals_per_batch = 1000
+
 // Once a sync has failed, so do all later ones on that handle. So the two open folders are synced
 // by name.
 pub type BootFolder { path: Path, top: io.Folder, pub readonly slots: io.Folder, lock: io.Lock }
@@ -175,11 +178,11 @@ pub fn BootFolder.sync_slot(self, slot: Slot) {
 pub fn BootFolder.sync_slot_names(self) { @top.sync("slots") }
 
 // Removes all that's in the slot's folder, for good, and returns the number of paths. It stops at
-// the first that can't be removed.
+// the first that can't be removed. `read_events` is called after each batch of removals.
 //
 // A folder is only entered if it's on the slot's disk, and its removal has failed for not being
 // empty. That keeps out of a bind mount too, since Linux refuses any mount point as busy.
-pub fn BootFolder.empty_slot(self, slot: Slot) -> Int {
+pub fn BootFolder.empty_slot<E>(self, slot: Slot, read_events: fn() fails E | io.Error) -> Int {
   top = "slots/{slot}"
   device = @top.stat(top)?.device
   var left = @leftovers_in(top), count = 0
@@ -193,6 +196,7 @@ pub fn BootFolder.empty_slot(self, slot: Slot) -> Int {
     }
 
     count += 1
+    if count % removals_per_batch == 0 { read_events() }
   }
 
   // Something may have been added or renamed meanwhile.

@@ -191,7 +191,11 @@ pub fn Keeper.clear(edit self, slot: Slot) -> Int {
 
   var count = 0
   {
-    if has_folder { count = @folder.empty_slot(slot) }
+    if has_folder {
+      // Left unread, the removals' own events would crowd out those of the other slots.
+      count = @folder.empty_slot(slot, () => { _ = @watch.catch_up(@folder.slots) })
+    }
+
     @folder.sync_slot_names()  // The folder may have been removed or replaced by hand.
     @folder.remove_seal(slot)
   } catch e {

@@ -865,3 +865,13 @@ test "a slot is cleared on a full disk" {
   Fs.free_bytes = 0
   expect keeper.clear("b") == 2 and keeper.has_nothing_of_b()
 }
+
+test "a long clear reads the watch, and another slot's touch is all that's reported" {
+  var keeper = running_a()
+  for i in 0..1500 { io.save("boot/slots/b/{i}", "", durable: false) }
+  _ = keeper.seal("b")
+  overwrite("boot/slots/a/kernel", "kernel a")
+  expect keeper.clear("b") == 1502 and keeper.watch.pending.touched.has("a")
+  _ = keeper.catch_up()
+  expect keeper.seals.state("a") == :void and keeper.changed.keys() == ["a"]
+}
