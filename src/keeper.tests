@@ -512,6 +512,7 @@ type Step =
   | booted(SlotName)
   | rollback
   | attempt
+  | clear(SlotName)
 
 type SmallLimit = Int where 1 <= it <= 3
 
@@ -691,6 +692,13 @@ fn take_step(take keeper: Keeper, edit model: Model, step: Step) -> Keeper {
       expect keeper.attempt() == chosen
     } else {
       expect keeper.attempt() fails entry.Refusal.no_good_slot
+    }
+    :clear(name) => if name == model.next or name == model.fallback {
+      expect keeper.clear(name.slot) fails Refusal.is_next(_) | Refusal.is_fallback(_)
+    } else {
+      expect keeper.clear(name.slot) == model.slots[name].files.size + 1
+      model.slots[name] = ModelSlot { files: Map() }
+      io.make_folders("boot/slots/{name.slot}/lib")
     }
     :rollback => expect keeper.accepts(:rollback)
       == (model.fallback is some(fallback) and model.point(fallback, none))

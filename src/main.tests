@@ -1284,3 +1284,30 @@ test "a path that can't be removed is named, the seal is void, and a second run 
     expect io.list_names("boot/slots/b").is_empty() and status_of("b") == "not sealed"
   })
 }
+
+test "of a clear and a switch at once, one wins, and the entry never names an emptied slot" {
+  running_a(_ => {
+    (clear, switch) =
+      simulate(only: [], () => tasks.all(() => run("clear b"), () => run("switch b")))
+    expect (clear, switch) == (cleared("b: 3 paths"), refusal("slot b isn't sealed"))
+      or (clear, switch) == (refusal("slot b is the next boot"), switched_to_b)
+    expect (read_file("boot/entry"), read_file("boot/slots/b/kernel"))
+      == if clear.exit_code == 0 { (on_a, none) } else { (trying_b, some("kernel b")) }
+  })
+}
+
+test "whatever fails during a clear, it changes no other file, and a retry finishes it" {
+  set_time_limit(120s)
+  running_a(watcher => {
+    var others = all_files()
+    others.retain((path, _) => not path.starts_with("boot/slots/b/") and path != "boot/seals/b")
+    result = simulate(() => run("clear b"))
+    watcher.signal(:kill)
+    scenarios.power_loss()
+
+    _ = start_watcher()
+    if result.exit_code != 0 { run_all(["clear b"]) }
+    expect all_files() == others and io.list_names("boot/slots/b").is_empty()
+    expect run("status").stdout == on_a_status + b_and_c_unsealed
+  })
+}
