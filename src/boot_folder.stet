@@ -100,9 +100,26 @@ pub fn BootFolder.has_seal(self, slot: Slot) -> Bool {
 
 // Removes the slot's seal for good, with any older one that a crash left behind.
 pub fn BootFolder.remove_seal(self, slot: Slot) {
+  claim before io.Folder.remove(folder, path, durable) {
+    folder == @top
+      and durable
+      and (path == "seals/{slot}" or path == "voided/{slot}" or path == "out-of-tries/{slot}")
+  }
+
+  claim if succeeds {
+    has_removed(@top, "seals", slot)
+      and has_removed(@top, "voided", slot)
+      and has_removed(@top, "out-of-tries", slot)
+  }
+
   for folder in seal_folders {
     if @top.exists(folder) { @top.remove("{folder}/{slot}") }
   }
+}
+
+spec fn has_removed(top: io.Folder, folder: Str, slot: Slot) -> Bool {
+  io.Folder.remove(top, "{folder}/{slot}") returned _
+    or io.Folder.exists(top, folder) returned false
 }
 
 // This is a rename so that it still works when staging has filled the disk. After a failure at any
@@ -175,7 +192,11 @@ pub fn BootFolder.sync_slot(self, slot: Slot) {
 }
 
 // Makes it durable which folder each slot has, if any.
-pub fn BootFolder.sync_slot_names(self) { @top.sync("slots") }
+pub fn BootFolder.sync_slot_names(self) {
+  claim if succeeds { has_synced(@top, "slots") }
+
+  @top.sync("slots")
+}
 
 // Removes all that's in the slot's folder, for good, and returns the number of paths. It stops at
 // the first that can't be removed. `read_events` is called after each batch of removals.
@@ -183,10 +204,24 @@ pub fn BootFolder.sync_slot_names(self) { @top.sync("slots") }
 // A folder is only entered if it's on the slot's disk, and its removal has failed for not being
 // empty. That keeps out of a bind mount too, since Linux refuses any mount point as busy.
 pub fn BootFolder.empty_slot<E>(self, slot: Slot, read_events: fn() fails E | io.Error) -> Int {
+  // Nothing is removed but paths below the slot's folder.
+  claim before io.Folder.remove(folder, path) {
+    folder == @top and path.starts_with("slots/{slot}/")
+  } except [read_events]
+
+  // Success means that the folder was found empty, and then synced.
+  claim before io.Folder.sync(_, _) {
+    last io.Folder.list_names(@top, "slots/{slot}") returned names and names.is_empty()
+  } except [read_events]
+
+  claim if succeeds { has_synced(@top, "slots/{slot}") }
+
   top = "slots/{slot}"
   device = @top.stat(top)?.device
   var left = @leftovers_in(top), count = 0
   while left.pop() is some(next) {
+    invariant every leftover in left { leftover.path.starts_with("slots/{slot}/") }
+
     @top.remove(next.path, durable: false) catch e {
       if e.reason is not :not_empty or next.was_entered { fail e }
       if @top.stat(next.path)?.device != device { fail @top.error(next.path, :busy) }
@@ -208,6 +243,10 @@ pub fn BootFolder.empty_slot<E>(self, slot: Slot, read_events: fn() fails E | io
 data Leftover { path: Text, was_entered: Bool = false }
 
 fn BootFolder.leftovers_in(self, folder: Str) -> List<Leftover> {
+  claim if succeeds {
+    every leftover in result { leftover.path.starts_with("{folder}/") }
+  }
+
   @top.list_names(folder).map(name => Leftover { path: "{folder}/{name}" })
 }
 
@@ -275,6 +314,8 @@ pub fn BootFolder.publish(self, take _draft: Draft) {
 
 // Makes the entry durable as it was found, whoever wrote it.
 pub fn BootFolder.sync_found_entry(self) {
+  claim if succeeds { has_synced(@top, entry_name) and io.sync(@path) returned _ }
+
   @top.sync(entry_name)
   @sync_entry()
 }
