@@ -22,6 +22,7 @@ Build it with `stet release -o out/bootslots`, and put `out` on your PATH.
     bootslots --boot boot seal b
     bootslots --boot boot switch b       # next: b, fallback: a
     bootslots --boot boot booted b       # once b has come up
+    bootslots --boot boot clear a        # cleared a: 1 path
 
 | Command | What it does |
 |-|-|
@@ -33,6 +34,7 @@ Build it with `stet release -o out/bootslots`, and put `out` on your PATH.
 | `attempt` | Prints the slot to start. Run it at each power-on |
 | `booted SLOT` | Releases the fallback. Run it from the new slot, once that has come up |
 | `rollback` | Withdraws a switch that hasn't booted, and points the entry at the fallback |
+| `clear SLOT` | Removes all that's in the slot's folder, and its seal. The folder stays |
 | `status` | Shows the entry, each slot's seal, and the paths that voided one |
 
 A command exits with 0 if it's done, 1 if it was refused, failed or found a void seal, 2 for a bad
@@ -47,6 +49,11 @@ If a switch leaves a fallback that's void, isn't sealed or can't be read, it sti
 prints this on standard error:
 
     bootslots: warning: fallback a can't be trusted
+
+`clear` is refused for the next boot, for the fallback, for a name with neither a folder nor a seal,
+and while the entry is damaged. It removes a link, and not what that leads to. If the folder is gone
+already, it only drops the seal. If a path can't be removed, it names that and exits with 1. The
+slot then has no good seal, and the command can be run again.
 
 The boot loader reads `boot/entry`, whose second line is only there until the new slot has booted:
 
@@ -99,8 +106,8 @@ are all that keeps `attempt` from naming one, it voids their seals and goes on.
 ## What's proved
 
 The proofs start at what the file watch and the folder walk report, and end at the calls that write,
-sync and rename a file. They trust those to do their jobs. They say when a seal or a switch may go
-ahead, and it's only tested that a good one does.
+sync, rename and remove a file. They trust those to do their jobs. They say when a seal, a switch or
+a clear may go ahead, and it's only tested that a good one does.
 
 - **Comparing** a seal with a scan reports every path that differs in anything that the seal
   recorded, as added, removed or altered, and no other. A file's size and hash cover all of its
@@ -136,12 +143,20 @@ ahead, and it's only tested that a good one does.
   tested.
 - **Before going back** from a sealed slot that's out of tries, its seal is void and the calls that
   save that have succeeded. Which unreadable slots are voided, and when, is only tested.
+- **A `clear` only empties a slot or drops its seal** once it has read and synced the entry, and
+  found the slot to be neither the next boot nor the fallback. The emptying removes only paths below
+  that slot's folder, and no other slot loses its seal. Once it has begun, the running watcher has
+  no good seal for the slot, whatever fails. That it follows no link and enters no mount is only
+  tested.
+- **A `clear` only succeeds** if the slot's folder, where it had one, was found empty and then
+  synced, slots/ was synced, and each copy of its seal was removed and synced. That nothing then
+  comes back after a power cut is only tested, and so is the count.
 - **A command is only carried out** if the folder that it sent was found to be the watcher's. That
   it sends the one that `--boot` leads to, and that two folders are told apart, is only tested.
 - **Each change** that the watch reports in a sealed slot voids that seal before the watcher waits
   again or switches to that slot, and before it exits because the watch has ended. While the watcher
-  runs, the seal stays void until the slot is sealed again. The watcher tries to save each void, and
-  it's only tested that it tries again after a failure.
+  runs, the seal stays void until the slot is sealed again or cleared. The watcher tries to save
+  each void, and it's only tested that it tries again after a failure.
 - **After a start, or a report of lost events,** no seal is trusted until its slot has been scanned
   or sealed again.
 
@@ -162,11 +177,11 @@ ahead, and it's only tested that a good one does.
 - Which names are slots, which users may send commands, the paths that are reported for a void seal,
   and the commands' output and the log.
 
-The tests cut the power and fail the disk during a seal, a switch and an attempt, and write to the
-slot before each of their file operations, for the first two also without an event. They compare
-generated runs of changes, lost events, power cuts and commands with a plain model. The scripts in
-test/ use the real kernel, with an overflowed event queue and a slot of 50,000 files, and compare a
-seal with Python's own walk and hashes.
+The tests cut the power and fail the disk during a seal, a switch, an attempt and a clear. They
+write to the slot before each file operation of the first three, for the first two also without an
+event. They compare generated runs of changes, lost events, power cuts and commands with a plain
+model. The scripts in test/ use the real kernel, with an overflowed event queue and a slot of 50,000
+files, and compare a seal with Python's own walk and hashes.
 
 ## What it doesn't do
 
@@ -192,6 +207,8 @@ seal with Python's own walk and hashes.
 - A symbolic link is sealed as a link, wherever it leads. A file outside the slot that it leads to
   can change freely.
 - A bind mount from the same disk isn't recognized. Restart the watcher after making one in a slot.
+  `clear` relies on Linux refusing to remove one, which isn't tested. If the slot's own folder is
+  one, what's in it counts as the slot's, and is removed.
 - A slot that's changed and put back unseen keeps its seal, as when the watcher is down or events
   are lost.
 - After a sync of a slot has failed, its files may read back well and yet not be on the disk. The
