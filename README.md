@@ -105,58 +105,66 @@ are all that keeps `attempt` from naming one, it voids their seals and goes on.
 
 ## What's proved
 
-The proofs start at what the file watch and the folder walk report, and end at the calls that write,
-sync, rename and remove a file. They trust those to do their jobs. They say when a seal, a switch or
-a clear may go ahead, and it's only tested that a good one does.
+The proofs are about the watcher. They start at what the file watch and a scan of a slot report, and
+end at the calls that write, sync, rename and remove a file, which they trust. All the rules below
+share these limits:
+
+- They say when a command may go ahead. It's only tested that a good one does, that it's given the
+  folder, slot and limit that you typed, and that its output and exit code tell what happened.
+- A seal means the running watcher's copy. Its file is only read at a start, so damage to that file
+  isn't noticed until the next one.
+- The entry means what its file held when the command began. An edit by hand during a command isn't
+  noticed, and may be overwritten.
+
+A *scan* reads every file of a slot. A *look* is a quicker pass, for a file that has changed since
+the scan or is open for writing. The watch has *caught up* once it has read all that Linux reported
+until then. The proofs say when each of these is done. That they miss nothing is only tested.
 
 - **Comparing** a seal with a scan reports every path that differs in anything that the seal
-  recorded, as added, removed or altered, and no other. A file's size and hash cover all of its
-  bytes, if it doesn't change while it's read. Finding the files, and recording their modes, owners
-  and groups, is only tested.
-- **Sealing** saves the manifest that it has just scanned, and then records the same one. By then
-  the slot has been synced, and the watch has caught up with no touch of it and no lost events.
-- **The entry is only replaced** if a scan made for that request matches the slot's seal, that seal
-  isn't void, and no seal is waiting for a rescan. The slot and the new copy have been synced by
-  then, and a look at the slot since those syncs found nothing unsettled. Last of all, the watch has
-  caught up with no touch of the slot and no lost events. No other code in the program writes,
-  renames or removes the entry.
-- **A switch, a `booted` or a rollback only succeeds** if, after the rename, a new scan matches the
-  slot's seal, that seal is intact, and another look finds nothing unsettled. The watch has caught
-  up again by then, with no touch of the slot and no lost events. That this finds every write from
-  before the rename is only tested.
-- **The fallback** isn't held to any of that. A switch tries to scan it, and goes ahead whatever it
-  finds. The warning is only tested.
+  recorded, as added, removed or altered, and no other. Hashing a file covers all of its bytes, if
+  it doesn't change meanwhile. That a scan records each path with its own hash, mode, owner and
+  group is only tested.
+- **Sealing** saves and uses just what it has scanned. By then the slot has been synced, a look has
+  found nothing, and the watch has caught up with no touch of the slot and no lost events. If the
+  saving fails, the new seal may still be on the disk, and be used after a restart.
+- **The entry is only replaced** if all of these hold. No other code writes, renames or removes it.
+  - A scan made for that command matches the slot's seal, and that seal isn't void.
+  - No seal is waiting for a rescan.
+  - The slot and the new copy of the entry have been synced, and a look then found nothing.
+  - Last of all, the watch has caught up with no touch of the slot and no lost events.
 - **The new copy** is a new file that holds just the wanted entry, in the form shown above. That
   text reads back as the same entry, and no other text is read as one.
-- **The rules for the entry** keep the slot before a switch as the fallback until `booted` names the
-  new one, or a rollback or an `attempt` returns to it. Until then, no switch changes the tries.
-  They refuse only a second switch or another limit before then, a `booted` for another slot or with
-  no try used, a rollback with no fallback, and an `attempt` with no good slot.
-- **An `attempt` only succeeds** with the slot that the four cases above choose, given the entry's
-  file and a try at scanning each of its slots whose seal isn't void. So while the fallback is good,
-  each time that it chooses a slot with a limit, one of that slot's remaining tries is used, and the
-  entry has been replaced and synced. That this adds up to the limit across power cuts is only
+- **A switch, a `booted` or a rollback only succeeds** if its slot passes again after the rename.
+  The watch has caught up to the rename with no touch or lost events, another look finds nothing,
+  and a new scan matches the seal. That this finds every write from before the rename is only
   tested.
-- **The slot that it chooses** has an intact seal that matches a scan made for that request. A look
-  since the last scan found nothing unsettled, and the watch has then caught up with no touch of the
-  slot and no lost events. That the command prints this slot, and nothing if it fails, is only
-  tested.
-- **Before going back** from a sealed slot that's out of tries, its seal is void and the calls that
-  save that have succeeded. Which unreadable slots are voided, and when, is only tested.
-- **A `clear` only empties a slot or drops its seal** once it has read and synced the entry, and
-  found the slot to be neither the next boot nor the fallback. The emptying removes only paths below
-  that slot's folder, and no other slot loses its seal. Once it has begun, the running watcher has
-  no good seal for the slot, whatever fails. That it follows no link and enters no mount is only
-  tested.
-- **A `clear` only succeeds** if the slot's folder, where it had one, was found empty and then
-  synced, slots/ was synced, and each copy of its seal was removed and synced. That nothing then
-  comes back after a power cut is only tested, and so is the count.
-- **A command is only carried out** if the folder that it sent was found to be the watcher's. That
-  it sends the one that `--boot` leads to, and that two folders are told apart, is only tested.
+- **The fallback** is the slot from before a switch, until `booted` names the new one, or a rollback
+  or an `attempt` returns to it. Until then, no switch changes the tries. It needn't be good: it's
+  only proved that a switch tries to scan it, and the warning is only tested.
+- **The rules for the entry** themselves refuse only a second switch or another limit while there's
+  a fallback, a `booted` for another slot or with no try used, a rollback with no fallback, and an
+  `attempt` with no good slot.
+- **An `attempt` only succeeds** with the slot that the four cases above choose. While the fallback
+  is good, choosing a slot with a limit uses one of its remaining tries, and that's synced first.
+  That this adds up to the limit across power cuts is only tested.
+- **The slot that `attempt` chooses** matches its seal in a scan made for that command, and the seal
+  isn't void. A look then found nothing, and the watch caught up with no touch of the slot and no
+  lost events.
+- **Before going back** from a sealed slot that's out of tries, its seal is voided and that's
+  synced. Which unreadable slots are voided, and when, is only tested.
+- **A `clear` never takes the next boot or the fallback,** and syncs the entry before it removes
+  anything. It empties only the named slot, and every other slot keeps its seal. Once the emptying
+  has begun, the slot has no good seal, whatever fails. That it follows no link and enters no mount
+  is only tested.
+- **A `clear` only succeeds** once the slot's folder, if it has one, has been found empty, each copy
+  of its seal has been removed, and all of that is synced. That nothing comes back after a power cut
+  is only tested.
+- **A command is only carried out** if the watcher finds that the command's boot folder is its own.
+  Telling two folders apart is only tested.
 - **Each change** that the watch reports in a sealed slot voids that seal before the watcher waits
-  again or switches to that slot, and before it exits because the watch has ended. While the watcher
-  runs, the seal stays void until the slot is sealed again or cleared. The watcher tries to save
-  each void, and it's only tested that it tries again after a failure.
+  again, switches to that slot, or exits because the watch has ended. The seal stays void until the
+  slot is sealed again or cleared. The watcher tries to save each void, and it's only tested that it
+  tries again after a failure.
 - **After a start, or a report of lost events,** no seal is trusted until its slot has been scanned
   or sealed again.
 
