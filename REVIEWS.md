@@ -104,3 +104,91 @@ These lose something or mislead:
 A change that's put back unseen, a second `seal` after a failed sync, and a write through a mapping
 or over 4,096 bytes deep all behave as README.md says. I'd keep NOTES.md's answer to its open
 question, that `clear` is refused for the fallback.
+
+## 2027-01-07, of a8119a0, a second review
+
+The code is the same as above, so those findings stand, and I looked elsewhere. I ran the built
+program as root, on ext4 and tmpfs. Disk errors, other kinds of disk and a missing /proc were faked
+with strace, and an old kernel with `setarch`. I didn't try mounts, other users or a real power cut.
+
+These all went right:
+- 1,711 runs that failed one file call with EIO, or killed the watcher at one, during `seal`,
+  `check`, `switch`, `attempt` or `clear`, and then restarted it. Each did as README.md says.
+- SIGTERM, SIGHUP and SIGUSR1 during a scan, closed standard streams, and a file under a lease.
+- An entry that's a link, a pipe or empty, or has a byte-order mark or no last newline. Odd command
+  lines, a `--boot` with `..` after a link, and a `--socket` that names the entry or a seal.
+- A slot of 80,000 folders, which took 10 s to seal and 19 s to clear, a `check` with 300,001
+  differences, and paths on each side of 4,096 bytes.
+- 200 updates in a row, which leaked no watch, open file or memory, and 4,152 commands while files,
+  folders and links came and went in slots/.
+
+The setup below is the same as above.
+
+### Bugs, worst first
+
+1. **One folder that can't be read keeps the appliance from starting, in any slot or in none.** This
+   is like bug 1 above, but no seal's file is involved.
+   - Input: add `lib/m` to b, seal it, and run `switch b --tries 2`. Start the watcher again under
+     `strace -f -P $PWD/boot/slots/b/lib -e inject=getdents64:error=EIO`, and run `attempt`.
+   - Right: `a`, with a warning. README.md says that a slot that can't be read isn't good, and that
+     `attempt` voids it and goes on. That's what happens if the error is in the file `lib/m`.
+   - Seen: the watcher exits with 1 and `"boot/slots": the system reported an error`, which doesn't
+     name the folder. `attempt` exits with 2. With the entry at `next=a`, it's the same for a folder
+     in the spare b, in the unsealed c, and for `slots/lost+found`, which NOTES.md says is ignored.
+     A running watcher exits too, if such a folder appears in c.
+
+2. **On Linux before 5.17, or on UBIFS, JFFS2, FUSE or an overlay, some of a slot is never synced.**
+   It's each file and folder whose mode doesn't let its owner read it, though root can.
+   - Input: give b a file `shadow` of mode 000, a file `init` of mode 4111 and a folder `priv` of
+     mode 311. Start the watcher under `setarch x86_64 --uname-2.6 strace -f -y`, and run `seal b`
+     and `switch b`. For the disks, I changed the type that `fstatfs` returns instead.
+   - Right: all three are synced before the entry is replaced, or the command fails. README.md
+     says that the slot has been synced by then, and that its files survive a power cut.
+   - Seen: both commands exit with 0 and no warning. The trace has an `fsync` of b and of `kernel`,
+     none of those three, and no `syncfs`. So a power cut could leave the entry naming a slot with
+     an empty `init`. I saw the missing calls, and not that loss. On ext4 with this kernel, there's
+     a `syncfs`.
+
+3. **A relative `--boot` or `--socket` that starts with `@` doesn't work.** It's a usual name for a
+   btrfs subvolume.
+   - Input: move the boot folder to `@v/boot`, and run `bootslots --boot @v/boot watch`.
+   - Right: it watches, as it does by the absolute path. README.md says "by any path".
+   - Seen: it exits with `Limits: denied listening on "./@v/boot/control.sock" port 0`, and advice
+     to change package.stet. Other commands exit with 2 and a like message.
+
+### For the owner to decide
+
+I saw each of these. They may be meant, but each could hurt.
+
+These leave `attempt` with nothing to print, so the appliance doesn't start:
+- **A next slot that reads well but can't be synced, or has a file open for writing.** With
+  `--tries 2` and a good fallback, three runs of `attempt` all failed, and the entry stayed at
+  `tries=0/2`. So it never goes back. README.md says that this fails, but not that it's for good.
+- **Running `attempt` straight after starting the watcher,** as README.md tells the first stage to.
+  It exited with 2 in 19 of 20 runs. Only the log says when the watcher is ready, which took 2.2 s
+  with 80,000 folders, so the example's `sleep 1` isn't always enough.
+- **No /proc,** as in an early first stage. The watcher exits with `"boot/slots": no such file or
+  folder`, though that's there. README.md doesn't say that /proc is needed.
+- **A disk that refuses `fsync`** with EINVAL or EROFS, as a read-only image may. `attempt` fails
+  for a slot that matches its seal, and says to stage the files again. So does `seal`, with EINVAL.
+- **Opening a sealed file to read and write, and writing nothing.** That voids the seal, and
+  `status` says `changed kernel`. If it's the only slot that the entry names, none is left.
+- **Any lock on the boot folder.** While `flock -s boot sleep 2` runs, the watcher exits with
+  "another watcher is using boot". Taking that lock only needs the right to read the folder.
+
+These lose something or mislead:
+- **One failed read withdraws an update for good.** After `switch b --tries 3`, a single EIO in b
+  made `attempt` go back with no try used. `status` then has `slot b: sealed`, and no sign of why.
+- **`check` can say that a slot matches after it has changed.** I overwrote b's kernel 0.3 s into a
+  `check b` of 2.8 s. It printed `b matches its seal` and exited with 0, and the next `status` had b
+  as void.
+- **A plain `kill` forgets a touch that came during a command.** I touched b's kernel during a long
+  `seal c`, and stopped the watcher. After a restart b was `sealed`, against rule 3 in NOTES.md.
+  Other contents would still be found by the rescan.
+- **`clear` stops after each 1,000 paths if no file can be made in slots/,** as on a full disk where
+  its removals free nothing. It exits with 1 and names `.marker-1`. 2,502 paths took three runs.
+- **`status` shows no slot at all while the entry is damaged,** which is when one has to be chosen
+  by hand.
+- **Removing `control.sock` or seals/ isn't mended until a restart.** Without the first, every
+  command exits with 2, while the watcher runs on and keeps a new one out. Without the second, every
+  `seal` fails.
