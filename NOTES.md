@@ -1,9 +1,7 @@
 # Notes
 
 ## Open questions about the spec
-- Should `clear` ever take the fallback? The ticket's refusals leave it out, but clearing it would
-  leave no way back from a slot that hasn't booted, against rule 5. So it's refused until `booted`
-  or a rollback, even if its seal is void or its folder is gone.
+None.
 
 ## Rules that must always hold
 1. Comparing a seal with a scan reports every path that differs in anything that the seal recorded,

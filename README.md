@@ -50,10 +50,11 @@ prints this on standard error:
 
     bootslots: warning: fallback a can't be trusted
 
-`clear` is refused for the next boot, for the fallback, for a name with neither a folder nor a seal,
-and while the entry is damaged. It removes a link, and not what that leads to. If the folder is gone
-already, it only drops the seal. If a path can't be removed, it names that and exits with 1. The
-slot then has no good seal, and the command can be run again.
+`clear` is refused for the next boot, for the fallback (even one that's void or has no folder), for
+a name with neither a folder nor a seal, and while the entry is damaged. It removes a link, and not
+what that leads to. If the folder is gone already, it only drops the seal. If a path can't be
+removed, it names that and exits with 1. The slot then has no good seal, and the command can be run
+again.
 
 The boot loader reads `boot/entry`, whose second line is only there until the new slot has booted:
 

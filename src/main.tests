@@ -1201,17 +1201,18 @@ test "the next boot and an unknown slot aren't cleared, nor any while the entry 
 }
 
 test "the fallback isn't cleared until the new slot has booted, whatever its seal" {
-  is_void = each(false, true)
+  damage = each(Damage.nothing, :touched, :removed)
   running_a(_ => {
     run_all(["switch b"])
-    if is_void { write_file("boot/slots/a/kernel", "tampered") }
-    expect status_of("a") == if is_void { "void" } else { "sealed" }
+    if damage is :touched { write_file("boot/slots/a/kernel", "tampered") }
+    if damage is :removed { io.remove_tree("boot/slots/a") }
+    expect status_of("a") == if damage is :nothing { "sealed" } else { "void" }
     before = all_files()
     expect run("clear a") == refusal("slot a is the fallback until the new slot has booted")
     expect all_files() == before
 
     run_all(["booted b"])
-    expect run("clear a") == cleared("a: 1 path")
+    expect run("clear a") == cleared(if damage is :removed { "a: 0 paths" } else { "a: 1 path" })
   })
 }
 
