@@ -807,8 +807,7 @@ fn status_of(slot: Str) -> Text? {
 }
 
 fn restart(watcher: HostProcess) -> HostProcess {
-  watcher.signal(:kill)
-  expect watcher.wait_for_exit(1m) is not none
+  kill(watcher)
   start_watcher()
 }
 
@@ -1310,5 +1309,23 @@ test "whatever fails during a clear, it changes no other file, and a retry finis
     if result.exit_code != 0 { run_all(["clear b"]) }
     expect all_files() == others and io.list_names("boot/slots/b").is_empty()
     expect run("status").stdout == on_a_status + b_and_c_unsealed
+  })
+}
+
+fn kill(watcher: HostProcess) {
+  watcher.signal(:kill)
+  expect watcher.wait_for_exit(1m) is not none
+}
+
+test "an attempt waits for a watcher that's started after it" {
+  has_old_socket = each(true, false)
+  running_a(watcher => {
+    run_all(["switch b --tries 3"])
+    kill(watcher)
+    if not has_old_socket { io.remove("boot/control.sock") }
+    client = start_command("--boot boot attempt")
+    _ = tasks.sleep(2s)
+    _ = start_watcher()
+    expect finish(client) == naming("b") and read_file("boot/entry") == tried_b("1/3")
   })
 }

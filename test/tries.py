@@ -54,6 +54,16 @@ def an_update_that_never_boots_goes_back():
     run("switch b", 1)
 
 
+def the_first_stage_needs_no_pause():
+    global watcher
+    for count in range(20):
+        stop_watcher()
+        if count % 2:
+            os.remove("boot/control.sock")
+        watcher = subprocess.Popen(COMMAND + ["watch"], stderr=subprocess.DEVNULL)
+        assert run("attempt") == ("a\n", "")
+
+
 def a_write_after_a_try_is_counted_keeps_a_large_slot_from_being_named():
     for folder in range(500):
         os.mkdir(f"boot/slots/b/{folder}")
@@ -86,6 +96,7 @@ try:
     run("seal a")
     run("switch a")
     an_update_that_never_boots_goes_back()
+    the_first_stage_needs_no_pause()
     a_write_after_a_try_is_counted_keeps_a_large_slot_from_being_named()
 finally:
     stop_watcher()
