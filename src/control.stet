@@ -89,6 +89,9 @@ fn is_operator(client: net.Conn) -> Bool {
 
 // Waits as long as it takes, since the watcher may have a large slot to read.
 pub fn ask(folder: Path, socket: Path, request: Request) -> Reply {
+  // A second request could use a second try.
+  claim send<Message>.calls.size <= 1
+
   watcher = net.connect_at(socket) catch e { fail error.other("can't reach the watcher: {e}") }
   named = boot_folder.id_at(folder) catch e {
     return Reply { problem: "the boot folder can't be reached, so nothing was done: {e}" }

@@ -1329,3 +1329,43 @@ test "an attempt waits for a watcher that's started after it" {
     expect finish(client) == naming("b") and read_file("boot/entry") == tried_b("1/3")
   })
 }
+
+test "however late within 30 seconds the watcher starts, and however slowly, one try is used" {
+  delay = each(0s, 1s, 29900ms)
+  slow_path = each("boot/slots/b/lib", "boot/seals/a", "boot/entry")
+  running_a(watcher => {
+    run_all(["switch b --tries 3"])
+    kill(watcher)
+    scenarios.set_disk_fault(:stalled(slow_path))
+    client = start_command("--boot boot attempt")
+    _ = tasks.sleep(delay)
+    _ = start_command("--boot boot watch")
+    _ = tasks.sleep(2m)
+    expect finish(client) == naming("b") and read_file("boot/entry") == tried_b("1/3")
+  })
+}
+
+test "with no watcher, an attempt exits with 2 after 30 seconds, and other commands at once" {
+  running_a(watcher => {
+    kill(watcher)
+    for command in every_command {
+      started = Clock.monotonic()
+      result = run(command)
+      expect result.exit_code == 2 and result.stderr.contains("can't reach the watcher")
+      expect (Clock.monotonic() - started).seconds() == if command == "attempt" { 30 } else { 0 }
+    }
+  })
+}
+
+test "an attempt whose watcher dies doesn't ask the next one" {
+  running_a(watcher => {
+    run_all(["switch b --tries 3"])
+    client = start_held("attempt")
+    kill(watcher)
+    scenarios.set_disk_fault(:ok)
+    _ = start_watcher()
+    result = finish(client)
+    expect result.exit_code == 2 and result.stderr.contains("the watcher didn't answer")
+    expect read_file("boot/entry") == tried_b("0/3")
+  })
+}
