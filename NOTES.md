@@ -82,5 +82,7 @@ None.
   sent is carried out even if its sender is interrupted.
 - A command whose `--boot` isn't the watcher's folder, or doesn't exist, exits with 1. If no watcher
   answers at its socket, it exits with 2 whatever `--boot` is.
+- A watcher is there as soon as it has the boot folder to itself. Any command that's sent while it
+  sets up its watch and loads the seals is answered after that.
 - One watcher can use a boot folder. It exits with 1 if slots/ is moved or can't be watched, and at
   the next command if the boot folder is moved or replaced.

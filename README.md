@@ -67,8 +67,11 @@ watcher's folder, by any path.
 
 ## Going back by itself
 
-Have the first stage start the watcher, run `attempt`, and start the slot that it prints. Here an
-update never comes up, so nothing runs `booted`:
+Have the first stage start the watcher, run `attempt`, and start the slot that it prints. It needs
+no pause in between. `attempt` waits up to 30 seconds for a watcher to be there, asks it once, and
+waits for the answer as long as that takes. Other commands exit with 2 at once if there's none.
+
+Here an update never comes up, so nothing runs `booted`:
 
     echo three > boot/slots/a/kernel
     bootslots --boot boot seal a

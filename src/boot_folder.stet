@@ -23,7 +23,12 @@ const removals_per_batch = 1000
 
 // Once a sync has failed, so do all later ones on that handle. So the two open folders are synced
 // by name.
-pub type BootFolder { path: Path, top: io.Folder, pub readonly slots: io.Folder, lock: io.Lock }
+pub type BootFolder {
+  pub readonly path: Path,
+  top: io.Folder,
+  pub readonly slots: io.Folder,
+  lock: io.Lock,
+}
 
 // The result has the folder to itself until it's dropped.
 pub fn BootFolder.open(path: Path) -> BootFolder {

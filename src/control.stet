@@ -9,7 +9,7 @@ import streams
 import system
 import tasks
 import unix { Process }
-import ./boot_folder { FolderId }
+import ./boot_folder { BootFolder, FolderId }
 import ./keeper { Keeper }
 import ./requests { Reply, Request }
 import ./slot_watch { SlotWatch }
@@ -18,6 +18,10 @@ const max_request_bytes = 1024
 
 // How long a client that stalls may hold up the watcher, in each direction.
 const client_wait = 5s
+
+// How long `attempt` waits for a watcher, since the first stage starts the two together.
+const watcher_wait = 30s
+const connect_interval = 20ms
 
 // `folder` is what the command's --boot leads to, or none if that doesn't exist.
 data Message { folder: FolderId?, request: Request }
@@ -36,8 +40,10 @@ pub fn serve(folder: Path, socket: Path) {
   // So is what the last wait collected, even if that's how the watch ended.
   claim after wait_for_change(_) returned _ { Keeper.tend called }
 
-  var boot = Keeper.start(folder)
+  // The start may take longer than `attempt` waits for a watcher, so the socket comes first.
+  opened = BootFolder.open(folder)
   listener = net.listen_at(socket)
+  var boot = Keeper.start(opened)
   logging.info("watching", [("folder", "{folder.display()}")])
 
   boot.tend()
@@ -87,12 +93,12 @@ fn is_operator(client: net.Conn) -> Bool {
     and (peer.user == 0 or peer.user == Process.user())
 }
 
-// Waits as long as it takes, since the watcher may have a large slot to read.
+// Waits for the answer as long as it takes, since the watcher may have a large slot to read.
 pub fn ask(folder: Path, socket: Path, request: Request) -> Reply {
   // A second request could use a second try.
   claim send<Message>.calls.size <= 1
 
-  watcher = net.connect_at(socket) catch e { fail error.other("can't reach the watcher: {e}") }
+  watcher = connect(socket, if request is :attempt { watcher_wait } else { 0s })
   named = boot_folder.id_at(folder) catch e {
     return Reply { problem: "the boot folder can't be reached, so nothing was done: {e}" }
   }
@@ -102,6 +108,16 @@ pub fn ask(folder: Path, socket: Path, request: Request) -> Reply {
     receive<Reply>(watcher, system.no_limit)
   } catch e {
     fail error.other("the watcher didn't answer, so look at the status: {e}")
+  }
+}
+
+fn connect(socket: Path, patience: Duration) -> net.Conn {
+  deadline = Clock.monotonic() + patience
+  loop {
+    return net.connect_at(socket) catch e {
+      if Clock.monotonic() < deadline and tasks.sleep(connect_interval) is :woke { continue }
+      fail error.other("can't reach the watcher: {e}")
+    }
   }
 }
 

@@ -59,13 +59,12 @@ Refusal is Shown {
   }
 }
 
-pub fn Keeper.start(path: Path) -> Keeper {
+pub fn Keeper.start(take folder: BootFolder) -> Keeper {
   claim if succeeds {
     every _, seal in result.seals.by_slot { seal.state != :intact }
   }
 
-  folder = BootFolder.open(path)
-  watch = SlotWatch.start("{path}/slots", folder.slots)
+  watch = SlotWatch.start("{folder.path}/slots", folder.slots)
   saved = folder.load_seals()
   Keeper { folder, watch, seals: Seals.restored(saved) }
 }

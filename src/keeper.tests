@@ -7,10 +7,12 @@ with Fs, Disk, Disks, FileInfo, FileControl = FakeDisk.new(),
   Watch = FakeWatch.new(),
   Log = FakeLog.new()
 
+fn start_keeper() -> Keeper { Keeper.start(BootFolder.open("boot")) }
+
 // Returns a keeper whose slots a and b are sealed.
 fn two_sealed() -> Keeper {
   io.make_folders("boot")
-  var keeper = Keeper.start("boot")
+  var keeper = start_keeper()
   names: List<Slot> = ["a", "b"]
   for slot in names {
     io.make_folders("boot/slots/{slot}/lib")
@@ -24,7 +26,7 @@ fn two_sealed() -> Keeper {
 
 fn Keeper.restart(take self) -> Keeper {
   _ = take self
-  var keeper = Keeper.start("boot")
+  var keeper = start_keeper()
   keeper.tend()
   keeper
 }
@@ -146,7 +148,7 @@ test "a void whose sync failed survives a power cut once the disk has recovered"
   _ = take keeper
 
   Disk.restart(0)
-  keeper = Keeper.start("boot")
+  keeper = start_keeper()
   expect keeper.check("b").is_void
 }
 
@@ -207,7 +209,7 @@ test "once the disk has recovered, a power cut changes nothing of which seals ar
   _ = take keeper
 
   Disk.restart(seed)
-  keeper = Keeper.start("boot")
+  keeper = start_keeper()
   keeper.tend()
   expect keeper.trusted_slots() == trusted
 }
@@ -421,7 +423,7 @@ test "a slot that was put back while nobody watched survives a power cut once th
   io.remove_tree("boot/slots/{slot}")
   io.make_folders("boot/slots/{slot}/lib", durable: false)
   io.open_to_write("boot/slots/{slot}/kernel", durable: false).add("kernel {slot}")
-  keeper = Keeper.start("boot")
+  keeper = start_keeper()
   _ = keeper.move_entry(move)
 
   Disk.restart(each(0..10))
@@ -483,7 +485,7 @@ test "wherever disks are mounted in a slot, it's watched, and matches its seal a
 
   _ = take keeper
   Disk.restart(0)
-  keeper = Keeper.start("boot")
+  keeper = start_keeper()
   expect not keeper.check("b").is_void
 }
 
@@ -648,7 +650,7 @@ fn take_step(take keeper: Keeper, edit model: Model, step: Step) -> Keeper {
       file_details.chmod(path, if is_private { 0o600 } else { 0o644 })
       io.sync(path)
       model.slots[name].files[file.path].is_private = is_private
-      keeper = Keeper.start("boot")
+      keeper = start_keeper()
       keeper.tend()
       for _, edit slot in model.slots { _ = slot.scan() }
     }
@@ -658,7 +660,7 @@ fn take_step(take keeper: Keeper, edit model: Model, step: Step) -> Keeper {
       if step is :power_cut {
         _ = take keeper
         Disk.restart(0)
-        keeper = Keeper.start("boot")
+        keeper = start_keeper()
       }
 
       keeper.tend()
@@ -748,7 +750,7 @@ test "any run of changes, losses, power cuts and commands agrees with a plain mo
 // Starts a keeper as at a power-on, and returns the slot that it names, if any.
 fn power_on() -> Slot? {
   {
-    var keeper = Keeper.start("boot")
+    var keeper = start_keeper()
     keeper.tend()
     some(keeper.attempt().slot)
   } catch _ {
@@ -792,7 +794,7 @@ test "wherever the power or the disk fails, a slot is named within its limit, an
 fn Keeper.power_cut(take self, seed: Int) -> Keeper {
   _ = take self
   Disk.restart(seed)
-  var keeper = Keeper.start("boot")
+  var keeper = start_keeper()
   keeper.tend()
   keeper
 }

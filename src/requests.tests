@@ -1,15 +1,18 @@
 import io
 import system { Disks, FakeDisk, FakeLog }
 import unix { FakeWatch }
+import ./boot_folder { BootFolder }
 
 with Fs, Disk, Disks, FileInfo, FileControl = FakeDisk.new(),
   Watch = FakeWatch.new(),
   Log = FakeLog.new()
 
+fn start_keeper() -> Keeper { Keeper.start(BootFolder.open("boot")) }
+
 fn with_a_sealed() -> Keeper {
   io.make_folders("boot/slots/a")
   for name in ["kernel", "old", "same"] { io.save("boot/slots/a/{name}", name) }
-  var boot = Keeper.start("boot")
+  var boot = start_keeper()
   expect answer(edit boot, :seal("a")) == Reply { output: "sealed a: 3 paths\n" }
   boot
 }
@@ -56,7 +59,7 @@ test "the status has the entry and each slot, even one whose folder is gone" {
 
 test "after a restart, the status doesn't call a slot sealed until it has been rescanned" {
   _ = with_a_sealed()
-  var boot = Keeper.start("boot")
+  var boot = start_keeper()
   expect answer(edit boot, :status).output == "no entry yet\nslot a: sealed, awaiting a rescan\n"
   boot.tend()
   expect answer(edit boot, :status).output == "no entry yet\nslot a: sealed\n"
