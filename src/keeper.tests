@@ -885,3 +885,16 @@ test "a long clear reads the watch, and another slot's touch is all that's repor
   _ = keeper.catch_up()
   expect keeper.seals.state("a") == :void and keeper.changed.keys() == ["a"]
 }
+
+// Linux's number for a kind of disk that can't be synced as a whole.
+const ubifs = 0x24051905
+
+test "a file that only root may read survives a power cut once it's sealed" {
+  (Fs.ignores_modes, Fs.file_system) = (true, ubifs)
+  var keeper = running_a()
+  io.save("boot/slots/b/shadow", "secret", durable: false)
+  file_details.chmod("boot/slots/b/shadow", 0)
+  _ = keeper.seal("b")
+  Disk.restart(0)
+  expect io.read_text("boot/slots/b/shadow") == "secret"
+}

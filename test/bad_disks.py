@@ -1,0 +1,108 @@
+#!/usr/bin/env python3
+"""Tries the built $PROGRAM on bad disks, which strace fakes. It runs in an empty folder."""
+import os
+import re
+import shutil
+import subprocess
+import time
+from pathlib import Path
+
+COMMAND = [os.environ["PROGRAM"], "--boot", "boot"]
+OLD_LINUX = ["setarch", os.uname().machine, "--uname-2.6"]
+ON_A = "next=a\n"
+entry = Path("boot/entry")
+log = Path("log")
+trace = Path("trace")
+watcher = None
+
+
+def run(command, code=0):
+    done = subprocess.run(COMMAND + command.split(), capture_output=True, text=True, timeout=120)
+    assert done.returncode == code, (command, done, log.read_text())
+    return done.stdout, done.stderr
+
+
+def wait_until(is_done):
+    deadline = time.monotonic() + 60
+    while not is_done():
+        assert time.monotonic() < deadline, log.read_text()
+        time.sleep(0.01)
+
+
+def stop_watcher():
+    if watcher:
+        watcher.kill()
+        watcher.wait()
+
+
+def restart_watcher(prefix=[]):
+    global watcher
+    stop_watcher()
+    with log.open("w") as file:
+        watcher = subprocess.Popen(prefix + COMMAND + ["watch"], stderr=file)
+    wait_until(lambda: "watching" in log.read_text() or watcher.poll() is not None)
+    assert watcher.poll() is None, log.read_text()
+
+
+def strace(*options):
+    """With -D, the watcher stays this script's child, and strace ends with it."""
+    return ["strace", "-D", "-f", "-y", "-o", str(trace), *options]
+
+
+def failing(calls, error, *paths):
+    only = [word for path in paths for word in ("-P", os.path.abspath(f"boot/{path}"))]
+    return strace("-e", f"inject={calls}:error={error}", *only)
+
+
+def write(path, text):
+    path = Path("boot/slots", path)
+    path.parent.mkdir(parents=True, exist_ok=True)
+    path.write_text(text)
+
+
+def begin():
+    """Slots a and b each hold a kernel and are sealed, c is empty, and the entry names a."""
+    stop_watcher()
+    shutil.rmtree("boot", ignore_errors=True)
+    os.makedirs("boot/slots/c")
+    for slot in "ab":
+        write(f"{slot}/kernel", f"kernel {slot}")
+    restart_watcher()
+    for command in ["seal a", "seal b", "switch a"]:
+        run(command)
+
+
+def every_mode_is_synced_on_an_old_linux():
+    for name in ["shadow", "init", "priv/f"]:
+        write(f"b/{name}", name)
+    modes = {"shadow": 0o000, "init": 0o4111, "priv": 0o311}
+    for name, mode in modes.items():
+        os.chmod(f"boot/slots/b/{name}", mode)
+
+    restart_watcher(OLD_LINUX + strace("-e", "trace=fsync,fdatasync,rename,renameat,renameat2"))
+    for command in ["seal b", "switch b"]:
+        since = len(trace.read_text())
+        run(command)
+        before_entry = re.split(r'rename.*"entry"', trace.read_text()[since:])[0]
+        synced = set(re.findall(r"sync\(\d+<.*/boot/slots/(.*)>", before_entry))
+        assert synced == {"b", "b/kernel", "b/shadow", "b/init", "b/priv", "b/priv/f"}, synced
+    assert {name: os.stat(f"boot/slots/b/{name}").st_mode & 0o7777 for name in modes} == modes
+    run("rollback")
+
+    restart_watcher(OLD_LINUX + failing("fsync,fdatasync", "EIO", "slots/b/init"))
+    assert "stage the files again" in run("switch b", 1)[1] and entry.read_text() == ON_A
+
+
+if os.geteuid() != 0 or subprocess.run("setarch --uname-2.6 strace true", shell=True,
+                                       capture_output=True).returncode != 0:
+    Path(os.environ["SKIP_FILE"]).write_text("it needs root, setarch and strace")
+    raise SystemExit
+
+try:
+    for case in [
+        every_mode_is_synced_on_an_old_linux,
+    ]:
+        begin()
+        case()
+finally:
+    stop_watcher()
