@@ -886,15 +886,74 @@ test "a long clear reads the watch, and another slot's touch is all that's repor
   expect keeper.seals.state("a") == :void and keeper.changed.keys() == ["a"]
 }
 
-// Linux's number for a kind of disk that can't be synced as a whole.
-const ubifs = 0x24051905
+// Linux's number for each kind of disk. Only the first can be synced as a whole.
+table DiskKind | number: Int {
+  ext4         | 0xef53
+  ubifs        | 0x24051905
+  fuse         | 0x65735546
+  overlay      | 0x794c7630
+}
 
 test "a file that only root may read survives a power cut once it's sealed" {
-  (Fs.ignores_modes, Fs.file_system) = (true, ubifs)
+  (Fs.ignores_modes, Fs.file_system) = (true, DiskKind.ubifs.number)
   var keeper = running_a()
   io.save("boot/slots/b/shadow", "secret", durable: false)
   file_details.chmod("boot/slots/b/shadow", 0)
   _ = keeper.seal("b")
   Disk.restart(0)
   expect io.read_text("boot/slots/b/shadow") == "secret"
+}
+
+type Mode = Int where 0 <= it <= 0o7777
+data StagedFolder { mode: Mode, file_mode: Mode, is_mount: Bool, is_crowded: Bool }
+
+// Stages slot b as that many nested folders, and syncs none of it.
+fn stage_nested(folders: [StagedFolder]) {
+  var path: Path = "boot/slots/b"
+  for folder in folders {
+    io.make_folders(path, durable: false)
+    if folder.is_mount { Fs.mount(path.display()) }
+    for i in 0..if folder.is_crowded { 40 } else { 1 } {
+      io.open_to_write("{path}/{i}", durable: false).add("file {i}")
+      file_details.chmod("{path}/{i}", folder.file_mode)
+    }
+
+    file_details.make_symlink("nowhere", "{path}/link")
+    file_details.make_pipe("{path}/pipe", 0o600)
+    file_details.chmod(path, folder.mode)
+    path = "{path}/lib"
+  }
+}
+
+test "whatever the modes and the disks, all of a slot survives a power cut after a command" (
+  folders: [StagedFolder; 3],
+  disk: DiskKind,
+  is_switch: Bool,
+) {
+  set_time_limit(120s)
+  (Fs.ignores_modes, Fs.file_system) = (true, disk.number)
+  var keeper = running_a()
+  io.remove_tree("boot/slots/b")
+  stage_nested(folders)
+  staged = slots.scan(keeper.folder.slots, "b").manifest
+  if is_switch {
+    // So the seal is there, though nothing has been synced for it.
+    _ = keeper.catch_up()
+    keeper.folder.save_seal("b", staged)
+    keeper = keeper.restart()
+    _ = keeper.move_entry(:switch("b"))
+  } else {
+    _ = keeper.seal("b")
+  }
+
+  keeper = keeper.power_cut(0)
+  expect slots.scan(keeper.folder.slots, "b").manifest == staged
+}
+
+test "a slot isn't sealed or switched to on a disk that can't sync its folders" {
+  var keeper = running_a()
+  (Fs.can_sync_folders, Fs.file_system) = (false, DiskKind.fuse.number)
+  expect keeper.seal("b") fails _
+  expect keeper.move_entry(:switch("b")) fails _
+  expect entry_text() == on_a
 }
