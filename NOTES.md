@@ -21,6 +21,7 @@ None.
 10. Once `clear` has exited with 0, neither the slot's old files nor its seal comes back, even after
     a power cut.
 11. Clearing a slot removes no file that's outside it, but for its seal.
+12. If a switch exits with 0, every file and folder of its slot is on the disk.
 
 ## Other rules
 - A slot is a folder in slots/ whose name is letters, digits, `.`, `_` and `-`, and starts with a

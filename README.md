@@ -45,6 +45,9 @@ afterwards. If the second reading finds a change, they name it and exit with 1, 
 entry was rewritten. The new entry stays, as after any touch, so such a `booted` has still released
 the fallback.
 
+A command that syncs a slot covers every file and folder in it, whatever their modes, or else fails
+and says to stage the files again. So a disk that refuses to sync a folder can't hold a slot.
+
 If a switch leaves a fallback that's void, isn't sealed or can't be read, it still goes ahead, and
 prints this on standard error:
 
@@ -128,6 +131,8 @@ until then. The proofs say when each of these is done. That they miss nothing is
   recorded, as added, removed or altered, and no other. Hashing a file covers all of its bytes, if
   it doesn't change meanwhile. That a scan records each path with its own hash, mode, owner and
   group is only tested.
+- **Syncing** a slot only succeeds once each file and folder that a walk of it found has been
+  synced, by itself or with its whole disk. That the walk finds them all is only tested.
 - **Sealing** saves and uses just what it has scanned. By then the slot has been synced, a look has
   found nothing, and the watch has caught up with no touch of the slot and no lost events. If the
   saving fails, the new seal may still be on the disk, and be used after a restart.

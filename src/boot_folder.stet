@@ -9,10 +9,11 @@ import error
 import io
 import json { Json }
 import logging
+import unix { FileControl }
 import ./entry { Entry }
 import ./manifest { Manifest }
 import ./seals { Seal, State }
-import ./slots { Slot }
+import ./slots { DiskPaths, Slot }
 
 const entry_name = "entry"
 const draft_name = "entry.new"
@@ -20,6 +21,9 @@ const seal_folders: [Str] = ["seals", "voided", "out-of-tries"]
 
 // A removal raises up to three events, and Linux's queue holds 16,384 by default.
 const removals_per_batch = 1000
+
+// Beyond this many paths, it's usually quicker to sync their whole disk.
+const max_single_syncs = 32
 
 // Once a sync has failed, so do all later ones on that handle. So the two open folders are synced
 // by name.
@@ -181,19 +185,49 @@ spec fn has_synced(top: io.Folder, name: Str) -> Bool {
 // and a later one won't say so.
 pub fn BootFolder.sync_slot(self, slot: Slot) {
   claim if succeeds {
-    any io.Folder.sync_tree(folder, path) returned _ { folder == @slots and path == slot }
+    last slots.paths_by_disk(@slots, slot) returned disks
+      and (every paths in disks { BootFolder.sync_paths(_, paths) returned _ })
       and has_synced(@top, "slots")
   }
 
   {
-    @slots.sync_tree(slot)
-
-    // That may have left out the disks that are mounted below it.
-    for path in slots.mount_points(@slots, slot) { @slots.sync_tree(path) }
+    for paths in slots.paths_by_disk(@slots, slot) { @sync_paths(paths) }
     @top.sync("slots")
   } catch e {
     fail error.other("slot {slot} couldn't be synced, so stage the files again: {e}")
   }
+}
+
+// `sync_tree` would leave out what its owner may not read, unless it can sync the whole disk.
+fn BootFolder.sync_paths(self, paths: DiskPaths) {
+  claim if succeeds {
+    FileControl.sync_filesystem returned :done
+      or ((every path in paths.files { has_synced(@top, "slots/{path}") })
+        and every path in paths.folders { BootFolder.sync_folder(_, path) returned _ })
+  }
+
+  is_crowded = paths.folders.size + paths.files.size > max_single_syncs
+  if is_crowded and paths.folders.first() is some(top) {
+    match FileControl.sync_filesystem(@slots.subfolder(top).handle) {
+      :done => return
+      :failed(:invalid) => {}  // It can't be relied on, with this Linux or this kind of disk.
+      :failed(reason) => fail @slots.error(top, reason)
+      :timed_out | :canceled | :malformed => fail @slots.error(top, :canceled)
+    }
+  }
+
+  for path in paths.files { @top.sync("slots/{path}") }
+  for path in paths.folders { @sync_folder(path) }
+}
+
+// Unlike `io.Folder.sync`, this fails on a disk that can't sync folders.
+fn BootFolder.sync_folder(self, path: Str) {
+  claim if succeeds {
+    Disk.sync(whole: true) returned :done or io.Folder.subfolder failed _
+  }
+
+  folder = @slots.subfolder(path) catch io.Error { reason: :missing, .. } { return }
+  if Disk.sync(folder.handle, whole: true) is :failed(reason) { fail @slots.error(path, reason) }
 }
 
 // Makes it durable which folder each slot has, if any.

@@ -23,7 +23,8 @@ claim never uses files except [
   io.Folder.lock,
   io.sync,
   io.Folder.sync,
-  io.Folder.sync_tree,
+  Disk.sync,
+  unix.FileControl.sync_filesystem,
   io.File.sync,
   io.File.close,
   io.Folder.make_folders,

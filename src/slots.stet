@@ -42,6 +42,24 @@ pub fn mount_points(slots: io.Folder, slot: Slot) -> List<Text> {
   found
 }
 
+// Links, pipes and devices aren't listed, since a sync of their folder is all that they can have.
+pub data DiskPaths { folders: List<Text> = [], files: List<Text> = [] }
+
+// Returns the slot's folders and files, for each disk that it has any on. The paths start with the
+// slot's name.
+pub fn paths_by_disk(slots: io.Folder, slot: Slot) -> List<DiskPaths> {
+  top = slots.stat(slot) else return []
+  var disks = Map<Int, DiskPaths>()
+  if top.kind is :folder { disks[top.device] = DiskPaths { folders: [slot] } }
+  each_path(slots, slot, (path, _, metadata) => {
+    edit disk = disks.get_or_insert(metadata.device, DiskPaths {})
+    if metadata.kind is :folder { disk.folders.push("{slot}/{path}") }
+    if metadata.kind is :file { disk.files.push("{slot}/{path}") }
+  })
+
+  disks.values()
+}
+
 pub type Scan { pub readonly manifest: Manifest, stamps: Map<Text, Stamp> }
 
 // Enough metadata to tell that a path has changed without reading it again.
