@@ -973,10 +973,7 @@ test "the entry doesn't go back until the void is saved" {
   })
 }
 
-fn set_unreadable(names: [Str]) {
-  paths = names.map(slot => "boot/slots/{slot}/kernel")
-  scenarios.main_host().edit_disk(disk => { disk.denied = paths })
-}
+fn set_unreadable(names: [Str]) { set_denied(names.map(slot => "boot/slots/{slot}/kernel")) }
 
 // Runs a scene in which c is sealed too, and those slots couldn't be read since a restart.
 fn with_unreadable(names: [Str], commands: [Str], scene: fn()) {
@@ -1367,5 +1364,32 @@ test "an attempt whose watcher dies doesn't ask the next one" {
     result = finish(client)
     expect result.exit_code == 2 and result.stderr.contains("the watcher didn't answer")
     expect read_file("boot/entry") == tried_b("0/3")
+  })
+}
+
+fn set_denied(paths: [Text]) {
+  scenarios.main_host().edit_disk(disk => { disk.denied = copy paths })
+}
+
+test "a seal that can't be read is ignored, and counts again later unless its slot was touched" {
+  is_touched = each(false, true)
+  running_a(first => {
+    second = while_stopped(first, () => {
+      set_denied(["boot/seals/b"])
+      io.make_folders("boot/seals/old")
+    })
+
+    expect second.stderr().contains(`error: ignoring a seal that can't be read slot="b"`)
+    expect run("attempt") == naming("a")
+    long_ago = system.FileTime.from_seconds(1, 0)
+    if is_touched {
+      file_details.set_times("boot/slots/b/kernel", long_ago, long_ago)
+    }
+
+    set_denied([])
+    expect run("status") == CommandResult { stdout: on_a_status + b_and_c_unsealed }
+    _ = restart(second)
+    expect status_of("b") == if is_touched { "void" } else { "sealed" }
+    expect run("switch b").exit_code == if is_touched { 1 } else { 0 }
   })
 }

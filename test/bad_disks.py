@@ -93,6 +93,21 @@ def every_mode_is_synced_on_an_old_linux():
     assert "stage the files again" in run("switch b", 1)[1] and entry.read_text() == ON_A
 
 
+def an_unreadable_seal_is_ignored_until_it_reads_again():
+    os.mkdir("boot/seals/old")
+    os.mkfifo("boot/seals/pipe")
+    for is_touched in [False, True]:
+        restart_watcher(failing("read,pread64", "EIO", "seals/b"))
+        assert re.search('^error: .*slot="b"', log.read_text(), re.MULTILINE), log.read_text()
+        assert run("attempt") == ("a\n", "")
+        if is_touched:
+            os.utime("boot/slots/b/kernel")
+        assert run("status")[0].endswith("a: sealed\nslot b: not sealed\nslot c: not sealed\n")
+        restart_watcher()
+        assert f"slot b: {'void' if is_touched else 'sealed'}\n" in run("status")[0]
+    run("switch b", 1)
+
+
 if os.geteuid() != 0 or subprocess.run("setarch --uname-2.6 strace true", shell=True,
                                        capture_output=True).returncode != 0:
     Path(os.environ["SKIP_FILE"]).write_text("it needs root, setarch and strace")
@@ -101,6 +116,7 @@ if os.geteuid() != 0 or subprocess.run("setarch --uname-2.6 strace true", shell=
 try:
     for case in [
         every_mode_is_synced_on_an_old_linux,
+        an_unreadable_seal_is_ignored_until_it_reads_again,
     ]:
         begin()
         case()
