@@ -957,3 +957,73 @@ test "a slot isn't sealed or switched to on a disk that can't sync its folders" 
   expect keeper.move_entry(:switch("b")) fails _
   expect entry_text() == on_a
 }
+
+// Returns a keeper that couldn't read those paths of the boot folder at its start.
+fn Keeper.restart_without(take self, paths: [Str]) -> Keeper {
+  Fs.denied = paths.map(path => "boot/{path}")
+  keeper = @restart()
+  Fs.denied = []
+  keeper
+}
+
+type Meanwhile = nothing | touch | touch_and_seal | seal_and_touch | clear | failed_clear
+
+test "whichever seals can't be read, a good slot is named, and a later start knows what came since" {
+  set_time_limit(120s)
+  var keeper = running_a()
+
+  // A crash may leave older copies of a seal.
+  for folder in ["voided", "out-of-tries"] {
+    if each(false, true) { Fs.write_file("boot/{folder}/b", io.read("boot/seals/b")) }
+  }
+
+  unreadable = ["seals/b", "voided/b", "out-of-tries/b", "out-of-tries"]
+  keeper = keeper.restart_without(unreadable.filter(_ => each(false, true)))
+  expect keeper.attempt().slot == "a"
+
+  meanwhile = each(Meanwhile.all)
+  if meanwhile is :seal_and_touch { _ = keeper.seal("b") }
+  if meanwhile is :touch | :touch_and_seal | :seal_and_touch {
+    overwrite("boot/slots/b/kernel", "kernel b")
+    keeper.notice()
+  }
+
+  if meanwhile is :touch_and_seal { _ = keeper.seal("b") }
+  if meanwhile is :clear { _ = keeper.clear("b") }
+  if meanwhile is :failed_clear {
+    Fs.denied = ["boot/slots/b/kernel", "boot/slots/b/lib"]
+    expect keeper.clear("b") fails _
+    Fs.denied = []
+  }
+
+  keeper.tend()
+  expect keeper.power_cut(0).seals.state("b") == match meanwhile {
+    :nothing | :touch_and_seal => some(State.intact)
+    :touch | :seal_and_touch | :failed_clear => some(State.void)
+    :clear => none
+  }
+}
+
+test "a folder of seals that can't be listed hides no seal that can be read" {
+  var keeper = running_a()
+  overwrite("boot/slots/b/kernel", "kernel b")
+  keeper.notice()
+  _ = take keeper
+
+  folder = BootFolder.open("boot")
+  Fs.list.answer_next(:ok([]))  // The watch looks for old markers first.
+  if each(true, false) { Fs.list.answer_next(:ok(["b"])) }
+  Fs.list.answer_next(:failed(:other))
+  keeper = Keeper.start(folder)
+  expect keeper.attempt().slot == "a" and keeper.seals.state("b") == :void
+}
+
+test "a stray folder among the seals doesn't keep its slot's later voids from being saved" {
+  var keeper = running_a()
+  io.make_folders("boot/seals/c")
+  keeper = keeper.restart()
+  Fs.write_file("boot/slots/c/kernel", "kernel c")
+  io.make_folders("boot/slots/c/lib")
+  _ = keeper.catch_up()
+  expect io.list_names("boot/voided").is_empty()
+}
