@@ -1,7 +1,9 @@
 # Notes
 
 ## Open questions about the spec
-None.
+- Should going back from a slot that's out of tries void a seal that couldn't be read? The ticket
+  says that such a seal counts again unless its slot was touched, so it isn't voided. After a later
+  start, that slot can be switched to without being sealed again.
 
 ## Rules that must always hold
 1. Comparing a seal with a scan reports every path that differs in anything that the seal recorded,
@@ -77,8 +79,11 @@ None.
 - If a sync of a slot fails, in any command, the message says to stage the files again. Nothing
   checks that this was done, so the command can simply be run again.
 - If a seal can't be saved, the slot gains no good seal by it, though a restart may show a void one.
-- A damaged seal is ignored, with an error in the log. A damaged entry is never overwritten, so
-  mend it or remove it by hand.
+- A seal that's damaged or can't be read, void or not, is ignored, with an error in the log. One
+  that couldn't be read counts again at a later start that can read it. But it's voided, unread, if
+  the watcher sees its slot touched or begins to clear it.
+- If a folder of seals can't be listed, the watcher looks there for each slot that has a folder.
+- A damaged entry is never overwritten, so mend it or remove it by hand.
 - Only root and the watcher's own user can send commands. They run one at a time, and one that was
   sent is carried out even if its sender is interrupted.
 - A command whose `--boot` isn't the watcher's folder, or doesn't exist, exits with 1. If no watcher

@@ -173,7 +173,7 @@ until then. The proofs say when each of these is done. That they miss nothing is
 - **Each change** that the watch reports in a sealed slot voids that seal before the watcher waits
   again, switches to that slot, or exits because the watch has ended. The seal stays void until the
   slot is sealed again or cleared. The watcher tries to save each void, and it's only tested that it
-  tries again after a failure.
+  tries again after a failure. It also tries for a seal that it couldn't read at its start.
 - **After a start, or a report of lost events,** no seal is trusted until its slot has been scanned
   or sealed again.
 

@@ -61,31 +61,47 @@ pub fn BootFolder.has_id(self, id: FolderId) -> Bool {
   @top.stat() is some(own) and own.device == id.device and own.inode == id.inode
 }
 
-// A slot whose seal is damaged counts as unsealed.
-pub fn BootFolder.load_seals(self) -> Map<Text, Seal> {
-  var loaded = Map<Text, Seal>()
+// `unread` has the slots whose file in seals/ couldn't be read, and may be at a later start.
+pub data LoadedSeals { by_slot: Map<Text, Seal> = Map(), unread: Set<Text> = Set() }
+
+// A seal that's damaged or can't be read is left out.
+pub fn BootFolder.load_seals(self) -> LoadedSeals {
+  var loaded = LoadedSeals {}
 
   // A file only moves from seals/ to voided/ to out-of-tries/. So if a crash left a slot in several
   // folders, the one that has moved least is the newest.
   for folder in ["out-of-tries", "voided", "seals"] {
     is_out_of_tries = folder == "out-of-tries"
-
-    // It's made when it's first needed.
-    if is_out_of_tries and not @top.exists(folder) { continue }
     state = if folder == "seals" { State.unchecked } else { State.void }
-    for name in @top.list_names(folder) {
-      slot = Slot.of(name) else continue
-      saved = @top.read("{folder}/{slot}")
+    for slot in @slots_to_load(folder) {
+      saved = @top.read("{folder}/{slot}") catch e {
+        if e.reason is :missing { continue }
+        logging.error("ignoring a seal that can't be read", [("slot", "{slot}"), ("reason", "{e}")])
+        if folder == "seals" and e.reason is not :is_folder { loaded.unread.add(slot) }
+        continue
+      }
+
       manifest = json.decode_saved<Manifest>(saved) catch e {
         logging.error("ignoring a damaged seal", [("slot", "{slot}"), ("reason", "{e}")])
         continue
       }
 
-      loaded[slot] = Seal { manifest, state, is_out_of_tries }
+      loaded.by_slot[slot] = Seal { manifest, state, is_out_of_tries }
     }
   }
 
   loaded
+}
+
+// If a folder of seals can't be listed, its files may still be found by the slots' names.
+fn BootFolder.slots_to_load(self, folder: Str) -> List<Slot> {
+  names = @top.list_names(folder) catch e {
+    if e.reason is :missing { return [] }  // out-of-tries/ is made when it's first needed.
+    logging.error("the seals can't be listed", [("reason", "{e}")])
+    return slots.list(@slots)
+  }
+
+  names.filter_map(name => Slot.of(name))
 }
 
 pub fn BootFolder.save_seal(self, slot: Slot, manifest: Manifest) {

@@ -76,15 +76,15 @@ test "a damaged entry isn't taken for a missing one" {
 test "a seal is kept, can be voided on a full disk, and can be made again" {
   folder = new_folder()
   folder.save_seal("a", holding("old"))
-  expect folder.load_seals()["a"] == Seal { manifest: holding("old"), state: :unchecked }
+  expect folder.load_seals().by_slot["a"] == Seal { manifest: holding("old"), state: :unchecked }
 
   Fs.free_bytes = 0
   folder.void_seal("a")
-  expect folder.load_seals()["a"] == Seal { manifest: holding("old"), state: :void }
+  expect folder.load_seals().by_slot["a"] == Seal { manifest: holding("old"), state: :void }
 
   Fs.free_bytes = 1_000_000
   folder.save_seal("a", holding("new"))
-  expect folder.load_seals()["a"] == Seal { manifest: holding("new"), state: :unchecked }
+  expect folder.load_seals().by_slot["a"] == Seal { manifest: holding("new"), state: :unchecked }
 }
 
 test "a seal reads back as it was saved" (saved: Manifest, raw_name: List<u8>) {
@@ -94,7 +94,8 @@ test "a seal reads back as it was saved" (saved: Manifest, raw_name: List<u8>) {
   folder = new_folder()
   manifest = Manifest { ..saved, items }
   folder.save_seal(slot, manifest)
-  expect folder.load_seals() == Map.of_pairs([("{slot}", Seal { manifest, state: :unchecked })])
+  expect folder.load_seals().by_slot
+    == Map.of_pairs([("{slot}", Seal { manifest, state: :unchecked })])
 }
 
 test "a seal and its void each survive a power cut" {
@@ -105,7 +106,7 @@ test "a seal and its void each survive a power cut" {
   _ = take folder
 
   Disk.restart(each(0..10))
-  expect BootFolder.open("boot").load_seals()["a"] == Seal { manifest: holding("x"), state }
+  expect BootFolder.open("boot").load_seals().by_slot["a"] == Seal { manifest: holding("x"), state }
 }
 
 test "a seal or an entry that can't be read isn't taken for a missing one" {
@@ -113,14 +114,14 @@ test "a seal or an entry that can't be read isn't taken for a missing one" {
   folder.save_seal("a", holding("x"))
   folder.write_entry(first_entry)
   Fs.denied = ["boot/seals/a", "boot/entry"]
-  expect folder.load_seals() fails io.Error { reason: :denied, .. }
+  expect folder.load_seals() == LoadedSeals { unread: Set.of(["a"]) }
   expect folder.read_entry() fails io.Error { reason: :denied, .. }
 }
 
 test "a damaged seal is logged and ignored" {
   folder = new_folder()
   io.save("boot/seals/a", each("", "\{}", `{"items":{"x":"fol`))
-  expect folder.load_seals().is_empty()
+  expect folder.load_seals().by_slot.is_empty()
   expect Log.lines.any(line => line.starts_with("error: ignoring a damaged seal"))
 }
 
@@ -136,19 +137,20 @@ test "a slot that ran out of tries is loaded as that, until a newer seal or void
     // The earlier round's file is left in place, as by a crash.
     manifest = holding(path)
     folder.save_seal(slot, manifest)
-    expect folder.load_seals()[slot] == Seal { manifest, state: :unchecked }
+    expect folder.load_seals().by_slot[slot] == Seal { manifest, state: :unchecked }
     folder.void_seal(slot)
-    expect folder.load_seals()[slot] == Seal { manifest, state: :void }
+    expect folder.load_seals().by_slot[slot] == Seal { manifest, state: :void }
 
     for _ in 0..2 {
       folder.void_out_of_tries(slot)
       folder.void_seal(slot)
-      expect folder.load_seals()[slot] == Seal { manifest, state: :void, is_out_of_tries: true }
+      expect folder.load_seals().by_slot[slot]
+        == Seal { manifest, state: :void, is_out_of_tries: true }
     }
   }
 
   folder.remove_void_seal(slot)
-  expect folder.load_seals().is_empty()
+  expect folder.load_seals().by_slot.is_empty()
 }
 
 // Returns a folder whose slots a and b each hold kernel and lib/.mod.

@@ -21,6 +21,8 @@ pub unique type Keeper {
   changed: Map<Text, Set<Text>> = Map(),
   // The slots with no good seal that may still have one on the disk, for a restart to bring back.
   unsaved_voids: Set<Text> = Set(),
+  // The slots whose seal couldn't be read. A later start may read it, so a touch still voids it.
+  unread_seals: Set<Text>,
   // This is cleared by each try, so that an unreadable slot isn't scanned again at every event.
   should_try_rescan: Bool = true,
 }
@@ -66,7 +68,7 @@ pub fn Keeper.start(take folder: BootFolder) -> Keeper {
 
   watch = SlotWatch.start("{folder.path}/slots", folder.slots)
   saved = folder.load_seals()
-  Keeper { folder, watch, seals: Seals.restored(saved) }
+  Keeper { folder, watch, seals: Seals.restored(saved.by_slot), unread_seals: saved.unread }
 }
 
 // Waits for a change, and loses none if it's canceled. Call `tend` next.
@@ -156,6 +158,7 @@ pub fn Keeper.seal(edit self, slot: Slot) -> Size {
   }
 
   @seals.seal(slot, scan.manifest)
+  @unread_seals.swap_remove(slot)
   @unsaved_voids.swap_remove(slot)
   @changed.swap_remove(slot)
   logging.info("sealed", [("slot", "{slot}"), ("paths", "{size}")])
@@ -209,6 +212,7 @@ pub fn Keeper.clear(edit self, slot: Slot) -> Int {
 
   // The seal is void until the last step, so that after a failure the slot isn't trusted, and can
   // be cleared again even if it has no folder.
+  @void_unread_seals([slot])
   if was is some(:intact | :unchecked) {
     @seals.touch(slot)
     @record_void(slot)
@@ -792,6 +796,13 @@ fn Keeper.apply_activity(edit self) -> Activity {
 
   claim saves_new_voids(old @seals, @seals)
 
+  // It also voids a seal that couldn't be read.
+  claim every slot: Text {
+    not result.touched.has(slot)
+      or not (old @unread_seals).has(slot)
+      or BootFolder.void_seal(_, slot) called
+  }
+
   activity = @watch.take_activity()
   if activity.events_lost {
     @seals.lose_events()
@@ -806,6 +817,7 @@ fn Keeper.apply_activity(edit self) -> Activity {
     @report_changed(slot, paths.keys())
   }
 
+  @void_unread_seals(activity.touched.keys())
   activity
 }
 
@@ -883,6 +895,23 @@ fn Keeper.record_void(edit self, slot: Str) {
 
   if current?.next == slot or current?.fallback == slot {
     logging.error("the entry still names a slot whose seal is void", [("slot", "{slot}")])
+  }
+}
+
+fn Keeper.void_unread_seals(edit self, names: [Text]) {
+  claim every slot in names {
+    not (old @unread_seals).has(slot) or BootFolder.void_seal(_, slot) called
+  }
+
+  for at, slot in names {
+    invariant every other in names[..at] { not @unread_seals.has(other) }
+    invariant every other: Text {
+      @unread_seals.has(other)
+        or not (old @unread_seals).has(other)
+        or BootFolder.void_seal(_, other) called
+    }
+
+    if @unread_seals.swap_remove(slot) { @record_void(slot) }
   }
 }
 

@@ -783,7 +783,7 @@ test "wherever the power or the disk fails, a slot is named within its limit, an
     Disk.power_loss_after = -1
     Disk.restart(seed)
     if entry_text() == on_a {
-      expect BootFolder.open("boot").load_seals()["b"].is_out_of_tries
+      expect BootFolder.open("boot").load_seals().by_slot["b"].is_out_of_tries
     }
   }
 

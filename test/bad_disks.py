@@ -97,7 +97,7 @@ def an_unreadable_seal_is_ignored_until_it_reads_again():
     os.mkdir("boot/seals/old")
     os.mkfifo("boot/seals/pipe")
     for is_touched in [False, True]:
-        restart_watcher(failing("read,pread64", "EIO", "seals/b"))
+        restart_watcher(failing("read,pread64,preadv2", "EIO", "seals/b"))
         assert re.search('^error: .*slot="b"', log.read_text(), re.MULTILINE), log.read_text()
         assert run("attempt") == ("a\n", "")
         if is_touched:
