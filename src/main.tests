@@ -1393,3 +1393,57 @@ test "a seal that can't be read is ignored, and counts again later unless its sl
     expect run("switch b").exit_code == if is_touched { 1 } else { 0 }
   })
 }
+
+fn set_disk_full(is_full: Bool) {
+  scenarios.main_host().edit_disk(disk => {
+    disk.free_bytes = if is_full { 0 } else { 1_000_000 }
+  })
+}
+
+fn naming_unwritten(slot: Str) -> CommandResult {
+  naming(slot, "bootslots: warning: the entry can't be written, so starting {slot}\n")
+}
+
+test "on a full disk an attempt names the fallback, and a later one uses a try" {
+  running_a(_ => {
+    run_all(["switch b --tries 2"])
+    set_disk_full(true)
+    for _ in 0..3 { expect run("attempt") == naming_unwritten("a") }
+    expect read_file("boot/entry") == tried_b("0/2") and status_of("b") == "sealed"
+    expect run("rollback") == refusal(`"boot/entry.new": the disk is full`)
+
+    set_disk_full(false)
+    expect run("attempt") == naming("b") and read_file("boot/entry") == tried_b("1/2")
+  })
+}
+
+test "on a full disk an attempt names the next slot if only that's good, and otherwise none" {
+  is_b_good = each(true, false)
+  running_a(_ => {
+    run_all(["switch b --tries 2"])
+    write_file("boot/slots/a/kernel", "tampered")
+    if not is_b_good { write_file("boot/slots/b/kernel", "tampered") }
+    set_disk_full(true)
+    for _ in 0..3 {
+      expect run("attempt") == if is_b_good { naming_unwritten("b") } else { refusal(no_good_slot) }
+    }
+
+    expect read_file("boot/entry") == tried_b("0/2")
+  })
+}
+
+test "an attempt that can't go back for a full disk names the fallback, and a later one goes back" {
+  is_out_of_tries = each(true, false)
+  running_a(_ => {
+    run_all([if is_out_of_tries { "switch b --tries 1" } else { "switch b" }, "attempt"])
+    if not is_out_of_tries { write_file("boot/slots/b/kernel", "tampered") }
+    set_disk_full(true)
+    expect run("attempt") == naming_unwritten("a")
+    expect read_file("boot/entry") == if is_out_of_tries { tried_b("1/1") } else { trying_b }
+
+    set_disk_full(false)
+    expect run("attempt")
+      == naming("a", if is_out_of_tries { b_is_out_of_tries } else { b_is_untrusted })
+    expect read_file("boot/entry") == on_a
+  })
+}

@@ -108,6 +108,22 @@ def an_unreadable_seal_is_ignored_until_it_reads_again():
     run("switch b", 1)
 
 
+def the_fallback_is_named_while_the_entry_cannot_be_written():
+    run("switch b --tries 2")
+    warning = "bootslots: warning: the entry can't be written, so starting a\n"
+    for fault in [
+        failing("write,pwrite64", "ENOSPC", "entry.new"),
+        failing("fsync,fdatasync", "ENOSPC", "entry.new"),
+        strace("-e", "inject=rename,renameat,renameat2:error=ENOSPC"),
+    ]:
+        restart_watcher(fault)
+        assert run("attempt") == ("a\n", warning), fault
+        assert entry.read_text().endswith("tries=0/2\n") and not os.path.exists("boot/entry.new")
+        run("rollback", 1)
+    restart_watcher()
+    assert run("attempt") == ("b\n", "") and entry.read_text().endswith("tries=1/2\n")
+
+
 if os.geteuid() != 0 or subprocess.run("setarch --uname-2.6 strace true", shell=True,
                                        capture_output=True).returncode != 0:
     Path(os.environ["SKIP_FILE"]).write_text("it needs root, setarch and strace")
@@ -117,6 +133,7 @@ try:
     for case in [
         every_mode_is_synced_on_an_old_linux,
         an_unreadable_seal_is_ignored_until_it_reads_again,
+        the_fallback_is_named_while_the_entry_cannot_be_written,
     ]:
         begin()
         case()
