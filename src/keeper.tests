@@ -1027,3 +1027,46 @@ test "a stray folder among the seals doesn't keep its slot's later voids from be
   _ = keeper.catch_up()
   expect io.list_names("boot/voided").is_empty()
 }
+
+// None of these keeps an empty file from being made in slots/.
+type Blockage = full_disk | boot_folder | seals | voided | file_in_the_way
+
+fn set_blocked(blockage: Blockage, is_blocked: Bool) {
+  mode = if is_blocked { 0o555 } else { 0o755 }
+  match blockage {
+    :full_disk => Fs.free_bytes = if is_blocked { 0 } else { 1_000_000 }
+    :boot_folder => file_details.chmod("boot", mode)
+    :seals => file_details.chmod("boot/seals", mode)
+    :voided => file_details.chmod("boot/voided", mode)
+    :file_in_the_way => if is_blocked {
+      Fs.write_file("boot/entry.new/file", "in the way")
+    } else {
+      io.remove_tree("boot/entry.new")
+    }
+  }
+}
+
+type PowerOns = List<Blockage?> where it.size <= 8
+
+test "whatever can't be written, each power-on names a good slot, and a new one within its limit" (
+  limit: SmallLimit,
+  damaged: SlotName?,
+  rounds: PowerOns,
+) {
+  set_time_limit(120s)
+  var keeper = running_a(), named = List<Slot>()
+  _ = keeper.move_entry(:switch_with_limit("b", limit))
+  _ = take keeper
+  if damaged is some(name) { change_unseen(name.slot) }
+
+  for blockage in rounds {
+    if blockage is some(kind) { set_blocked(kind, true) }
+    slot = power_on()
+    expect slot is not none and slot != damaged?.slot
+    if slot is some(name) { named.push(name) }
+    if blockage is some(kind) { set_blocked(kind, false) }
+    Disk.restart(0)
+  }
+
+  if damaged != :a { expect named.count(slot => slot == "b") <= limit }
+}
