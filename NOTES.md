@@ -18,7 +18,7 @@
    or its seal is void.
 7. A command acts only on the boot folder that I named.
 8. While its fallback is good, a slot that hasn't booted is named no more often than its limit, even
-   across power cuts.
+   across power cuts or on a full disk.
 9. `attempt` never names a slot whose seal is void, or that differs from its seal.
 10. Once `clear` has exited with 0, neither the slot's old files nor its seal comes back, even after
     a power cut.
@@ -50,9 +50,13 @@
 - `attempt` checks the slot that it has chosen as a switch does, and once more just before it names
   it. If that finds a change, it fails and doesn't choose again, so run it again.
 - `attempt` only voids a seal of its own accord once the chosen slot has been synced and looked at,
-  and any new entry drafted. If it fails after that, the seal stays void.
+  and any new entry drafted or found to be unwritable. If it fails after that, the seal stays void.
 - `attempt` doesn't go back from a slot that's out of tries until that slot's void is on the disk.
-  If it can't be saved, `attempt` fails. A seal that was void already is marked as out of tries too.
+  If it can't be saved, the entry stays, and the seal is void all the same. A seal that was void
+  already is marked as out of tries too.
+- For `attempt`, the entry can't be written if making, syncing or renaming its new copy fails, for
+  any reason. A failed sync after the rename still fails the command, since the entry has changed.
+- A start for which the entry couldn't be written uses no try, so it doesn't let `booted` through.
 - A slot that became unreadable after its rescan isn't good, but that doesn't void its seal.
 - A release without `attempt` takes an entry with tries for damaged, and a slot that's void and out
   of tries for one that isn't sealed.

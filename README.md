@@ -107,6 +107,16 @@ In 1 and 3, it warns of a bad fallback as `switch` does. Whatever else would fai
 chosen slot fails `attempt` too. It then prints nothing on standard output, and a try that was
 counted stays used.
 
+If `attempt` can't write its new entry, as on a full disk, or a void that has to come before that,
+it leaves the entry as it is. It names the fallback if that's good, or else the next slot, and
+checks that slot as it would any other. It exits with 0 and only this warning, and a later `attempt`
+chooses afresh:
+
+    bootslots: warning: the entry can't be written, so starting a
+
+Other commands still fail on such a disk. So may `attempt`, if not even an empty file can be made in
+`slots/`.
+
 A sealed slot that can't be read for its rescan holds up every switch and rollback. If such slots
 are all that keeps `attempt` from naming one, it voids their seals and goes on.
 
@@ -153,9 +163,10 @@ until then. The proofs say when each of these is done. That they miss nothing is
 - **The rules for the entry** themselves refuse only a second switch or another limit while there's
   a fallback, a `booted` for another slot or with no try used, a rollback with no fallback, and an
   `attempt` with no good slot.
-- **An `attempt` only succeeds** with the slot that the four cases above choose. While the fallback
+- **An `attempt` only succeeds** with the slot that the four cases above choose, unless a write has
+  failed before the entry was replaced. It's then the fallback, if that's good. While the fallback
   is good, choosing a slot with a limit uses one of its remaining tries, and that's synced first.
-  That this adds up to the limit across power cuts is only tested.
+  That this adds up to the limit across power cuts and full disks is only tested.
 - **The slot that `attempt` chooses** matches its seal in a scan made for that command, and the seal
   isn't void. A look then found nothing, and the watch caught up with no touch of the slot and no
   lost events.

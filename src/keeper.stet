@@ -285,6 +285,13 @@ Rewritten is Shown {
   fn text(self) -> LogLine { "the entry was rewritten, but {@problem}" }
 }
 
+// The new entry couldn't be written, or a void that had to come before it.
+pub data Unwritten { cause: io.Error }
+
+Unwritten is Shown {
+  fn text(self) -> LogLine { "{@cause}" }
+}
+
 // Carries out a switch, a `booted` or a rollback. Call `tend` next.
 pub fn Keeper.move_entry(edit self, move: Move) -> Moved {
   // The entry only changes as its rules say, from what the file held.
@@ -358,8 +365,9 @@ pub fn Keeper.move_entry(edit self, move: Move) -> Moved {
   Moved { entry: wanted, untrusted_fallback: @untrusted_fallback(wanted, is_fallback_read) }
 }
 
-// `left` is the slot that the entry went back from, if it did.
-pub data Chosen { slot: Slot, left: Left?, untrusted_fallback: Slot? }
+// `left` is the slot that the entry went back from, if it did. `is_unwritten` means that the entry
+// should have changed, and couldn't.
+pub data Chosen { slot: Slot, left: Left?, untrusted_fallback: Slot?, is_unwritten: Bool = false }
 pub data Left { slot: Slot, is_out_of_tries: Bool }
 
 // Chooses the slot to start at a power-on, and counts its try or goes back. Call `tend` next.
@@ -399,11 +407,36 @@ pub fn Keeper.attempt(edit self) -> Chosen {
   }
 
   // The slot that's named is the rule's, and a try or a going back is on the disk by then.
-  claim if succeeds {
+  claim if succeeds and not result.is_unwritten {
     last entry.after_attempt(current) returned wanted
       and result.slot == wanted.next
       and (wanted == current or BootFolder.publish returned _)
       and after BootFolder.publish(_, _) returned _ { BootFolder.sync_entry returned _ }
+  }
+
+  // Or else a write failed, the entry is as it was, and a good fallback is preferred.
+  claim if succeeds and result.is_unwritten {
+    (BootFolder.draft_entry failed _
+        or BootFolder.void_out_of_tries failed _
+        or BootFolder.publish failed _)
+      and BootFolder.publish never returned _
+      and last entry.after_attempt(current, _, is_fallback_good) returned _
+      and if is_fallback_good {
+        result.slot == current.fallback
+      } else {
+        result.slot == current.next
+      }
+  }
+
+  // While there's a way back, a slot with a limit is never named without paying a try for it.
+  claim if succeeds {
+    last entry.after_attempt(current, _, is_fallback_good) returned _
+      and (not is_fallback_good
+        or current.tries is none
+        or result.slot != current.next
+        or any BootFolder.publish(_, draft) returned _ {
+          draft.entry.tries is some(now) and current.tries is some(was) and now.used > was.used
+        })
   }
 
   // Its seal is intact and matches a scan that this call made, and no seal awaits a rescan.
@@ -425,7 +458,7 @@ pub fn Keeper.attempt(edit self) -> Chosen {
   }
 
   current = @folder.read_entry() else fail Refusal.no_entry
-  Plan { wanted, scan, is_fallback_good } = @plan_attempt(current)
+  Plan { wanted, scan, is_fallback_good, standby_scan } = @plan_attempt(current)
   slot = wanted.next
   goes_back = slot != current.next
   is_out_of_tries = current.is_out_of_tries()
@@ -437,12 +470,20 @@ pub fn Keeper.attempt(edit self) -> Chosen {
   }
 
   if wanted == current {
-    @folder.sync_slot(slot)
-    @void_for(slot, scan, voids)
-    @take_last_look(slot, scan)
+    @check_in_place(slot, scan, voids.unreadable)
     @log_entry("slot chosen", current, wanted)
   } else {
-    @replace_entry(wanted, scan, voids)
+    @replace_entry(wanted, scan, voids) catch Unwritten(e) {
+      logging.error("the entry can't be written", [("reason", "{e}")])
+
+      // No try was counted, so the next slot is only started if there's no other.
+      if current.fallback is some(fallback) and standby_scan is some(fallback_scan) {
+        return @choose_unwritten(fallback, fallback_scan, voids.unreadable)
+      }
+
+      return @choose_unwritten(slot, scan, voids.unreadable)
+    }
+
     @log_entry(describe_attempt(goes_back, is_out_of_tries), current, wanted)
     {
       @secure_entry(slot, scan)
@@ -461,8 +502,22 @@ pub fn Keeper.attempt(edit self) -> Chosen {
   }
 }
 
-// `scan` is of the slot that `wanted` names.
-data Plan { wanted: Entry, scan: Scan, is_fallback_good: Bool }
+fn Keeper.choose_unwritten(edit self, slot: Slot, scan: Scan, unreadable: [Text]) -> Chosen {
+  @check_in_place(slot, scan, unreadable)
+  logging.info("slot chosen, with the entry as it was", [("slot", "{slot}")])
+  Chosen { slot, left: none, untrusted_fallback: none, is_unwritten: true }
+}
+
+// Fails unless the slot can be named without a change to the entry.
+fn Keeper.check_in_place(edit self, slot: Slot, scan: Scan, unreadable: [Text]) {
+  @folder.sync_slot(slot)
+  @void_for(slot, scan, Voids { unreadable })
+  @take_last_look(slot, scan)
+}
+
+// `scan` is of the slot that `wanted` names. `standby_scan` is of the fallback, if that's good and
+// isn't named.
+data Plan { wanted: Entry, scan: Scan, is_fallback_good: Bool, standby_scan: Scan? }
 
 fn Keeper.plan_attempt(edit self, current: Entry) -> Plan {
   // The rule is told what was just found of each slot.
@@ -477,6 +532,9 @@ fn Keeper.plan_attempt(edit self, current: Entry) -> Plan {
   }
 
   claim if succeeds { has_scanned(result.wanted.next, result.scan.manifest) }
+  claim if succeeds and result.standby_scan is some(scan) {
+    current.fallback is some(slot) and has_scanned(slot, scan.manifest)
+  }
 
   claim if succeeds {
     @seals.state(result.wanted.next) == :intact
@@ -495,8 +553,19 @@ fn Keeper.plan_attempt(edit self, current: Entry) -> Plan {
   next_scan = @scan_if_good(current.next)
   is_fallback_good = fallback_scan is not none
   wanted = entry.after_attempt(current, next_scan is not none, is_fallback_good)
-  scan = if wanted.next == current.next { next_scan } else { fallback_scan }
-  Plan { wanted, scan: scan else panic("only a good slot is chosen"), is_fallback_good }
+  is_staying = wanted.next == current.next
+  (scan, standby_scan): (Scan?, Scan?) = if is_staying {
+    (next_scan, fallback_scan)
+  } else {
+    (fallback_scan, none)
+  }
+
+  Plan {
+    wanted,
+    scan: scan else panic("only a good slot is chosen"),
+    is_fallback_good,
+    standby_scan,
+  }
 }
 
 table describe_attempt(goes_back: Bool, is_out_of_tries: Bool) -> LogLine {
@@ -586,7 +655,8 @@ fn Keeper.void_out_of_tries(edit self, slot: Slot) {
   if was is not :void { logging.warn("seal voided", [("slot", "{slot}")]) }
   @folder.void_out_of_tries(slot) catch e {
     @unsaved_voids.add(slot)
-    fail error.other("slot {slot} is out of tries, but its void couldn't be saved: {e}")
+    logging.error("the void couldn't be saved", [("slot", "{slot}"), ("reason", "{e}")])
+    fail Unwritten { cause: e }
   }
 
   @seals.mark_out_of_tries(slot)
@@ -639,10 +709,10 @@ fn Keeper.replace_entry(edit self, wanted: Entry, scan: Scan, voids: Voids = Voi
   // All the slow work comes before the last look, so that the rename follows that at once.
   @folder.sync_slot(wanted.next)
   {
-    draft = @folder.draft_entry(wanted)
+    draft = @folder.draft_entry(wanted) catch cause { fail Unwritten { cause } }
     @void_for(wanted.next, scan, voids)
     @take_last_look(wanted.next, scan)
-    @folder.publish(draft)
+    @folder.publish(draft) catch cause { fail Unwritten { cause } }
   } catch e {
     @folder.discard_draft() catch _ {}  // If it stays, the next draft replaces it.
     fail e

@@ -401,7 +401,7 @@ test "whichever one change the disk fails, the same watcher can carry on" {
 test "a full disk leaves the entry as it was" {
   var keeper = running_a()
   Fs.free_bytes = 0
-  expect keeper.move_entry(:switch("b")) fails io.Error { reason: :full, .. }
+  expect keeper.move_entry(:switch("b")) fails Unwritten { cause: io.Error { reason: :full, .. } }
   expect entry_text() == on_a
 }
 
@@ -514,6 +514,7 @@ type Step =
   | booted(SlotName)
   | rollback
   | attempt
+  | attempt_on_full_disk
   | clear(SlotName)
 
 type SmallLimit = Int where 1 <= it <= 3
@@ -607,6 +608,17 @@ fn Model.attempt(edit self) -> Chosen? {
   if is_next_good { staying } else { none }
 }
 
+// An attempt that would change the entry leaves it, and names the fallback if that's good.
+fn Model.attempt_on_full_disk(edit self) -> Chosen? {
+  var with_room = copy self
+  chosen = with_room.attempt()
+  _ = @slots[@next].scan()
+  good_fallback = if @fallback is some(kept) and @slots[kept].scan() { @fallback } else { none }
+  if (with_room.next, with_room.used) == (@next, @used) { return chosen }
+  slot = (good_fallback else @next).slot
+  Chosen { slot, left: none, untrusted_fallback: none, is_unwritten: true }
+}
+
 fn Keeper.accepts(edit self, move: Move) -> Bool {
   moved = @move_entry(move) catch e {
     expect e is Refusal(:void(_, _) | :not_sealed(_)) | entry.Refusal(_)
@@ -690,10 +702,16 @@ fn take_step(take keeper: Keeper, edit model: Model, step: Step) -> Keeper {
       == (name == model.next
         and (model.limit is none or model.used > 0)
         and model.point(name, none))
-    :attempt => if model.attempt() is some(chosen) {
-      expect keeper.attempt() == chosen
-    } else {
-      expect keeper.attempt() fails entry.Refusal.no_good_slot
+    :attempt | :attempt_on_full_disk => {
+      set_blocked(:full_disk, step is :attempt_on_full_disk)
+      expected = if step is :attempt { model.attempt() } else { model.attempt_on_full_disk() }
+      if expected is some(chosen) {
+        expect keeper.attempt() == chosen
+      } else {
+        expect keeper.attempt() fails entry.Refusal.no_good_slot
+      }
+
+      set_blocked(:full_disk, false)
     }
     :clear(name) => if name == model.next or name == model.fallback {
       expect keeper.clear(name.slot) fails Refusal.is_next(_) | Refusal.is_fallback(_)
@@ -1031,13 +1049,18 @@ test "a stray folder among the seals doesn't keep its slot's later voids from be
 // None of these keeps an empty file from being made in slots/.
 type Blockage = full_disk | boot_folder | seals | voided | file_in_the_way
 
+fn set_lasting_mode(path: Path, mode: Mode) {
+  file_details.chmod(path, mode)
+  io.sync(path)
+}
+
 fn set_blocked(blockage: Blockage, is_blocked: Bool) {
   mode = if is_blocked { 0o555 } else { 0o755 }
   match blockage {
     :full_disk => Fs.free_bytes = if is_blocked { 0 } else { 1_000_000 }
-    :boot_folder => file_details.chmod("boot", mode)
-    :seals => file_details.chmod("boot/seals", mode)
-    :voided => file_details.chmod("boot/voided", mode)
+    :boot_folder => set_lasting_mode("boot", mode)
+    :seals => set_lasting_mode("boot/seals", mode)
+    :voided => set_lasting_mode("boot/voided", mode)
     :file_in_the_way => if is_blocked {
       Fs.write_file("boot/entry.new/file", "in the way")
     } else {

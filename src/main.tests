@@ -959,12 +959,11 @@ test "a slot that's out of tries keeps its seal while its fallback can't be gone
 }
 
 test "the entry doesn't go back until the void is saved" {
-  running_a(_ => {
+  running_a(watcher => {
     run_all(["switch b --tries 1", "attempt"])
     write_file("boot/out-of-tries", "in the way")
-    result = run("attempt")
-    expect result.exit_code == 1 and result.stdout == ""
-    expect result.stderr.contains("slot b is out of tries, but its void couldn't be saved")
+    expect run("attempt") == naming_unwritten("a")
+    expect watcher.stderr().contains(`error: the void couldn't be saved slot="b"`)
     expect read_file("boot/entry") == tried_b("1/1")
 
     io.remove("boot/out-of-tries")
@@ -1029,14 +1028,13 @@ fn attempt_losing_events() -> CommandResult {
   finish(client)
 }
 
-type Obstacle = damaged_entry | open_file | blocked_draft | lost_events
+type Obstacle = damaged_entry | open_file | lost_events
 
 test "an attempt that something else holds up doesn't void a slot that can't be read" {
   obstacle = each(Obstacle.all)
   with_unreadable(["c"], ["switch b --tries 3"], () => {
     expect status_of("c") == awaiting
     if obstacle is :damaged_entry { write_file("boot/entry", "next=b") }
-    if obstacle is :blocked_draft { write_file("boot/entry.new/file", "in the way") }
     _writer = io.open_to_write(if obstacle is :open_file { "boot/slots/b/kernel" } else { "other" })
     before = read_file("boot/entry")
 
@@ -1045,6 +1043,14 @@ test "an attempt that something else holds up doesn't void a slot that can't be 
 
     write_file("boot/entry", on_a)  // There's no status with a damaged one.
     expect ["a", "b", "c"].map(slot => status_of(slot) else "") == ["sealed", "sealed", awaiting]
+  })
+}
+
+test "an attempt that can't write its entry still voids a slot that can't be read, and goes on" {
+  with_unreadable(["c"], ["switch b --tries 3"], () => {
+    write_file("boot/entry.new/file", "in the way")
+    expect run("attempt") == naming_unwritten("a") and read_file("boot/entry") == tried_b("0/3")
+    expect ["a", "b", "c"].map(slot => status_of(slot) else "") == ["sealed", "sealed", "void"]
   })
 }
 
@@ -1074,7 +1080,12 @@ test "whatever fails during an attempt, a try that was named is on the disk" {
     scenarios.power_loss()
     text = read_file("boot/entry")
     if result.stdout == "b\n" { expect text == tried_b("1/1") }
-    if result.stdout == "a\n" { expect text == on_a }
+    if result.stdout == "a\n" {
+      // The warning says which it is, unless a fault has lost that too.
+      expect (text == on_a and b_is_untrusted.starts_with(result.stderr))
+        or (text == tried_b("0/1") and naming_unwritten("a").stderr.starts_with(result.stderr))
+    }
+
     if result.exit_code != 0 { expect result.stdout == "" }
     expect text == tried_b("0/1") or text == tried_b("1/1") or text == on_a
   })
@@ -1083,8 +1094,15 @@ test "whatever fails during an attempt, a try that was named is on the disk" {
 // As with a switch's rename, no program can stop a write in the few steps after its last look.
 test "a write at any point of an attempt keeps its slot from being named, up to the last look" {
   set_time_limit(120s)
-  (slot, before) = each(("b", trying_b), ("b", tried_b("0/3")), ("a", tried_b("3/3")))
+  (slot, before, is_blocked) = each(
+    ("b", trying_b, false),
+    ("b", tried_b("0/3"), false),
+    ("a", tried_b("3/3"), false),
+    ("a", tried_b("0/3"), true),
+  )
+
   running_a(_ => {
+    if is_blocked { write_file("boot/entry.new/file", "in the way") }
     var n = 0, gap = 0
     loop {
       n += 1
@@ -1098,7 +1116,13 @@ test "a write at any point of an attempt keeps its slot from being named, up to 
       )
 
       if wrote is none { break }
-      if result == naming(slot) or result == naming(slot, b_is_out_of_tries) {
+      is_named = if is_blocked {
+        result == naming_unwritten(slot)
+      } else {
+        result == naming(slot) or result == naming(slot, b_is_out_of_tries)
+      }
+
+      if is_named {
         gap += 1
       } else {
         expect gap == 0 and result.stdout != "{slot}\n"

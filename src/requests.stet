@@ -70,6 +70,10 @@ fn attempt(edit boot: Keeper) -> Reply {
   }
 
   output = "{chosen.slot}\n"
+  if chosen.is_unwritten {
+    return Reply { output, warning: "the entry can't be written, so starting {chosen.slot}" }
+  }
+
   left = chosen.left else return Reply { output, warning: warning_of(chosen.untrusted_fallback) }
   reason = if left.is_out_of_tries { "is out of tries" } else { "can't be trusted" }
   Reply { output, warning: "slot {left.slot} {reason}, so going back to {chosen.slot}" }
