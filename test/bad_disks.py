@@ -3,6 +3,7 @@
 import os
 import re
 import shutil
+import signal
 import subprocess
 import time
 from pathlib import Path
@@ -52,6 +53,16 @@ def strace(*options):
 def failing(calls, error, *paths):
     only = [word for path in paths for word in ("-P", os.path.abspath(f"boot/{path}"))]
     return strace("-e", f"inject={calls}:error={error}", *only)
+
+
+def end_faults():
+    def tracer():
+        status = Path(f"/proc/{watcher.pid}/status").read_text()
+        return int(re.search(r"TracerPid:\s*(\d+)", status)[1])
+
+    assert tracer() > 0
+    os.kill(tracer(), signal.SIGKILL)
+    wait_until(lambda: tracer() == 0)
 
 
 def write(path, text):
@@ -124,6 +135,47 @@ def the_fallback_is_named_while_the_entry_cannot_be_written():
     assert run("attempt") == ("b\n", "") and entry.read_text().endswith("tries=1/2\n")
 
 
+def a_slot_with_an_unreadable_folder_is_left():
+    write("b/lib/m", "module b")
+    run("seal b")
+    for commands, warning in [
+        ([], ""),
+        (["seal b", "switch b --tries 2"], "slot b can't be trusted, so going back to a"),
+    ]:
+        restart_watcher()
+        for command in commands:
+            run(command)
+        restart_watcher(failing("getdents64", "EIO", "slots/b/lib"))
+        assert run("attempt") == ("a\n", warning and f"bootslots: warning: {warning}\n")
+        assert entry.read_text() == ON_A and "slot b: void\n" in run("status")[0]
+        assert "b/lib" in log.read_text()
+
+
+def unreadable_folders_elsewhere_do_no_harm():
+    def add_folders():
+        os.mkdir("boot/slots/lost+found")
+        write("c/lib/m", "module c")
+
+    for is_running in [False, True]:
+        begin()
+        if not is_running:
+            add_folders()
+        restart_watcher(failing("getdents64", "EIO", "slots/lost+found", "slots/c/lib"))
+        if is_running:
+            add_folders()
+        assert run("attempt") == ("a\n", "")
+        run("seal c", 1)
+        run("switch b")
+        write("b/kernel", "tampered")
+        assert "slot b: void\n  changed kernel\n" in run("status")[0]
+        assert "c/lib" in log.read_text() and "lost+found" not in log.read_text()
+
+        end_faults()
+        run("seal c")
+        write("c/lib/m", "tampered")
+        assert run("status")[0].endswith("slot c: void\n  changed lib/m\n")
+
+
 if os.geteuid() != 0 or subprocess.run("setarch --uname-2.6 strace true", shell=True,
                                        capture_output=True).returncode != 0:
     Path(os.environ["SKIP_FILE"]).write_text("it needs root, setarch and strace")
@@ -134,6 +186,8 @@ try:
         every_mode_is_synced_on_an_old_linux,
         an_unreadable_seal_is_ignored_until_it_reads_again,
         the_fallback_is_named_while_the_entry_cannot_be_written,
+        a_slot_with_an_unreadable_folder_is_left,
+        unreadable_folders_elsewhere_do_no_harm,
     ]:
         begin()
         case()
