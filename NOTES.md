@@ -4,6 +4,9 @@
 - Should going back from a slot that's out of tries void a seal that couldn't be read? The ticket
   says that such a seal counts again unless its slot was touched, so it isn't voided. After a later
   start, that slot can be switched to without being sealed again.
+- Should `attempt` choose again if its chosen slot only becomes unreadable part way through? Rule 13
+  could mean that, but a slot that can't be synced has to fail the command. So that run fails, as
+  after any late change, and the next one goes back.
 
 ## Rules that must always hold
 1. Comparing a seal with a scan reports every path that differs in anything that the seal recorded,
@@ -24,11 +27,13 @@
     a power cut.
 11. Clearing a slot removes no file that's outside it, but for its seal.
 12. If a switch exits with 0, every file and folder of its slot is on the disk.
+13. An unreadable seal, or an unreadable folder inside slots/, never keeps `attempt` from naming
+    another good slot that's in the entry.
 
 ## Other rules
 - A slot is a folder in slots/ whose name is letters, digits, `.`, `_` and `-`, and starts with a
   letter or a digit. Anything else there is ignored, a link too. The watcher briefly creates
-  `.marker-N` files there.
+  `.marker-N` files there. A slot's name that can't be looked up is a slot that can't be read.
 - Any change that's reported is a touch, even one that leaves the same bytes or only sets a time.
   `check` then lists nothing, and still exits with 1.
 - A seal also records folders, links' targets and devices' numbers. Links aren't followed.
@@ -72,6 +77,8 @@
   a lull just before its rename. Without one it's refused, and can be run again.
 - Starting the watcher counts as lost events, and so does sealing a slot that is or has a mount
   point. If events are lost during a seal or a switch, that command fails and can be run again.
+- A folder that couldn't be listed is tried again by each command that scans a slot. If it reads or
+  is gone, that counts as lost events, which come before the command's own work.
 - A sealed slot that can't be read keeps the rescan from completing, which holds up every switch and
   rollback, even if it's the fallback. Moving its folder away voids its seal and ends that, and so
   does an `attempt` that has another slot to name.

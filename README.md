@@ -120,6 +120,11 @@ Other commands still fail on such a disk. So may `attempt`, if not even an empty
 A sealed slot that can't be read for its rescan holds up every switch and rollback. If such slots
 are all that keeps `attempt` from naming one, it voids their seals and goes on.
 
+A folder that can't be listed makes its slot unreadable, just as a file does, and the log names it.
+One that's in no slot, such as `lost+found`, is ignored. Once the folder reads again, its slot can
+be sealed and is watched, with no restart. A seal that can't be read is ignored, with an error in
+the log, until a later start can read it.
+
 ## What's proved
 
 The proofs are about the watcher. They start at what the file watch and a scan of a slot report, and
@@ -185,6 +190,8 @@ until then. The proofs say when each of these is done. That they miss nothing is
   again, switches to that slot, or exits because the watch has ended. The seal stays void until the
   slot is sealed again or cleared. The watcher tries to save each void, and it's only tested that it
   tries again after a failure. It also tries for a seal that it couldn't read at its start.
+- **A slot is only scanned** for a seal or against one once the watch has said that it left out none
+  of that slot's folders. That it knows of each one, and takes it up again, is only tested.
 - **After a start, or a report of lost events,** no seal is trusted until its slot has been scanned
   or sealed again.
 
@@ -202,6 +209,8 @@ until then. The proofs say when each of these is done. That they miss nothing is
 - That a seal from before modes and owners were recorded still loads.
 - That seals and voids are loaded again after a restart, with whether a slot is out of tries, and
   that they, the entry and the slot's files survive a power cut.
+- That the watcher starts, and `attempt` names a good slot, despite folders and seals that can't be
+  read or an entry that can't be written, and that `attempt` waits 30 seconds for a watcher.
 - Which names are slots, which users may send commands, the paths that are reported for a void seal,
   and the commands' output and the log.
 
@@ -209,7 +218,8 @@ The tests cut the power and fail the disk during a seal, a switch, an attempt an
 write to the slot before each file operation of the first three, for the first two also without an
 event. They compare generated runs of changes, lost events, power cuts and commands with a plain
 model. The scripts in test/ use the real kernel, with an overflowed event queue and a slot of 50,000
-files, and compare a seal with Python's own walk and hashes.
+files, and compare a seal with Python's own walk and hashes. One fakes I/O errors, a full disk and
+an old Linux, and is skipped without root, `strace` and `setarch`.
 
 ## What it doesn't do
 
@@ -237,8 +247,8 @@ files, and compare a seal with Python's own walk and hashes.
 - A bind mount from the same disk isn't recognized. Restart the watcher after making one in a slot.
   `clear` relies on Linux refusing to remove one, which isn't tested. If the slot's own folder is
   one, what's in it counts as the slot's, and is removed.
-- A slot that's changed and put back unseen keeps its seal, as when the watcher is down or events
-  are lost.
+- A slot that's changed and put back unseen keeps its seal, as when the watcher is down, events are
+  lost, or the change is inside a folder that can't be listed.
 - After a sync of a slot has failed, its files may read back well and yet not be on the disk. The
   message says to stage them again, but a second `seal` goes ahead whether you have or not.
 - On a disk with no journal, such as FAT, a power cut during the rename can lose the entry.

@@ -107,6 +107,7 @@ pub fn Keeper.seal(edit self, slot: Slot) -> Size {
   }
 
   claim before Scan.find_unsettled(_, _, _) { BootFolder.sync_slot returned _ }
+  claim before slots.scan(_, _) { SlotWatch.require_watched(_, slot) returned _ }
 
   // The watch caught up after the scan, with no touch of the slot and no loss.
   claim before BootFolder.save_seal(_, _, _) {
@@ -135,9 +136,11 @@ pub fn Keeper.seal(edit self, slot: Slot) -> Size {
 
   if not slots.list(@folder.slots).has(slot) { fail Refusal.no_folder(slot) }
   @watch.follow_mounts(@folder.slots, slot)
+  @watch.retry_gaps()
 
   // The staging's own events have to be out of the way, or they'd void the new seal.
   _ = @catch_up()
+  @watch.require_watched(slot)
   scan = slots.scan(@folder.slots, slot)
   size = scan.manifest.items.size
   if size == 0 { fail Refusal.empty(slot) }
@@ -250,6 +253,7 @@ pub data Comparison { differences: Map<Text, Difference>, is_void: Bool }
 
 // Compares the slot with its seal, even a void one.
 pub fn Keeper.check(edit self, slot: Slot) -> Comparison {
+  @watch.retry_gaps()
   _ = @catch_up()
   (_, differences) = @recheck(slot)
   Comparison { differences, is_void: @seals.state(slot) == :void }
@@ -351,11 +355,15 @@ pub fn Keeper.move_entry(edit self, move: Move) -> Moved {
   current = @folder.read_entry()
   wanted = entry.after(current, move)
   slot = wanted.next
+  @watch.retry_gaps()
   _ = @catch_up()
   @rescan()
   is_fallback_read = wanted.fallback is some(fallback) and @recheck_fallback(fallback)
   (scan, _) = @recheck(slot)
   if @seals.state(slot) == :void { fail @refusal(slot, :void) }
+
+  // Any touch so far would have voided the seal.
+  prove every SlotWatch.take_activity returned taken { not taken.touched.has(slot) }
 
   @replace_entry(wanted, scan)
 
@@ -503,6 +511,10 @@ pub fn Keeper.attempt(edit self) -> Chosen {
 }
 
 fn Keeper.choose_unwritten(edit self, slot: Slot, scan: Scan, unreadable: [Text]) -> Chosen {
+  claim if succeeds {
+    result.slot == slot and result.is_unwritten and passed_look(self, slot, scan)
+  }
+
   @check_in_place(slot, scan, unreadable)
   logging.info("slot chosen, with the entry as it was", [("slot", "{slot}")])
   Chosen { slot, left: none, untrusted_fallback: none, is_unwritten: true }
@@ -510,6 +522,8 @@ fn Keeper.choose_unwritten(edit self, slot: Slot, scan: Scan, unreadable: [Text]
 
 // Fails unless the slot can be named without a change to the entry.
 fn Keeper.check_in_place(edit self, slot: Slot, scan: Scan, unreadable: [Text]) {
+  claim if succeeds { passed_look(self, slot, scan) }
+
   @folder.sync_slot(slot)
   @void_for(slot, scan, Voids { unreadable })
   @take_last_look(slot, scan)
@@ -537,10 +551,18 @@ fn Keeper.plan_attempt(edit self, current: Entry) -> Plan {
   }
 
   claim if succeeds {
+    last entry.after_attempt(asked, _, is_fallback_good) returned wanted
+      and asked == current
+      and result.wanted == wanted
+      and (result.standby_scan is not none) == (is_fallback_good and wanted.next == current.next)
+  }
+
+  claim if succeeds {
     @seals.state(result.wanted.next) == :intact
       and every SlotWatch.take_activity returned taken { not taken.touched.has(result.wanted.next) }
   }
 
+  @watch.retry_gaps()
   _ = @catch_up()
   @try_rescan()
   prove every SlotWatch.take_activity returned taken {
@@ -586,6 +608,7 @@ fn Keeper.scan_if_good(edit self, slot: Slot) -> Scan? {
       and (old @seals).state(slot) is some(:intact | :unchecked)
   } else {
     (old @seals).state(slot) is none | some(:void)
+      or SlotWatch.require_watched(_, slot) failed _
       or slots.scan(_, slot) failed _
       or (last slots.scan(_, slot) returned scan
         and not manifest.matches(@seals.by_slot[slot].manifest, scan.manifest))
@@ -719,16 +742,23 @@ fn Keeper.replace_entry(edit self, wanted: Entry, scan: Scan, voids: Voids = Voi
   }
 }
 
+// There was no new scan, a look found the slot settled, and the watch then caught up with nothing
+// against it.
+spec fn passed_look(keeper: Keeper, slot: Slot, scan: Scan) -> Bool {
+  slots.scan never called
+    and last Scan.find_unsettled(_, _, slot) returned none
+    and (after Scan.find_unsettled(_, _, _) returned _ { SlotWatch.catch_up_closely returned _ })
+    and not keeper.watch.pending.concerns(slot)
+    and keeper.seals.vouches_for(slot, scan.manifest)
+    and last Seals.objection(_, slot, fresh) returned none
+    and identical(fresh, scan.manifest)
+}
+
 // Fails unless the slot is still as `scan` found it, and the seals have no objection to it.
 fn Keeper.take_last_look(edit self, slot: Slot, scan: Scan) {
+  claim if succeeds { passed_look(self, slot, scan) }
   claim if succeeds {
-    @seals.vouches_for(slot, scan.manifest) and not @watch.pending.concerns(slot)
-  }
-
-  claim if succeeds {
-    identical(@seals, old @seals)
-      and SlotWatch.take_activity never called
-      and slots.scan never called
+    identical(@seals, old @seals) and SlotWatch.take_activity never called
   }
 
   claim if succeeds {
@@ -925,7 +955,10 @@ fn Keeper.recheck(edit self, slot: Slot) -> (Scan, Map<Text, Difference>) {
     checked == slot and last slots.scan(_, slot) returned scan and fresh == scan.manifest
   }
 
+  claim before slots.scan(_, _) { SlotWatch.require_watched(_, slot) returned _ }
+
   was = @seals.state(slot) else fail Refusal.not_sealed(slot)
+  @watch.require_watched(slot)
   scan = slots.scan(@folder.slots, slot)
   differences = @seals.recheck(slot, scan.manifest)
   if not differences.is_empty() {

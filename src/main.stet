@@ -55,7 +55,7 @@ claim before io.Folder.remove(_, path) {
 }
 
 // The rest have only these callers, whose own claims say which files they change.
-claim never uses io.Folder.create_new except [BootFolder.draft_entry, SlotWatch.leave_marker]
+claim never uses io.Folder.create_new except [BootFolder.draft_entry, slot_watch.raise_event]
 claim never uses io.File.add except [BootFolder.draft_entry]
 
 claim never uses io.Folder.rename except [
@@ -91,7 +91,7 @@ claim never uses io.Folder.remove except [
   BootFolder.remove_void_seal,
   BootFolder.discard_draft,
   SlotWatch.start,
-  SlotWatch.leave_marker,
+  slot_watch.raise_event,
 ]
 
 claim never uses BootFolder.empty_slot except [Keeper.clear]

@@ -6,6 +6,7 @@ import system
 import tasks
 import unix
 import ./slots { Slot }
+import ./watch_gaps { WatchGaps }
 
 // No slot's name starts with a dot, so a marker is never taken for one.
 const marker_prefix = ".marker-"
@@ -18,6 +19,10 @@ const max_quick_changes = 1000
 
 // How long a switch waits for a lull in the other slots.
 const lull_wait = 10s
+
+// A folder may go bad between being tried and being watched, which the next try finds. This many
+// failures in a row are something else.
+const max_setup_tries = 10
 
 // `touched` has each slot's paths, with "." for its own folder.
 pub data Activity { touched: Map<Text, Set<Text>> = Map(), events_lost: Bool = false }
@@ -49,6 +54,10 @@ spec fn Activity.includes(self, earlier: Activity) -> Bool {
 pub unique type SlotWatch {
   path: Path,
   tree: file_watch.TreeWatch,
+  gaps: WatchGaps,
+  // The gaps that the watch has come upon since it last reported.
+  met_gaps: Set<List<u8>> = Set(),
+  failed_tries: Int = 0,
   pub readonly pending: Activity = Activity {},
   marker_count: Int = 0,
 }
@@ -57,14 +66,39 @@ pub unique type SlotWatch {
 
 // `folder` is the slots folder, opened from `path`.
 pub fn SlotWatch.start(path: Path, folder: io.Folder) -> SlotWatch {
-  claim before file_watch.watch_tree(_, excluded) { excluded.is_empty() }
+  claim before file_watch.watch_tree_filtered(_, excluded) { excluded.is_empty() }
 
   // One that a crash left behind would be in the way of this run's.
   for name in folder.list_names() {
     if name.starts_with(marker_prefix) { folder.remove(name, durable: false) }
   }
 
-  SlotWatch { path, tree: file_watch.watch_tree(path, []) }
+  var gaps = WatchGaps.new(path), failed_tries = 0
+  loop {
+    tree = file_watch.watch_tree_filtered(
+      path,
+      [],
+      (name, is_folder) => gaps.coverage(name, is_folder) is not :watched,
+    ) catch e {
+      failed_tries += 1
+      if is_worth_retrying(e, failed_tries) { continue }
+      fail e
+    }
+
+    return SlotWatch { path, tree, gaps }
+  }
+}
+
+fn is_worth_retrying(failure: io.Error, failed_tries: Int) -> Bool {
+  failure.reason is :other and failed_tries < max_setup_tries
+}
+
+// Fails if a folder of the slot couldn't be read, and so isn't watched.
+pub fn SlotWatch.require_watched(self, slot: Slot) { @gaps.require_none_in(slot) }
+
+// If such a folder reads again, this sets the watch up afresh, which is reported as lost events.
+pub fn SlotWatch.retry_gaps(edit self) {
+  if @gaps.forget_mended() { @tree.rescan() }
 }
 
 // Linux doesn't report a mount, so the watch may still be on the folder that's under one. If the
@@ -140,9 +174,16 @@ fn SlotWatch.leave_marker(edit self, folder: io.Folder) -> Text {
 
   @marker_count += 1
   marker = "{marker_prefix}{@marker_count}"
+  raise_event(folder, marker)
+  marker
+}
+
+fn raise_event(folder: io.Folder, marker: Str) {
+  proved require marker.starts_with(marker_prefix)
+  claim before io.Folder.create_new(_, path) { path == marker }
+
   folder.create_new(marker, replacing: none).close()
   folder.remove(marker, durable: false)
-  marker
 }
 
 // Returns none if events were lost, since the marker's may have been among them.
@@ -167,9 +208,9 @@ fn SlotWatch.read_to_marker(edit self, marker: Str) -> Pace? {
 
 // Waits for changes, and collects them. Returns none if the wait was cut short.
 fn SlotWatch.read_changes(edit self) -> List<unix.Change>? {
-  claim file_watch.TreeWatch.next.calls.size == 1
+  claim SlotWatch.next_changes.calls.size == 1
   claim if succeeds {
-    last file_watch.TreeWatch.next returned reported and reported == result
+    last SlotWatch.next_changes returned reported and reported == result
   }
 
   claim if succeeds and result is some(changes) {
@@ -177,12 +218,12 @@ fn SlotWatch.read_changes(edit self) -> List<unix.Change>? {
   }
 
   // None is dropped, even if the watch has ended.
-  claim every file_watch.TreeWatch.next returned reported {
+  claim every SlotWatch.next_changes returned reported {
     changes = reported else []
     every change in changes { @pending.accounts_for(change) }
   }
 
-  changes = try @tree.next()
+  changes = try @next_changes()
   for at, change in changes {
     invariant every earlier in changes[..at] { @pending.accounts_for(earlier) }
 
@@ -194,6 +235,39 @@ fn SlotWatch.read_changes(edit self) -> List<unix.Change>? {
   }
 
   changes
+}
+
+// Returns what the tree reports, and each gap that has changed. The list is empty if the tree has
+// to be set up again, which the next call reports as lost events.
+fn SlotWatch.next_changes(edit self) -> List<unix.Change>? {
+  claim file_watch.TreeWatch.next_skipping.calls.size == 1
+  claim every file_watch.TreeWatch.next_skipping returned reported {
+    succeeds and (result else []).starts_with(reported else [])
+  }
+
+  reported = @tree.next_skipping((name, is_folder) => {
+    coverage = @gaps.coverage(name, is_folder)
+    if coverage is :gap and @met_gaps.add(name) { wake(@path) }
+    coverage is not :watched
+  }) catch e {
+    @failed_tries += 1
+    if is_worth_retrying(e, @failed_tries) { return [] }
+    fail e
+  }
+
+  @failed_tries = 0
+  changes = try reported
+
+  // The tree comes upon a gap when that has changed, and when it starts afresh after a loss.
+  met_gaps = replace(edit @met_gaps, Set())
+  if changes.any(change => change.kind is :events_lost) { return changes }
+  changes + met_gaps.map(name => unix.Change { id: -1, kind: :unreadable, is_folder: true, name })
+}
+
+// A change to a gap isn't reported, so this makes one that is. If it can't, the touch waits for the
+// next event or command.
+fn wake(path: Path) {
+  raise_event(io.Folder.open_to_edit(path), "{marker_prefix}0") catch _ {}
 }
 
 fn SlotWatch.collect(edit self, change: unix.Change) {

@@ -57,7 +57,7 @@ test "catching up fails if the watch is deaf" {
   io.make_folders("other")
   folder = io.Folder.open_to_edit("slots")
   var watch = SlotWatch.start("slots", folder)
-  watch.tree = file_watch.watch_tree("other", [])
+  watch.tree = file_watch.watch_tree_filtered("other", [], (_, _) => false)
   expect watch.catch_up(folder) fails _
 }
 

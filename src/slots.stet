@@ -19,9 +19,12 @@ fn is_slot_name(name: Str) -> Bool {
     and name.bytes.all(c => c.is_letter() or c.is_digit() or c is '.' | '_' | '-')
 }
 
-// Returns the slots that have a folder, sorted.
+// Returns the slots that have a folder, sorted. A name that can't be looked up counts as a slot
+// that can't be read.
 pub fn list(slots: io.Folder) -> List<Slot> {
-  slots.list().filter(entry => entry.stat.kind is :folder).filter_map(entry => Slot.of(entry.name))
+  slots.list_names()
+    .filter_map(name => Slot.of(name))
+    .filter(slot => (slots.stat(slot)?.kind == :folder) catch _ { true })
 }
 
 // Returns each of the slot's folders, its own too, that's on another disk than the folder above.
