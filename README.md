@@ -147,7 +147,8 @@ until then. The proofs say when each of these is done. That they miss nothing is
   it doesn't change meanwhile. That a scan records each path with its own hash, mode, owner and
   group is only tested.
 - **Syncing** a slot only succeeds once each file and folder that a walk of it found has been
-  synced, by itself or with its whole disk. That the walk finds them all is only tested.
+  synced, by itself or with a whole disk, or is gone. That the walk finds them all, and that it's
+  the right disk, is only tested.
 - **Sealing** saves and uses just what it has scanned. By then the slot has been synced, a look has
   found nothing, and the watch has caught up with no touch of the slot and no lost events. If the
   saving fails, the new seal may still be on the disk, and be used after a restart.

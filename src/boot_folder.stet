@@ -239,7 +239,8 @@ fn BootFolder.sync_paths(self, paths: DiskPaths) {
 // Unlike `io.Folder.sync`, this fails on a disk that can't sync folders.
 fn BootFolder.sync_folder(self, path: Str) {
   claim if succeeds {
-    Disk.sync(whole: true) returned :done or io.Folder.subfolder failed _
+    Disk.sync(whole: true) returned :done
+      or io.Folder.subfolder failed io.Error { reason: :missing, .. }
   }
 
   folder = @slots.subfolder(path) catch io.Error { reason: :missing, .. } { return }

@@ -986,7 +986,7 @@ fn Keeper.restart_without(take self, paths: [Str]) -> Keeper {
 
 type Meanwhile = nothing | touch | touch_and_seal | seal_and_touch | clear | failed_clear
 
-test "whichever seals can't be read, a good slot is named, and a later start knows what came since" {
+test "whichever seals can't be read, a good slot is named, and a later start misses no touch" {
   set_time_limit(120s)
   var keeper = running_a()
 
@@ -1246,7 +1246,7 @@ test "an unreadable folder that's put in a sealed slot voids it without being as
   expect keeper.seals.state("b") == :void and keeper.changed_paths("b") == ["new"]
 }
 
-test "a folder that fails from any one listing on stops nothing, and its slot is trusted again later"
+test "a folder that goes bad at any listing stops nothing, and its slot is trusted again later"
     with FileInfo = BadFolders {} {
   var keeper = running_a()
   FileInfo.paths.add(each("b", "b/lib"))

@@ -83,6 +83,7 @@ claim never uses BootFolder.save_seal except [Keeper.seal]
 claim never uses Seals.seal except [Keeper.seal]
 claim never uses Seals.restored except [Keeper.start]
 claim never uses Seals.recheck except [Keeper.recheck]
+claim never uses slots.scan except [Keeper.seal, Keeper.recheck]
 
 // Only `Keeper.clear` drops a seal, or removes anything from a slot.
 claim never uses io.Folder.remove except [

@@ -245,6 +245,14 @@ fn SlotWatch.next_changes(edit self) -> List<unix.Change>? {
     succeeds and (result else []).starts_with(reported else [])
   }
 
+  claim if succeeds and result is some(changes) {
+    every change in changes {
+      change.kind is :unreadable
+        or (last file_watch.TreeWatch.next_skipping returned some(reported)
+          and reported.has(change))
+    }
+  }
+
   reported = @tree.next_skipping((name, is_folder) => {
     coverage = @gaps.coverage(name, is_folder)
     if coverage is :gap and @met_gaps.add(name) { wake(@path) }

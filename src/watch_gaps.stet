@@ -18,6 +18,7 @@ pub type Coverage = watched | in_no_slot | gap
 pub fn WatchGaps.coverage(edit self, name: [u8], is_folder: Bool) -> Coverage {
   // No file is left out, and no slot's folder without a record of it.
   claim is_folder or result == :watched
+  claim result != :in_no_slot or Slot.of(system.decode_file_name(name).cut('/').0) is none
   claim result != :gap or @problems.has(system.decode_file_name(name))
 
   if not is_folder { return :watched }
@@ -33,6 +34,10 @@ pub fn WatchGaps.coverage(edit self, name: [u8], is_folder: Bool) -> Coverage {
 
 // Fails if a folder of the slot was left out.
 pub fn WatchGaps.require_none_in(self, slot: Slot) {
+  claim if succeeds {
+    every path, _ in @problems { path.cut('/').0 != slot }
+  }
+
   for path, problem in @problems {
     if slot_of(path) == slot { fail problem }
   }
