@@ -550,11 +550,28 @@ fn Keeper.plan_attempt(edit self, current: Entry) -> Plan {
     current.fallback is some(slot) and has_scanned(slot, scan.manifest)
   }
 
+  // The plan is the rule's one answer.
+  claim entry.after_attempt.calls.size <= 1
   claim if succeeds {
     last entry.after_attempt(asked, _, is_fallback_good) returned wanted
       and asked == current
       and result.wanted == wanted
-      and (result.standby_scan is not none) == (is_fallback_good and wanted.next == current.next)
+      and result.is_fallback_good == is_fallback_good
+  }
+
+  // A good fallback is either gone back to, or stands by while any limit costs a try.
+  claim if succeeds {
+    if result.wanted.next != current.next {
+      result.is_fallback_good
+        and result.wanted.next == current.fallback
+        and result.standby_scan is none
+    } else {
+      result.is_fallback_good == (result.standby_scan is not none)
+    }
+  }
+
+  claim if succeeds and result.standby_scan is not none and current.tries is some(was) {
+    result.wanted.tries is some(now) and now.used > was.used
   }
 
   claim if succeeds {
