@@ -1,18 +1,11 @@
 #!/usr/bin/env python3
 """Has the built $PROGRAM clear slots on a real disk. It runs in an empty folder."""
 import os
-import subprocess
-import time
 from pathlib import Path
 
-COMMAND = [os.environ["PROGRAM"], "--boot", "boot"]
-log = Path("log")
+from harness import Program, log, stage_large_slot
 
-
-def run(command):
-    done = subprocess.run(COMMAND + command.split(), capture_output=True, text=True, timeout=120)
-    assert (done.returncode, done.stderr) == (0, ""), (command, done)
-    return done.stdout
+program = Program()
 
 
 def links_are_removed_and_not_followed():
@@ -21,9 +14,9 @@ def links_are_removed_and_not_followed():
     os.link("boot/slots/a/kernel", "boot/slots/c/hard")
     os.symlink("../a", "boot/slots/c/to-a")
     os.symlink(os.path.abspath("outside"), "boot/slots/c/to-outside")
-    assert run("clear c") == "cleared c: 3 paths\n" and os.listdir("boot/slots/c") == []
+    assert program.output("clear c") == "cleared c: 3 paths\n" and os.listdir("boot/slots/c") == []
     assert Path("outside/file").read_text() == "keep"
-    assert run("check a") == "a matches its seal\n"
+    assert program.output("check a") == "a matches its seal\n"
 
 
 def odd_names_and_a_path_of_over_4096_bytes_are_removed():
@@ -34,40 +27,24 @@ def odd_names_and_a_path_of_over_4096_bytes_are_removed():
         folder, parent = os.open("x" * 255, os.O_RDONLY, dir_fd=folder), folder
         os.close(parent)
     os.close(folder)
-    assert run("clear c") == "cleared c: 201 paths\n" and os.listdir("boot/slots/c") == []
+    assert program.output("clear c") == "cleared c: 201 paths\n" and os.listdir("boot/slots/c") == []
 
 
 def a_large_slot_is_cleared_and_used_again_at_once():
-    for folder in range(500):
-        os.mkdir(f"boot/slots/b/{folder}")
-        for name in range(100):
-            Path(f"boot/slots/b/{folder}/{name}").write_text(f"{folder} {name}")
-    assert run("seal b") == "sealed b: 50,500 paths\n"
+    stage_large_slot("b")
+    assert program.output("seal b") == "sealed b: 50,500 paths\n"
     since = len(log.read_text())
-    assert run("clear b") == "cleared b: 50,500 paths\n"
+    assert program.output("clear b") == "cleared b: 50,500 paths\n"
     Path("boot/slots/b/kernel").write_text("kernel b")
-    assert run("seal b") == "sealed b: 1 path\n"
-    assert run("switch b") == "next: b\nfallback: a\n"
+    assert program.output("seal b") == "sealed b: 1 path\n"
+    assert program.output("switch b") == "next: b\nfallback: a\n"
 
     # The removals are more than the kernel's queue holds, and mustn't crowd out a's events.
     assert "events were lost" not in log.read_text()[since:]
 
 
-for slot in "abc":
-    os.makedirs(f"boot/slots/{slot}")
-Path("boot/slots/a/kernel").write_text("kernel a")
-with log.open("w") as file:
-    watcher = subprocess.Popen(COMMAND + ["watch"], stderr=file)
-try:
-    deadline = time.monotonic() + 60
-    while "watching" not in log.read_text():
-        assert time.monotonic() < deadline, "the watcher didn't start"
-        time.sleep(0.01)
-    run("seal a")
-    run("switch a")
+with program:
+    program.begin_on_a()
     links_are_removed_and_not_followed()
     odd_names_and_a_path_of_over_4096_bytes_are_removed()
     a_large_slot_is_cleared_and_used_again_at_once()
-finally:
-    watcher.kill()
-    watcher.wait()
