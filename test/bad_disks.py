@@ -5,44 +5,13 @@ import re
 import shutil
 import signal
 import subprocess
-import time
 from pathlib import Path
 
-COMMAND = [os.environ["PROGRAM"], "--boot", "boot"]
+from harness import ON_A, Program, entry, log, wait_until, write
+
 OLD_LINUX = ["setarch", os.uname().machine, "--uname-2.6"]
-ON_A = "next=a\n"
-entry = Path("boot/entry")
-log = Path("log")
+program = Program()
 trace = Path("trace")
-watcher = None
-
-
-def run(command, code=0):
-    done = subprocess.run(COMMAND + command.split(), capture_output=True, text=True, timeout=120)
-    assert done.returncode == code, (command, done, log.read_text())
-    return done.stdout, done.stderr
-
-
-def wait_until(is_done):
-    deadline = time.monotonic() + 60
-    while not is_done():
-        assert time.monotonic() < deadline, log.read_text()
-        time.sleep(0.01)
-
-
-def stop_watcher():
-    if watcher:
-        watcher.kill()
-        watcher.wait()
-
-
-def restart_watcher(prefix=[]):
-    global watcher
-    stop_watcher()
-    with log.open("w") as file:
-        watcher = subprocess.Popen(prefix + COMMAND + ["watch"], stderr=file)
-    wait_until(lambda: "watching" in log.read_text() or watcher.poll() is not None)
-    assert watcher.poll() is None, log.read_text()
 
 
 def strace(*options):
@@ -57,7 +26,7 @@ def failing(calls, error, *paths):
 
 def end_faults():
     def tracer():
-        status = Path(f"/proc/{watcher.pid}/status").read_text()
+        status = Path(f"/proc/{program.watcher.pid}/status").read_text()
         return int(re.search(r"TracerPid:\s*(\d+)", status)[1])
 
     assert tracer() > 0
@@ -65,22 +34,13 @@ def end_faults():
     wait_until(lambda: tracer() == 0)
 
 
-def write(path, text):
-    path = Path("boot/slots", path)
-    path.parent.mkdir(parents=True, exist_ok=True)
-    path.write_text(text)
-
-
 def begin():
     """Slots a and b each hold a kernel and are sealed, c is empty, and the entry names a."""
-    stop_watcher()
+    program.stop_watcher()
     shutil.rmtree("boot", ignore_errors=True)
-    os.makedirs("boot/slots/c")
-    for slot in "ab":
-        write(f"{slot}/kernel", f"kernel {slot}")
-    restart_watcher()
-    for command in ["seal a", "seal b", "switch a"]:
-        run(command)
+    program.begin_on_a()
+    write("b/kernel", "kernel b")
+    program.run("seal b")
 
 
 def every_mode_is_synced_on_an_old_linux():
@@ -90,64 +50,66 @@ def every_mode_is_synced_on_an_old_linux():
     for name, mode in modes.items():
         os.chmod(f"boot/slots/b/{name}", mode)
 
-    restart_watcher(OLD_LINUX + strace("-e", "trace=fsync,fdatasync,rename,renameat,renameat2"))
+    calls = "fsync,fdatasync,rename,renameat,renameat2"
+    program.restart_watcher(OLD_LINUX + strace("-e", f"trace={calls}"))
     for command in ["seal b", "switch b"]:
         since = len(trace.read_text())
-        run(command)
+        program.run(command)
         before_entry = re.split(r'rename.*"entry"', trace.read_text()[since:])[0]
         synced = set(re.findall(r"sync\(\d+<.*/boot/slots/(.*)>", before_entry))
         assert synced == {"b", "b/kernel", "b/shadow", "b/init", "b/priv", "b/priv/f"}, synced
     assert {name: os.stat(f"boot/slots/b/{name}").st_mode & 0o7777 for name in modes} == modes
-    run("rollback")
+    program.run("rollback")
 
-    restart_watcher(OLD_LINUX + failing("fsync,fdatasync", "EIO", "slots/b/init"))
-    assert "stage the files again" in run("switch b", 1)[1] and entry.read_text() == ON_A
+    program.restart_watcher(OLD_LINUX + failing("fsync,fdatasync", "EIO", "slots/b/init"))
+    assert "stage the files again" in program.run("switch b", 1)[1] and entry.read_text() == ON_A
 
 
 def an_unreadable_seal_is_ignored_until_it_reads_again():
     os.mkdir("boot/seals/old")
     os.mkfifo("boot/seals/pipe")
     for is_touched in [False, True]:
-        restart_watcher(failing("read,pread64,preadv2", "EIO", "seals/b"))
+        program.restart_watcher(failing("read,pread64,preadv2", "EIO", "seals/b"))
         assert re.search('^error: .*slot="b"', log.read_text(), re.MULTILINE), log.read_text()
-        assert run("attempt") == ("a\n", "")
+        assert program.run("attempt") == ("a\n", "")
         if is_touched:
             os.utime("boot/slots/b/kernel")
-        assert run("status")[0].endswith("a: sealed\nslot b: not sealed\nslot c: not sealed\n")
-        restart_watcher()
-        assert f"slot b: {'void' if is_touched else 'sealed'}\n" in run("status")[0]
-    run("switch b", 1)
+        status, _ = program.run("status")
+        assert status.endswith("a: sealed\nslot b: not sealed\nslot c: not sealed\n")
+        program.restart_watcher()
+        assert f"slot b: {'void' if is_touched else 'sealed'}\n" in program.run("status")[0]
+    program.run("switch b", 1)
 
 
 def the_fallback_is_named_while_the_entry_cannot_be_written():
-    run("switch b --tries 2")
+    program.run("switch b --tries 2")
     warning = "bootslots: warning: the entry can't be written, so starting a\n"
     for fault in [
         failing("write,pwrite64", "ENOSPC", "entry.new"),
         failing("fsync,fdatasync", "ENOSPC", "entry.new"),
         strace("-e", "inject=rename,renameat,renameat2:error=ENOSPC"),
     ]:
-        restart_watcher(fault)
-        assert run("attempt") == ("a\n", warning), fault
+        program.restart_watcher(fault)
+        assert program.run("attempt") == ("a\n", warning), fault
         assert entry.read_text().endswith("tries=0/2\n") and not os.path.exists("boot/entry.new")
-        run("rollback", 1)
-    restart_watcher()
-    assert run("attempt") == ("b\n", "") and entry.read_text().endswith("tries=1/2\n")
+        program.run("rollback", 1)
+    program.restart_watcher()
+    assert program.run("attempt") == ("b\n", "") and entry.read_text().endswith("tries=1/2\n")
 
 
 def a_slot_with_an_unreadable_folder_is_left():
     write("b/lib/m", "module b")
-    run("seal b")
+    program.run("seal b")
     for commands, warning in [
         ([], ""),
         (["seal b", "switch b --tries 2"], "slot b can't be trusted, so going back to a"),
     ]:
-        restart_watcher()
+        program.restart_watcher()
         for command in commands:
-            run(command)
-        restart_watcher(failing("getdents64", "EIO", "slots/b/lib"))
-        assert run("attempt") == ("a\n", warning and f"bootslots: warning: {warning}\n")
-        assert entry.read_text() == ON_A and "slot b: void\n" in run("status")[0]
+            program.run(command)
+        program.restart_watcher(failing("getdents64", "EIO", "slots/b/lib"))
+        assert program.run("attempt") == ("a\n", warning and f"bootslots: warning: {warning}\n")
+        assert entry.read_text() == ON_A and "slot b: void\n" in program.run("status")[0]
         assert "b/lib" in log.read_text()
 
 
@@ -160,20 +122,20 @@ def unreadable_folders_elsewhere_do_no_harm():
         begin()
         if not is_running:
             add_folders()
-        restart_watcher(failing("getdents64", "EIO", "slots/lost+found", "slots/c/lib"))
+        program.restart_watcher(failing("getdents64", "EIO", "slots/lost+found", "slots/c/lib"))
         if is_running:
             add_folders()
-        assert run("attempt") == ("a\n", "")
-        run("seal c", 1)
-        run("switch b")
+        assert program.run("attempt") == ("a\n", "")
+        program.run("seal c", 1)
+        program.run("switch b")
         write("b/kernel", "tampered")
-        assert "slot b: void\n  changed kernel\n" in run("status")[0]
+        assert "slot b: void\n  changed kernel\n" in program.run("status")[0]
         assert "c/lib" in log.read_text() and "lost+found" not in log.read_text()
 
         end_faults()
-        run("seal c")
+        program.run("seal c")
         write("c/lib/m", "tampered")
-        assert run("status")[0].endswith("slot c: void\n  changed lib/m\n")
+        assert program.run("status")[0].endswith("slot c: void\n  changed lib/m\n")
 
 
 if os.geteuid() != 0 or subprocess.run("setarch --uname-2.6 strace true", shell=True,
@@ -181,7 +143,7 @@ if os.geteuid() != 0 or subprocess.run("setarch --uname-2.6 strace true", shell=
     Path(os.environ["SKIP_FILE"]).write_text("it needs root, setarch and strace")
     raise SystemExit
 
-try:
+with program:
     for case in [
         every_mode_is_synced_on_an_old_linux,
         an_unreadable_seal_is_ignored_until_it_reads_again,
@@ -191,5 +153,3 @@ try:
     ]:
         begin()
         case()
-finally:
-    stop_watcher()

@@ -3,7 +3,7 @@
 import os
 from pathlib import Path
 
-from harness import Program, log, stage_large_slot
+from harness import Program, log, stage_large_slot, write
 
 program = Program()
 
@@ -14,7 +14,8 @@ def links_are_removed_and_not_followed():
     os.link("boot/slots/a/kernel", "boot/slots/c/hard")
     os.symlink("../a", "boot/slots/c/to-a")
     os.symlink(os.path.abspath("outside"), "boot/slots/c/to-outside")
-    assert program.output("clear c") == "cleared c: 3 paths\n" and os.listdir("boot/slots/c") == []
+    assert program.output("clear c") == "cleared c: 3 paths\n"
+    assert os.listdir("boot/slots/c") == []
     assert Path("outside/file").read_text() == "keep"
     assert program.output("check a") == "a matches its seal\n"
 
@@ -27,7 +28,8 @@ def odd_names_and_a_path_of_over_4096_bytes_are_removed():
         folder, parent = os.open("x" * 255, os.O_RDONLY, dir_fd=folder), folder
         os.close(parent)
     os.close(folder)
-    assert program.output("clear c") == "cleared c: 201 paths\n" and os.listdir("boot/slots/c") == []
+    assert program.output("clear c") == "cleared c: 201 paths\n"
+    assert os.listdir("boot/slots/c") == []
 
 
 def a_large_slot_is_cleared_and_used_again_at_once():
@@ -35,7 +37,7 @@ def a_large_slot_is_cleared_and_used_again_at_once():
     assert program.output("seal b") == "sealed b: 50,500 paths\n"
     since = len(log.read_text())
     assert program.output("clear b") == "cleared b: 50,500 paths\n"
-    Path("boot/slots/b/kernel").write_text("kernel b")
+    write("b/kernel", "kernel b")
     assert program.output("seal b") == "sealed b: 1 path\n"
     assert program.output("switch b") == "next: b\nfallback: a\n"
 

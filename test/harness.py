@@ -46,7 +46,7 @@ class Program:
         return subprocess.Popen(self.words + command.split(), stdout=subprocess.PIPE, text=True)
 
     def launch_watcher(self, prefix=()):
-        """Replaces the watcher and its log, and doesn't wait. `prefix` is a program to run it by."""
+        """Replaces the watcher and its log, and doesn't wait. `prefix` is a program to run it."""
         self.stop_watcher()
         with log.open("w") as file:
             self.watcher = subprocess.Popen([*prefix, *self.words, "watch"], stderr=file)

@@ -6,52 +6,31 @@ import mmap
 import os
 import random
 import shutil
-import signal
 import subprocess
 import threading
 import time
 from pathlib import Path
 
-COMMAND = [os.environ["PROGRAM"], "--boot", "boot", "--socket", "socket"]
-ON_A = "next=a\n"
-TRYING_B = "next=b\nfallback=a\n"
-entry = Path("boot/entry")
+from harness import (
+    COMMAND_SECONDS, ON_A, TRYING_B, WAIT_SECONDS, Program, entry, finish, log, stage_large_slot,
+    wait_until,
+)
+
+program = Program("--socket", "socket")
 kernel = Path("boot/slots/b/kernel")
-log = Path("log")
-
-
-def run(command, code=0):
-    done = subprocess.run(COMMAND + command.split(), capture_output=True, text=True, timeout=120)
-    assert done.returncode == code, (command, done)
-    return done.stdout
 
 
 def wait_for_log(text, since):
-    deadline = time.monotonic() + 60
-    while text not in log.read_text()[since:]:
-        assert time.monotonic() < deadline, f"{text!r} wasn't logged"
-        time.sleep(0.01)
+    wait_until(lambda: text in log.read_text()[since:])
 
 
 def log_size():
     return len(log.read_text())
 
 
-def start_watcher():
-    global watcher
-    with log.open("w") as file:
-        watcher = subprocess.Popen(COMMAND + ["watch"], stderr=file)
-    wait_for_log("watching", 0)
-
-
-def stop_watcher():
-    watcher.kill()
-    watcher.wait()
-
-
 def reseal_b():
     kernel.write_text("kernel b")
-    run("seal b")
+    program.output("seal b")
 
 
 def a_write_is_reported_at_once():
@@ -59,7 +38,7 @@ def a_write_is_reported_at_once():
     since = log_size()
     kernel.write_text("kernel b")
     wait_for_log('changed after sealing slot="b" path="kernel"', since)
-    assert run("switch b", 1) == "changed kernel\n"
+    assert program.output("switch b", 1) == "changed kernel\n"
 
 
 def a_write_through_a_hard_link_is_found():
@@ -68,7 +47,7 @@ def a_write_through_a_hard_link_is_found():
     before = kernel.stat()
     Path("link").write_text("KERNEL b")
     os.utime("link", ns=(before.st_atime_ns, before.st_mtime_ns))
-    assert run("switch b", 1) == "changed kernel\n"
+    assert program.output("switch b", 1) == "changed kernel\n"
     os.remove("link")
 
 
@@ -76,22 +55,20 @@ def a_write_through_a_mapping_is_found():
     reseal_b()
     with kernel.open("r+b") as file, mmap.mmap(file.fileno(), 0) as mapping:
         mapping[0:1] = b"K"
-        assert run("switch b", 1) == "changed kernel\n"
+        assert program.output("switch b", 1) == "changed kernel\n"
 
 
 def a_write_in_an_overflowed_queue_is_found():
     reseal_b()
     since = log_size()
-    watcher.send_signal(signal.SIGSTOP)
-    os.waitpid(watcher.pid, os.WUNTRACED)
-    with open("boot/slots/c/x", "wb", 0) as x, open("boot/slots/c/y", "wb", 0) as y:
-        # Linux would merge a run of writes to one file into one event.
-        for _ in range(int(Path("/proc/sys/fs/inotify/max_queued_events").read_text())):
-            x.write(b".")
-            y.write(b".")
-    kernel.write_text("KERNEL b")
-    watcher.send_signal(signal.SIGCONT)
-    assert run("switch b", 1) == "changed kernel\n"
+    with program.watcher_paused():
+        with open("boot/slots/c/x", "wb", 0) as x, open("boot/slots/c/y", "wb", 0) as y:
+            # Linux would merge a run of writes to one file into one event.
+            for _ in range(int(Path("/proc/sys/fs/inotify/max_queued_events").read_text())):
+                x.write(b".")
+                y.write(b".")
+        kernel.write_text("KERNEL b")
+    assert program.output("switch b", 1) == "changed kernel\n"
     wait_for_log("change events were lost", since)
     wait_for_log('rescan complete slots="a,b"', since)
 
@@ -100,12 +77,12 @@ def a_change_while_the_watcher_is_down_is_found():
     image, hidden = Path("boot/slots/b/image"), Path("boot/slots/b/.hidden")
     image.write_bytes(bytes(5_000_000))
     reseal_b()
-    stop_watcher()
+    program.stop_watcher()
     image.write_bytes(bytes(4_999_999) + b"x")
     hidden.touch()
     kernel.chmod(0o4777)
-    start_watcher()
-    assert run("switch b", 1) == "changed .hidden\nchanged image\nchanged kernel\n"
+    program.restart_watcher()
+    assert program.output("switch b", 1) == "changed .hidden\nchanged image\nchanged kernel\n"
     kernel.chmod(0o644)
     image.unlink()
     hidden.unlink()
@@ -113,8 +90,9 @@ def a_change_while_the_watcher_is_down_is_found():
 
 def only_the_named_folder_is_switched():
     def switch(folder, cwd="."):
-        command = [COMMAND[0], "--boot", folder, "--socket", os.path.relpath("socket", cwd)]
-        return subprocess.run(command + ["switch", "b"], cwd=cwd, capture_output=True, timeout=120)
+        command = [program.path, "--boot", folder, "--socket", os.path.relpath("socket", cwd)]
+        return subprocess.run(command + ["switch", "b"], cwd=cwd, capture_output=True,
+                              timeout=COMMAND_SECONDS)
 
     reseal_b()
     shutil.copytree("boot", "other")
@@ -129,7 +107,7 @@ def only_the_named_folder_is_switched():
     for folder, cwd in [("alias", "."), (".", "boot"), (os.path.abspath("boot"), "other")]:
         assert switch(folder, cwd).returncode == 0, folder
         assert entry.read_text() == TRYING_B
-        run("rollback")
+        program.output("rollback")
 
 
 def item_at(path):
@@ -160,7 +138,7 @@ def a_seal_has_what_python_finds():
     os.chmod(top / ".config/empty", 0o3775)
     if os.geteuid() == 0:
         os.lchown(top / "dangling", 1234, 4_000_000_000)
-    run("seal d")
+    program.output("seal d")
     found = [Path(at, name) for at, folders, files in os.walk(top) for name in folders + files]
     items = {str(path.relative_to(top)): item_at(path) for path in found}
     access = {str(path.relative_to(top)): access_at(path) for path in found}
@@ -180,8 +158,8 @@ def a_reader_only_sees_whole_entries():
     reader.start()
     try:
         for _ in range(25):
-            run("switch b")
-            run("rollback")
+            program.output("switch b")
+            program.output("rollback")
     finally:
         done.set()
         reader.join()
@@ -189,22 +167,19 @@ def a_reader_only_sees_whole_entries():
 
 
 def a_large_slot_is_staged_sealed_and_switched_to():
-    for folder in range(500):
-        os.mkdir(f"boot/slots/b/{folder}")
-        for name in range(100):
-            Path(f"boot/slots/b/{folder}/{name}").write_text(f"{folder} {name}")
+    stage_large_slot("b")
     with open("boot/slots/b/image", "wb") as image:
         image.truncate(1 << 28)
-    assert run("seal b") == "sealed b: 50,502 paths\n"
-    run("switch b")
-    run("rollback")
+    assert program.output("seal b") == "sealed b: 50,502 paths\n"
+    program.output("switch b")
+    program.output("rollback")
     os.rename("boot/slots/b/7/7", "boot/slots/b/7/seven")
-    assert run("check b", 1) == "removed 7/7\nadded 7/seven\n"
+    assert program.output("check b", 1) == "removed 7/7\nadded 7/seven\n"
 
 
 def start_switch_and_wait_for_draft():
     """The last look at the slot begins once the new copy of the entry has been written."""
-    client = subprocess.Popen(COMMAND + ["switch", "b"], stdout=subprocess.PIPE, text=True)
+    client = program.start("switch b")
     while not os.path.exists("boot/entry.new") and client.poll() is None:
         time.sleep(0.001)
     return client
@@ -214,43 +189,34 @@ def a_new_folder_in_another_slot_does_not_stop_the_switch():
     reseal_b()
     client = start_switch_and_wait_for_draft()
     os.mkdir("boot/slots/c/new")
-    client.communicate(timeout=120)
-    assert client.returncode == 0 and entry.read_text() == TRYING_B
-    run("rollback")
+    assert finish(client)[0] == 0 and entry.read_text() == TRYING_B
+    program.output("rollback")
 
 
 def a_late_write_through_a_hard_link_fails_the_switch():
     os.link("boot/slots/b/0/0", "link")
     reseal_b()
-    run("switch b")
-    run("rollback")
+    program.output("switch b")
+    program.output("rollback")
     for delay in [0, 0.05, 0.2]:
         reseal_b()
         client = start_switch_and_wait_for_draft()
         time.sleep(delay)
-        watcher.send_signal(signal.SIGSTOP)
-        os.waitpid(watcher.pid, os.WUNTRACED)
-        is_in_time = entry.read_text() == ON_A
-        if is_in_time:
-            Path("link").write_text(f"written after {delay}")
-        watcher.send_signal(signal.SIGCONT)
-        output, _ = client.communicate(timeout=120)
-        assert (client.returncode, output) == (
-            (1, "changed 0/0\n") if is_in_time else (0, "next: b\nfallback: a\n")
-        ), (delay, client.returncode, output)
-        assert ("slot b: void" in run("status")) == is_in_time, delay
+        with program.watcher_paused():
+            is_in_time = entry.read_text() == ON_A
+            if is_in_time:
+                Path("link").write_text(f"written after {delay}")
+        result = finish(client)
+        expected = (1, "changed 0/0\n") if is_in_time else (0, "next: b\nfallback: a\n")
+        assert result == expected, (delay, result)
+        assert ("slot b: void" in program.output("status")) == is_in_time, delay
         if entry.read_text() == TRYING_B:
-            run("rollback")
+            program.output("rollback")
     os.remove("link")
 
 
-for slot in "abc":
-    os.makedirs(f"boot/slots/{slot}")
-Path("boot/slots/a/kernel").write_text("kernel a")
-try:
-    start_watcher()
-    run("seal a")
-    run("switch a")
+with program:
+    program.begin_on_a()
     for case in [
         a_write_is_reported_at_once,
         a_write_through_a_hard_link_is_found,
@@ -268,6 +234,4 @@ try:
         assert entry.read_text() == ON_A, case.__name__
 
     os.rename("boot/slots", "elsewhere")
-    assert watcher.wait(60) == 1, "the watcher has to stop once it can't watch"
-finally:
-    stop_watcher()
+    assert program.watcher.wait(WAIT_SECONDS) == 1, "the watcher has to stop once it can't watch"
