@@ -1274,3 +1274,15 @@ test "a folder in slots/ that can't even be looked up holds up no other slot" {
   expect keeper.attempt().slot == "a" and keeper.seal("b") == 2
   expect keeper.status().slots.map(slot => slot.name) == ["a", "b", "c"]
 }
+
+test "hidden files and folders survive a power cut once they're sealed, each by its own sync" {
+  Fs.file_system = DiskKind.ubifs.number
+  var keeper = running_a()
+  io.remove("boot/slots/b/lib")
+  io.make_folders("boot/slots/b/.config", durable: false)
+  hidden: List<Path> = ["boot/slots/b/.env", "boot/slots/b/.config/x"]
+  for path in hidden { io.open_to_write(path, durable: false).add("hidden") }
+  expect keeper.seal("b") == 4
+  Disk.restart(0)
+  for path in hidden { expect io.read_text(path) == "hidden" }
+}

@@ -6,7 +6,7 @@ import sim
 import sockets { Credentials, Sockets }
 import system
 import tasks
-import unix { Process }
+import unix { FileControl, FileInfo, Process }
 import server/scenarios {
   CommandResult, HostProcess, becomes_true, read_file, run_command, start_command, write_file,
 }
@@ -1469,5 +1469,59 @@ test "an attempt that can't go back for a full disk names the fallback, and a la
     expect run("attempt")
       == naming("a", if is_out_of_tries { b_is_out_of_tries } else { b_is_untrusted })
     expect read_file("boot/entry") == on_a
+  })
+}
+
+test "a hidden folder is watched, whether it was there at the start or was made later" {
+  is_there_at_start = each(true, false)
+  running_a(watcher => {
+    write_file("boot/slots/b/.config/x", "x")
+    run_all(["seal b"])
+    if is_there_at_start { _ = restart(watcher) }
+    write_file("boot/slots/b/.config/x", "x")
+    expect run("status").stdout.contains("slot b: void\n  changed .config/x\n")
+  })
+}
+
+test "a folder on another disk isn't the watcher's, though it has the same inode number" {
+  running_a(_ => {
+    own = file_details.metadata("boot", follow: true) else panic("the folder is there")
+    FileInfo.stat.answer_next(:ok(unix.Metadata { ..own, device: own.device + 1 }))
+    expect run("switch b") == refusal(other_folder)
+    expect read_file("boot/entry") == on_a
+  })
+}
+
+test "a folder whose removal is refused as busy isn't entered, even on the slot's own disk" {
+  running_a(_ => {
+    io.remove("boot/slots/b/kernel")
+    run_all(["seal b"])
+    FileControl.remove_in.answer_next(:failed(:busy))  // Linux says this of a bind mount.
+    expect run("clear b") == refusal(`slot b couldn't be cleared: "boot/slots/b/lib": it's busy`)
+    expect read_file("boot/slots/b/lib/module") == "module b" and status_of("b") == "void"
+  })
+}
+
+test "a check fails while a folder can't be listed, and passes as soon as it can" {
+  running_a(watcher => {
+    _ = while_stopped(watcher, () => set_denied(["boot/slots/b/lib"]))
+    expect run("check b") == refusal(`"boot/slots/b/lib": access is denied`)
+    expect status_of("b") == awaiting
+
+    set_denied([])
+    expect run("check b") == CommandResult { stdout: "b matches its seal\n" }
+    expect status_of("b") == "sealed"
+  })
+}
+
+test "going back from a slot that's out of tries doesn't void a seal that couldn't be read" {
+  running_a(first => {
+    run_all(["switch b --tries 1", "attempt"])
+    second = while_stopped(first, () => set_denied(["boot/seals/b"]))
+    expect run("attempt") == naming("a", b_is_out_of_tries) and read_file("boot/entry") == on_a
+
+    _ = while_stopped(second, () => set_denied([]))
+    expect status_of("b") == "sealed"
+    expect run("switch b") == switched_to_b
   })
 }

@@ -10,6 +10,7 @@ from pathlib import Path
 from harness import ON_A, Program, entry, log, wait_until, write
 
 OLD_LINUX = ["setarch", os.uname().machine, "--uname-2.6"]
+SYNCS_AND_RENAMES = "fsync,fdatasync,rename,renameat,renameat2"
 program = Program()
 trace = Path("trace")
 
@@ -24,14 +25,32 @@ def failing(calls, error, *paths):
     return strace("-e", f"inject={calls}:error={error}", *only)
 
 
-def end_faults():
-    def tracer():
-        status = Path(f"/proc/{program.watcher.pid}/status").read_text()
-        return int(re.search(r"TracerPid:\s*(\d+)", status)[1])
+def tracer():
+    status = Path(f"/proc/{program.watcher.pid}/status").read_text()
+    return int(re.search(r"TracerPid:\s*(\d+)", status)[1])
 
+
+def begin_faults(faults):
+    """Attaches strace to the running watcher, for faults that would have stopped its start."""
+    report = Path("attached")
+    with report.open("w") as file:
+        subprocess.Popen([word for word in faults if word != "-D"] + [f"-p{program.watcher.pid}"],
+                         stderr=file)
+    wait_until(lambda: "attached" in report.read_text())
+
+
+def end_faults():
     assert tracer() > 0
     os.kill(tracer(), signal.SIGKILL)
     wait_until(lambda: tracer() == 0)
+
+
+def run_and_list_syncs(command):
+    """Returns the output, and the paths below slots/ that were synced before any new entry."""
+    since = len(trace.read_text())
+    output, _ = program.run(command)
+    before_entry = re.split(r'rename.*"entry"', trace.read_text()[since:])[0]
+    return output, set(re.findall(r"sync\(\d+<.*/boot/slots/(.*)>", before_entry))
 
 
 def begin():
@@ -50,19 +69,32 @@ def every_mode_is_synced_on_an_old_linux():
     for name, mode in modes.items():
         os.chmod(f"boot/slots/b/{name}", mode)
 
-    calls = "fsync,fdatasync,rename,renameat,renameat2"
-    program.restart_watcher(OLD_LINUX + strace("-e", f"trace={calls}"))
+    program.restart_watcher(OLD_LINUX + strace("-e", f"trace={SYNCS_AND_RENAMES}"))
     for command in ["seal b", "switch b"]:
-        since = len(trace.read_text())
-        program.run(command)
-        before_entry = re.split(r'rename.*"entry"', trace.read_text()[since:])[0]
-        synced = set(re.findall(r"sync\(\d+<.*/boot/slots/(.*)>", before_entry))
+        _, synced = run_and_list_syncs(command)
         assert synced == {"b", "b/kernel", "b/shadow", "b/init", "b/priv", "b/priv/f"}, synced
     assert {name: os.stat(f"boot/slots/b/{name}").st_mode & 0o7777 for name in modes} == modes
     program.run("rollback")
 
     program.restart_watcher(OLD_LINUX + failing("fsync,fdatasync", "EIO", "slots/b/init"))
     assert "stage the files again" in program.run("switch b", 1)[1] and entry.read_text() == ON_A
+
+
+def hidden_paths_are_synced_on_an_old_linux():
+    for name in [".env", ".config/x"]:
+        write(f"b/{name}", name)
+    program.restart_watcher(OLD_LINUX + strace("-e", f"trace={SYNCS_AND_RENAMES}"))
+    output, synced = run_and_list_syncs("seal b")
+    assert output == "sealed b: 4 paths\n"
+    assert synced == {"b", "b/kernel", "b/.env", "b/.config", "b/.config/x"}, synced
+
+
+def a_failed_sync_after_the_rename_fails_the_command():
+    begin_faults(failing("fsync,fdatasync", "EIO", "."))
+    for command, tries in [("switch b --tries 2", "0/2"), ("attempt", "1/2")]:
+        output, problem = program.run(command, 1)
+        assert "the entry was rewritten, but may not survive a power cut" in problem
+        assert output == "" and entry.read_text().endswith(f"tries={tries}\n")
 
 
 def an_unreadable_seal_is_ignored_until_it_reads_again():
@@ -113,6 +145,17 @@ def a_slot_with_an_unreadable_folder_is_left():
         assert "b/lib" in log.read_text()
 
 
+def a_check_takes_up_a_folder_that_reads_again():
+    write("b/lib/m", "module b")
+    program.run("seal b")
+    program.restart_watcher(failing("getdents64", "EIO", "slots/b/lib"))
+    assert "b/lib" in program.run("check b", 1)[1]
+    assert "slot b: sealed, awaiting a rescan\n" in program.output("status")
+    end_faults()
+    assert program.output("check b") == "b matches its seal\n"
+    assert "slot b: sealed\n" in program.output("status")
+
+
 def unreadable_folders_elsewhere_do_no_harm():
     def add_folders():
         os.mkdir("boot/slots/lost+found")
@@ -146,9 +189,12 @@ if os.geteuid() != 0 or subprocess.run("setarch --uname-2.6 strace true", shell=
 with program:
     for case in [
         every_mode_is_synced_on_an_old_linux,
+        hidden_paths_are_synced_on_an_old_linux,
+        a_failed_sync_after_the_rename_fails_the_command,
         an_unreadable_seal_is_ignored_until_it_reads_again,
         the_fallback_is_named_while_the_entry_cannot_be_written,
         a_slot_with_an_unreadable_folder_is_left,
+        a_check_takes_up_a_folder_that_reads_again,
         unreadable_folders_elsewhere_do_no_harm,
     ]:
         begin()

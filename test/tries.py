@@ -34,6 +34,15 @@ def the_first_stage_needs_no_pause():
         assert program.run("attempt") == ("a\n", "")
 
 
+def a_try_stays_used_if_its_output_is_lost():
+    program.run("seal b")
+    program.run("switch b --tries 2")
+    with open("/dev/full", "w") as full:
+        _, problem = program.run("attempt", 3, stdout=full)
+    assert "output was lost" in problem and entry.read_text() == TRYING_B + "tries=1/2\n"
+    program.run("rollback")
+
+
 def a_write_after_a_try_is_counted_keeps_a_large_slot_from_being_named():
     stage_large_slot("b")
     program.run("seal b")
@@ -58,4 +67,5 @@ with program:
     write("b/kernel", "kernel b")
     an_update_that_never_boots_goes_back()
     the_first_stage_needs_no_pause()
+    a_try_stays_used_if_its_output_is_lost()
     a_write_after_a_try_is_counted_keeps_a_large_slot_from_being_named()
