@@ -2,9 +2,9 @@
 // the operator's requests, one at a time.
 import error
 import io
-import logging
 import ./boot_folder { BootFolder, FolderId }
 import ./entry { Entry, Move }
+import ./keeper_log as log
 import ./manifest { Difference, Manifest }
 import ./seals { Objection, Seal, Seals, State }
 import ./slot_watch { Activity, SlotWatch }
@@ -164,10 +164,8 @@ pub fn Keeper.seal(edit self, slot: Slot) -> Size {
   @unread_seals.swap_remove(slot)
   @unsaved_voids.swap_remove(slot)
   @changed.swap_remove(slot)
-  logging.info("sealed", [("slot", "{slot}"), ("paths", "{size}")])
-  @folder.remove_void_seal(slot) catch e {
-    logging.warn("the old void seal is still there", [("reason", "{e}")])
-  }
+  log.sealed(slot, size)
+  @folder.remove_void_seal(slot) catch e { log.old_void_remains("{e}") }
 
   size
 }
@@ -231,14 +229,14 @@ pub fn Keeper.clear(edit self, slot: Slot) -> Int {
     @folder.sync_slot_names()  // The folder may have been removed or replaced by hand.
     @folder.remove_seal(slot)
   } catch e {
-    logging.error("the slot couldn't be cleared", [("slot", "{slot}"), ("reason", "{e}")])
+    log.not_cleared(slot, "{e}")
     fail error.other("slot {slot} couldn't be cleared: {e}")
   }
 
   @seals.remove(slot)
   @unsaved_voids.swap_remove(slot)
   @changed.swap_remove(slot)
-  logging.info("cleared", [("slot", "{slot}"), ("paths", "{count}")])
+  log.cleared(slot, count)
   count
 }
 
@@ -368,7 +366,8 @@ pub fn Keeper.move_entry(edit self, move: Move) -> Moved {
   @replace_entry(wanted, scan)
 
   // The entry has changed even if the sync fails, so the log comes first.
-  @log_move(move, current, wanted)
+  log.moved(move, current, wanted)
+  @log_weak_fallback(wanted)
   @secure_entry(slot, scan) catch e { fail @rewritten("{e}", wanted, is_fallback_read) }
   Moved { entry: wanted, untrusted_fallback: @untrusted_fallback(wanted, is_fallback_read) }
 }
@@ -479,10 +478,11 @@ pub fn Keeper.attempt(edit self) -> Chosen {
 
   if wanted == current {
     @check_in_place(slot, scan, voids.unreadable)
-    @log_entry("slot chosen", current, wanted)
+    log.attempted(current, wanted)
+    @log_weak_fallback(wanted)
   } else {
     @replace_entry(wanted, scan, voids) catch Unwritten(e) {
-      logging.error("the entry can't be written", [("reason", "{e}")])
+      log.entry_unwritten("{e}")
 
       // No try was counted, so the next slot is only started if there's no other.
       if current.fallback is some(fallback) and standby_scan is some(fallback_scan) {
@@ -492,7 +492,8 @@ pub fn Keeper.attempt(edit self) -> Chosen {
       return @choose_unwritten(slot, scan, voids.unreadable)
     }
 
-    @log_entry(describe_attempt(goes_back, is_out_of_tries), current, wanted)
+    log.attempted(current, wanted)
+    @log_weak_fallback(wanted)
     {
       @secure_entry(slot, scan)
 
@@ -516,7 +517,7 @@ fn Keeper.choose_unwritten(edit self, slot: Slot, scan: Scan, unreadable: [Text]
   }
 
   @check_in_place(slot, scan, unreadable)
-  logging.info("slot chosen, with the entry as it was", [("slot", "{slot}")])
+  log.chosen_without_entry(slot)
   Chosen { slot, left: none, untrusted_fallback: none, is_unwritten: true }
 }
 
@@ -607,12 +608,6 @@ fn Keeper.plan_attempt(edit self, current: Entry) -> Plan {
   }
 }
 
-table describe_attempt(goes_back: Bool, is_out_of_tries: Bool) -> LogLine {
-  false | _     => "try used"
-  true  | true  => "went back from a slot that's out of tries"
-  true  | false => "went back from a slot that can't be trusted"
-}
-
 // Returns none unless the slot can be read, and matches a seal that isn't void.
 fn Keeper.scan_if_good(edit self, slot: Slot) -> Scan? {
   claim if result is some(scan) { has_scanned(slot, scan.manifest) }
@@ -633,7 +628,7 @@ fn Keeper.scan_if_good(edit self, slot: Slot) -> Scan? {
 
   if @seals.state(slot) is none | some(:void) { return none }
   (scan, _) = @recheck(slot) catch e {
-    logging.warn("the slot can't be checked", [("slot", "{slot}"), ("reason", "{e}")])
+    log.slot_unchecked(slot, "{e}")
     return none
   }
 
@@ -678,7 +673,7 @@ fn Keeper.void_unreadable(edit self, names: [Text]) {
 
   for slot in names {
     if @seals.state(slot) != :unchecked { continue }
-    logging.warn("giving up on a slot that can't be read", [("slot", "{slot}")])
+    log.giving_up_on(slot)
     @seals.touch(slot)
     @record_void(slot)
   }
@@ -692,10 +687,10 @@ fn Keeper.void_out_of_tries(edit self, slot: Slot) {
 
   was = @seals.state(slot) else return
   @seals.touch(slot)
-  if was is not :void { logging.warn("seal voided", [("slot", "{slot}")]) }
+  if was is not :void { log.voided(slot) }
   @folder.void_out_of_tries(slot) catch e {
     @unsaved_voids.add(slot)
-    logging.error("the void couldn't be saved", [("slot", "{slot}"), ("reason", "{e}")])
+    log.void_unsaved(slot, "{e}")
     fail Unwritten { cause: e }
   }
 
@@ -824,7 +819,7 @@ fn Keeper.confirm(edit self, slot: Slot, scan: Scan) {
 // Returns false if the slot couldn't be compared with a seal.
 fn Keeper.recheck_fallback(edit self, slot: Slot) -> Bool {
   _ = @recheck(slot) catch e {
-    logging.warn("the fallback can't be checked", [("slot", "{slot}"), ("reason", "{e}")])
+    log.fallback_unchecked(slot, "{e}")
     return false
   }
 
@@ -849,29 +844,9 @@ fn Keeper.changed_paths(self, slot: Str) -> List<Text> {
   @changed.get(slot)?.keys().sorted() else []
 }
 
-fn Keeper.log_move(self, move: Move, was: Entry?, now: Entry) {
-  message: LogLine = match move {
-    _ if was == now => "entry unchanged"
-    :switch(_) | :switch_with_limit(_, _) => "entry switched"
-    :rollback => "entry rolled back"
-    :booted(_) => "boot confirmed"
-  }
-
-  @log_entry(message, was, now)
-}
-
-fn Keeper.log_entry(self, message: LogLine, was: Entry?, now: Entry) {
-  var fields: List<(LogLine, LogLine)> = [("next", "{now.next}")]
-  if now.fallback is some(fallback) { fields.push(("fallback", "{fallback}")) }
-  if now.tries is some(tries) { fields.push(("tries", "{tries.used}/{tries.limit}")) }
-  if was?.next is some(previous) and previous != now.next {
-    fields.push(("previous", "{previous}"))
-  }
-
-  logging.info(message, fields)
-
+fn Keeper.log_weak_fallback(self, now: Entry) {
   if now.fallback is some(fallback) and @seals.state(fallback) != :intact {
-    logging.warn("the fallback has no intact seal", [("slot", "{fallback}")])
+    log.fallback_not_intact(fallback)
   }
 }
 
@@ -924,7 +899,7 @@ fn Keeper.apply_activity(edit self) -> Activity {
   if activity.events_lost {
     @seals.lose_events()
     @should_try_rescan = true
-    logging.warn("change events were lost, so switches wait for a rescan")
+    log.events_lost()
   }
 
   for slot, paths in activity.touched {
@@ -941,9 +916,7 @@ fn Keeper.apply_activity(edit self) -> Activity {
 fn Keeper.try_rescan(edit self) {
   claim adds_no_seal(old @seals, @seals) and SlotWatch.take_activity never called
 
-  @rescan() catch e {
-    logging.error("the rescan is incomplete", [("reason", "{e}")])
-  }
+  @rescan() catch e { log.rescan_incomplete("{e}") }
 }
 
 // Scans each slot whose changes may have been missed. One that can't be read stays unchecked, and
@@ -960,7 +933,7 @@ fn Keeper.rescan(edit self) {
   }
 
   if problem is some(e) { fail e }
-  logging.info("rescan complete", [("slots", "{due.join(",")}")])
+  log.rescan_complete(due)
 }
 
 // No events may be applied between the scan and its use, or a loss during the scan would be
@@ -1002,20 +975,18 @@ spec fn saves_new_voids(was: Seals, now: Seals) -> Bool {
 
 // The seal is already void in memory, so a failing disk doesn't stop the watcher here.
 fn Keeper.record_void(edit self, slot: Str) {
-  logging.warn("seal voided", [("slot", "{slot}")])
+  log.voided(slot)
   @folder.void_seal(slot) catch e {
-    logging.error("the void couldn't be saved", [("slot", "{slot}"), ("reason", "{e}")])
+    log.void_unsaved(slot, "{e}")
     @unsaved_voids.add(slot)
   }
 
   current = @folder.read_entry() catch e {
-    logging.error("the entry can't be read", [("reason", "{e}")])
+    log.entry_unreadable("{e}")
     return
   }
 
-  if current?.next == slot or current?.fallback == slot {
-    logging.error("the entry still names a slot whose seal is void", [("slot", "{slot}")])
-  }
+  if current?.next == slot or current?.fallback == slot { log.entry_names_void(slot) }
 }
 
 fn Keeper.void_unread_seals(edit self, names: [Text]) {
@@ -1055,9 +1026,7 @@ fn Keeper.report_changed(edit self, slot: Str, paths: [Text]) {
   for path in paths {
     if reported.size == max_reported_paths { return }
     if not reported.add(path) { continue }
-    logging.warn("changed after sealing", [("slot", "{slot}"), ("path", "{path}")])
-    if reported.size == max_reported_paths {
-      logging.warn("only `check` will list any further changes", [("slot", "{slot}")])
-    }
+    log.changed(slot, path)
+    if reported.size == max_reported_paths { log.no_more_changes(slot) }
   }
 }
