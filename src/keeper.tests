@@ -7,6 +7,9 @@ with Fs, Disk, Disks, FileInfo, FileControl = FakeDisk.new(),
   Watch = FakeWatch.new(),
   Log = FakeLog.new()
 
+const on_a = "next=a\n"
+const trying_b = "next=b\nfallback=a\n"
+
 fn start_keeper() -> Keeper { Keeper.start(BootFolder.open("boot")) }
 
 // Returns a keeper whose slots a and b are sealed.
@@ -24,8 +27,25 @@ fn two_sealed() -> Keeper {
   keeper
 }
 
+fn running_a() -> Keeper {
+  var keeper = two_sealed()
+  _ = keeper.move_entry(:switch("a"))
+  keeper
+}
+
+fn entry_text() -> Text { io.read_text("boot/entry") }
+
 fn Keeper.restart(take self) -> Keeper {
   _ = take self
+  var keeper = start_keeper()
+  keeper.tend()
+  keeper
+}
+
+// Cuts the power, and returns the next keeper.
+fn Keeper.power_cut(take self, seed: Int) -> Keeper {
+  _ = take self
+  Disk.restart(seed)
   var keeper = start_keeper()
   keeper.tend()
   keeper
@@ -44,6 +64,39 @@ fn change_unseen(slot: Str) {
 }
 
 fn lose_events() { Watch.emit(-1, :events_lost, false, 0, []) }
+
+table SlotName | slot: Slot {
+  a            | "a"
+  b            | "b"
+  c            | "c"
+}
+
+type SmallLimit = Int where 1 <= it <= 3
+
+type Mode = Int where 0 <= it <= 0o7777
+
+// None of these keeps an empty file from being made in slots/.
+type Blockage = full_disk | boot_folder | seals | voided | file_in_the_way
+
+fn set_lasting_mode(path: Path, mode: Mode) {
+  file_details.chmod(path, mode)
+  io.sync(path)
+}
+
+fn set_blocked(blockage: Blockage, is_blocked: Bool) {
+  mode = if is_blocked { 0o555 } else { 0o755 }
+  match blockage {
+    :full_disk => Fs.free_bytes = if is_blocked { 0 } else { 1_000_000 }
+    :boot_folder => set_lasting_mode("boot", mode)
+    :seals => set_lasting_mode("boot/seals", mode)
+    :voided => set_lasting_mode("boot/voided", mode)
+    :file_in_the_way => if is_blocked {
+      Fs.write_file("boot/entry.new/file", "in the way")
+    } else {
+      io.remove_tree("boot/entry.new")
+    }
+  }
+}
 
 test "staging that came before a seal doesn't void it" {
   var keeper = two_sealed()
@@ -145,10 +198,7 @@ test "a void whose sync failed survives a power cut once the disk has recovered"
   keeper.notice()
   Fs.failing_changes = []
   keeper.tend()
-  _ = take keeper
-
-  Disk.restart(0)
-  keeper = start_keeper()
+  keeper = keeper.power_cut(0)
   expect keeper.check("b").is_void
 }
 
@@ -206,11 +256,7 @@ test "once the disk has recovered, a power cut changes nothing of which seals ar
   _ = keeper.catch_up()
   keeper.tend()
   trusted = keeper.trusted_slots()
-  _ = take keeper
-
-  Disk.restart(seed)
-  keeper = start_keeper()
-  keeper.tend()
+  keeper = keeper.power_cut(seed)
   expect keeper.trusted_slots() == trusted
 }
 
@@ -260,17 +306,6 @@ test "only so many changed paths are logged, and a check has them all" {
   expect keeper.check("b").differences.size == 1001
   expect Log.lines.count(line => line.contains("changed after sealing")) == 1000
 }
-
-const on_a = "next=a\n"
-const trying_b = "next=b\nfallback=a\n"
-
-fn running_a() -> Keeper {
-  var keeper = two_sealed()
-  _ = keeper.move_entry(:switch("a"))
-  keeper
-}
-
-fn entry_text() -> Text { io.read_text("boot/entry") }
 
 test "each move of the entry is saved and logged" {
   var keeper = running_a()
@@ -483,16 +518,8 @@ test "wherever disks are mounted in a slot, it's watched, and matches its seal a
   _ = keeper.seal("b")
   expect (Watch.add.calls.size > watches_before) == has_mount
 
-  _ = take keeper
-  Disk.restart(0)
-  keeper = start_keeper()
+  keeper = keeper.power_cut(0)
   expect not keeper.check("b").is_void
-}
-
-table SlotName | slot: Slot {
-  a            | "a"
-  b            | "b"
-  c            | "c"
 }
 
 table FileName | path: Str {
@@ -516,8 +543,6 @@ type Step =
   | attempt
   | attempt_on_full_disk
   | clear(SlotName)
-
-type SmallLimit = Int where 1 <= it <= 3
 
 type Steps = List<Step> where it.size <= 24
 
@@ -669,13 +694,7 @@ fn take_step(take keeper: Keeper, edit model: Model, step: Step) -> Keeper {
     :lose_events | :power_cut => {
       if step is :lose_events { lose_events() }
       _ = keeper.catch_up()
-      if step is :power_cut {
-        _ = take keeper
-        Disk.restart(0)
-        keeper = start_keeper()
-      }
-
-      keeper.tend()
+      if step is :power_cut { keeper = keeper.power_cut(0) } else { keeper.tend() }
       for _, edit slot in model.slots { _ = slot.scan() }
     }
     :seal(name) => {
@@ -808,15 +827,6 @@ test "wherever the power or the disk fails, a slot is named within its limit, an
   expect named.count(slot => slot == "b") <= 1 and named.last() == "a" and entry_text() == on_a
 }
 
-// Cuts the power, and returns the next keeper.
-fn Keeper.power_cut(take self, seed: Int) -> Keeper {
-  _ = take self
-  Disk.restart(seed)
-  var keeper = start_keeper()
-  keeper.tend()
-  keeper
-}
-
 fn Keeper.has_nothing_of_b(self) -> Bool {
   @seals.state("b") is none
     and not Fs.files.keys().any(path => path.ends_with("/b"))
@@ -922,7 +932,6 @@ test "a file that only root may read survives a power cut once it's sealed" {
   expect io.read_text("boot/slots/b/shadow") == "secret"
 }
 
-type Mode = Int where 0 <= it <= 0o7777
 data StagedFolder { mode: Mode, file_mode: Mode, is_mount: Bool, is_crowded: Bool }
 
 // Stages slot b as that many nested folders, and syncs none of it.
@@ -1044,29 +1053,6 @@ test "a stray folder among the seals doesn't keep its slot's later voids from be
   io.make_folders("boot/slots/c/lib")
   _ = keeper.catch_up()
   expect io.list_names("boot/voided").is_empty()
-}
-
-// None of these keeps an empty file from being made in slots/.
-type Blockage = full_disk | boot_folder | seals | voided | file_in_the_way
-
-fn set_lasting_mode(path: Path, mode: Mode) {
-  file_details.chmod(path, mode)
-  io.sync(path)
-}
-
-fn set_blocked(blockage: Blockage, is_blocked: Bool) {
-  mode = if is_blocked { 0o555 } else { 0o755 }
-  match blockage {
-    :full_disk => Fs.free_bytes = if is_blocked { 0 } else { 1_000_000 }
-    :boot_folder => set_lasting_mode("boot", mode)
-    :seals => set_lasting_mode("boot/seals", mode)
-    :voided => set_lasting_mode("boot/voided", mode)
-    :file_in_the_way => if is_blocked {
-      Fs.write_file("boot/entry.new/file", "in the way")
-    } else {
-      io.remove_tree("boot/entry.new")
-    }
-  }
 }
 
 type PowerOns = List<Blockage?> where it.size <= 8
