@@ -1,6 +1,6 @@
 // The one owner of a boot folder. It applies what the watch reports to the seals, and carries out
 // the operator's requests, one at a time.
-part keeper/sealing, keeper/clearing
+part keeper/sealing, keeper/clearing, keeper/voiding
 
 import error
 import io
@@ -11,9 +11,6 @@ import ./manifest { Difference, Manifest }
 import ./seals { Objection, Seal, Seals, State }
 import ./slot_watch { Activity, SlotWatch }
 import ./slots { Scan, Slot }
-
-// Staging into a slot that was sealed changes all of it, which mustn't flood the log or the memory.
-const max_reported_paths = 1000
 
 pub unique type Keeper {
   folder: BootFolder,
@@ -511,41 +508,6 @@ fn Keeper.void_for(edit self, chosen: Slot, scan: Scan, voids: Voids) {
   @void_unreadable(voids.unreadable)
 }
 
-fn Keeper.void_unreadable(edit self, names: [Text]) {
-  // No seal is voided but those, and none whose slot has been rescanned.
-  claim every slot: Text {
-    @seals.state(slot) == (old @seals).state(slot)
-      or (names.has(slot)
-        and (old @seals).state(slot) == :unchecked
-        and @seals.state(slot) == :void)
-  }
-
-  for slot in names {
-    if @seals.state(slot) != :unchecked { continue }
-    log.giving_up_on(slot)
-    @seals.touch(slot)
-    @record_void(slot)
-  }
-}
-
-// Unlike other voids, this one has to be on the disk before the caller goes on.
-fn Keeper.void_out_of_tries(edit self, slot: Slot) {
-  claim if succeeds and (old @seals).state(slot) is not none {
-    @seals.state(slot) == :void and BootFolder.void_out_of_tries(_, slot) returned _
-  }
-
-  was = @seals.state(slot) else return
-  @seals.touch(slot)
-  if was is not :void { log.voided(slot) }
-  @folder.void_out_of_tries(slot) catch e {
-    @unsaved_voids.add(slot)
-    log.void_unsaved(slot, "{e}")
-    fail Unwritten { cause: e }
-  }
-
-  @seals.mark_out_of_tries(slot)
-}
-
 // Every change to the entry goes through here. `scan` is of the slot that it's to name. Call
 // `secure_entry` next.
 fn Keeper.replace_entry(edit self, wanted: Entry, scan: Scan, voids: Voids = Voids {}) {
@@ -689,10 +651,6 @@ fn Keeper.refusal(self, slot: Slot, objection: Objection) -> Refusal {
   }
 }
 
-fn Keeper.changed_paths(self, slot: Str) -> List<Text> {
-  @changed.get(slot)?.keys().sorted() else []
-}
-
 fn Keeper.log_weak_fallback(self, now: Entry) {
   if now.fallback is some(fallback) and @seals.state(fallback) != :intact {
     log.fallback_not_intact(fallback)
@@ -814,68 +772,4 @@ spec fn has_scanned(slot: Slot, found: Manifest) -> Bool {
 
 spec fn adds_no_seal(was: Seals, now: Seals) -> Bool {
   every slot: Text { was.state(slot) is not none or now.state(slot) is none }
-}
-
-spec fn saves_new_voids(was: Seals, now: Seals) -> Bool {
-  every slot: Text {
-    now.state(slot) != :void or was.state(slot) == :void or BootFolder.void_seal(_, slot) called
-  }
-}
-
-// The seal is already void in memory, so a failing disk doesn't stop the watcher here.
-fn Keeper.record_void(edit self, slot: Str) {
-  log.voided(slot)
-  @folder.void_seal(slot) catch e {
-    log.void_unsaved(slot, "{e}")
-    @unsaved_voids.add(slot)
-  }
-
-  current = @folder.read_entry() catch e {
-    log.entry_unreadable("{e}")
-    return
-  }
-
-  if current?.next == slot or current?.fallback == slot { log.entry_names_void(slot) }
-}
-
-fn Keeper.void_unread_seals(edit self, names: [Text]) {
-  claim every slot in names {
-    not (old @unread_seals).has(slot) or BootFolder.void_seal(_, slot) called
-  }
-
-  for at, slot in names {
-    invariant every other in names[..at] { not @unread_seals.has(other) }
-    invariant every other: Text {
-      @unread_seals.has(other)
-        or not (old @unread_seals).has(other)
-        or BootFolder.void_seal(_, other) called
-    }
-
-    if @unread_seals.swap_remove(slot) { @record_void(slot) }
-  }
-}
-
-// This runs at every event, so it doesn't log a failure again.
-fn Keeper.retry_voids(edit self) {
-  // A void is only crossed off once it has been saved.
-  claim every slot: Text {
-    @unsaved_voids.has(slot)
-      or not (old @unsaved_voids).has(slot)
-      or BootFolder.void_seal(_, slot) returned _
-  }
-
-  for slot in @unsaved_voids.keys() {
-    @folder.void_seal(slot) catch _ { continue }
-    @unsaved_voids.swap_remove(slot)
-  }
-}
-
-fn Keeper.report_changed(edit self, slot: Str, paths: [Text]) {
-  edit reported = @changed.get_or_insert(slot, Set())
-  for path in paths {
-    if reported.size == max_reported_paths { return }
-    if not reported.add(path) { continue }
-    log.changed(slot, path)
-    if reported.size == max_reported_paths { log.no_more_changes(slot) }
-  }
 }
