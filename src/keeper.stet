@@ -1,6 +1,6 @@
 // The one owner of a boot folder. It applies what the watch reports to the seals, and carries out
 // the operator's requests, one at a time.
-part keeper/sealing, keeper/clearing, keeper/voiding
+part keeper/sealing, keeper/clearing, keeper/voiding, keeper/scanning
 
 import error
 import io
@@ -91,16 +91,6 @@ pub fn Keeper.require_folder(edit self, named: FolderId?) {
   // The command may be right, and this folder moved or replaced. Catching up then ends the watch.
   if not @watch.is_in_place(@folder.slots) { _ = @catch_up() }
   fail Refusal.other_folder
-}
-
-pub data Comparison { differences: Map<Text, Difference>, is_void: Bool }
-
-// Compares the slot with its seal, even a void one.
-pub fn Keeper.check(edit self, slot: Slot) -> Comparison {
-  @watch.retry_gaps()
-  _ = @catch_up()
-  (_, differences) = @recheck(slot)
-  Comparison { differences, is_void: @seals.state(slot) == :void }
 }
 
 pub data Status { entry: Entry?, slots: List<SlotStatus> }
@@ -454,33 +444,6 @@ fn Keeper.plan_attempt(edit self, current: Entry) -> Plan {
   }
 }
 
-// Returns none unless the slot can be read, and matches a seal that isn't void.
-fn Keeper.scan_if_good(edit self, slot: Slot) -> Scan? {
-  claim if result is some(scan) { has_scanned(slot, scan.manifest) }
-  claim every other: Text {
-    other == slot or @seals.state(other) == (old @seals).state(other)
-  }
-
-  claim if result is some(scan) {
-    @seals.vouches_for(slot, scan.manifest)
-      and (old @seals).state(slot) is some(:intact | :unchecked)
-  } else {
-    (old @seals).state(slot) is none | some(:void)
-      or SlotWatch.require_watched(_, slot) failed _
-      or slots.scan(_, slot) failed _
-      or (last slots.scan(_, slot) returned scan
-        and not manifest.matches(@seals.by_slot[slot].manifest, scan.manifest))
-  }
-
-  if @seals.state(slot) is none | some(:void) { return none }
-  (scan, _) = @recheck(slot) catch e {
-    log.slot_unchecked(slot, "{e}")
-    return none
-  }
-
-  if @seals.state(slot) == :void { none } else { scan }
-}
-
 // The seals that have to be voided before an attempt can name its slot.
 data Voids { unreadable: List<Text> = [], out_of_tries: Slot? = none }
 
@@ -626,17 +589,6 @@ fn Keeper.confirm(edit self, slot: Slot, scan: Scan) {
   }
 }
 
-// Whatever this finds, the switch goes on, or the appliance would be trapped on a damaged slot.
-// Returns false if the slot couldn't be compared with a seal.
-fn Keeper.recheck_fallback(edit self, slot: Slot) -> Bool {
-  _ = @recheck(slot) catch e {
-    log.fallback_unchecked(slot, "{e}")
-    return false
-  }
-
-  true
-}
-
 fn Keeper.untrusted_fallback(self, now: Entry, was_read: Bool) -> Slot? {
   fallback = try now.fallback
   is_void = @seals.state(fallback) == :void or @watch.pending.touched.has(fallback)
@@ -718,58 +670,4 @@ fn Keeper.apply_activity(edit self) -> Activity {
 
   @void_unread_seals(activity.touched.keys())
   activity
-}
-
-fn Keeper.try_rescan(edit self) {
-  claim adds_no_seal(old @seals, @seals) and SlotWatch.take_activity never called
-
-  @rescan() catch e { log.rescan_incomplete("{e}") }
-}
-
-// Scans each slot whose changes may have been missed. One that can't be read stays unchecked, and
-// fails the call once the others are done.
-fn Keeper.rescan(edit self) {
-  @should_try_rescan = false
-  due = @seals.unchecked_slots()
-  if due.is_empty() { return }
-
-  var problem: error.Error? = none
-  for name in due {
-    slot = Slot.of(name) else panic("only slots are sealed")
-    _ = @recheck(slot) catch e { problem = error.other("slot {slot} can't be rescanned: {e}") }
-  }
-
-  if problem is some(e) { fail e }
-  log.rescan_complete(due)
-}
-
-// No events may be applied between the scan and its use, or a loss during the scan would be
-// forgotten.
-fn Keeper.recheck(edit self, slot: Slot) -> (Scan, Map<Text, Difference>) {
-  claim SlotWatch.take_activity never called
-  claim saves_new_voids(old @seals, @seals)
-  claim before Seals.recheck(_, checked, fresh) {
-    checked == slot and last slots.scan(_, slot) returned scan and fresh == scan.manifest
-  }
-
-  claim before slots.scan(_, _) { SlotWatch.require_watched(_, slot) returned _ }
-
-  was = @seals.state(slot) else fail Refusal.not_sealed(slot)
-  @watch.require_watched(slot)
-  scan = slots.scan(@folder.slots, slot)
-  differences = @seals.recheck(slot, scan.manifest)
-  if not differences.is_empty() {
-    if was is not :void { @record_void(slot) }
-    @report_changed(slot, differences.keys())
-  }
-
-  (scan, differences)
-}
-
-spec fn has_scanned(slot: Slot, found: Manifest) -> Bool {
-  any slots.scan(_, name) returned scan { name == slot and identical(scan.manifest, found) }
-}
-
-spec fn adds_no_seal(was: Seals, now: Seals) -> Bool {
-  every slot: Text { was.state(slot) is not none or now.state(slot) is none }
 }

@@ -1,0 +1,104 @@
+// Comparing a slot with its seal: for `check`, for the other commands, and after lost events.
+part of keeper
+
+pub data Comparison { differences: Map<Text, Difference>, is_void: Bool }
+
+// Compares the slot with its seal, even a void one.
+pub fn Keeper.check(edit self, slot: Slot) -> Comparison {
+  @watch.retry_gaps()
+  _ = @catch_up()
+  (_, differences) = @recheck(slot)
+  Comparison { differences, is_void: @seals.state(slot) == :void }
+}
+
+fn Keeper.try_rescan(edit self) {
+  claim adds_no_seal(old @seals, @seals) and SlotWatch.take_activity never called
+
+  @rescan() catch e { log.rescan_incomplete("{e}") }
+}
+
+// Scans each slot whose changes may have been missed. One that can't be read stays unchecked, and
+// fails the call once the others are done.
+fn Keeper.rescan(edit self) {
+  @should_try_rescan = false
+  due = @seals.unchecked_slots()
+  if due.is_empty() { return }
+
+  var problem: error.Error? = none
+  for name in due {
+    slot = Slot.of(name) else panic("only slots are sealed")
+    _ = @recheck(slot) catch e { problem = error.other("slot {slot} can't be rescanned: {e}") }
+  }
+
+  if problem is some(e) { fail e }
+  log.rescan_complete(due)
+}
+
+spec fn adds_no_seal(was: Seals, now: Seals) -> Bool {
+  every slot: Text { was.state(slot) is not none or now.state(slot) is none }
+}
+
+// Returns none unless the slot can be read, and matches a seal that isn't void.
+fn Keeper.scan_if_good(edit self, slot: Slot) -> Scan? {
+  claim if result is some(scan) { has_scanned(slot, scan.manifest) }
+  claim every other: Text {
+    other == slot or @seals.state(other) == (old @seals).state(other)
+  }
+
+  claim if result is some(scan) {
+    @seals.vouches_for(slot, scan.manifest)
+      and (old @seals).state(slot) is some(:intact | :unchecked)
+  } else {
+    (old @seals).state(slot) is none | some(:void)
+      or SlotWatch.require_watched(_, slot) failed _
+      or slots.scan(_, slot) failed _
+      or (last slots.scan(_, slot) returned scan
+        and not manifest.matches(@seals.by_slot[slot].manifest, scan.manifest))
+  }
+
+  if @seals.state(slot) is none | some(:void) { return none }
+  (scan, _) = @recheck(slot) catch e {
+    log.slot_unchecked(slot, "{e}")
+    return none
+  }
+
+  if @seals.state(slot) == :void { none } else { scan }
+}
+
+// Whatever this finds, the switch goes on, or the appliance would be trapped on a damaged slot.
+// Returns false if the slot couldn't be compared with a seal.
+fn Keeper.recheck_fallback(edit self, slot: Slot) -> Bool {
+  _ = @recheck(slot) catch e {
+    log.fallback_unchecked(slot, "{e}")
+    return false
+  }
+
+  true
+}
+
+// No events may be applied between the scan and its use, or a loss during the scan would be
+// forgotten.
+fn Keeper.recheck(edit self, slot: Slot) -> (Scan, Map<Text, Difference>) {
+  claim SlotWatch.take_activity never called
+  claim saves_new_voids(old @seals, @seals)
+  claim before Seals.recheck(_, checked, fresh) {
+    checked == slot and last slots.scan(_, slot) returned scan and fresh == scan.manifest
+  }
+
+  claim before slots.scan(_, _) { SlotWatch.require_watched(_, slot) returned _ }
+
+  was = @seals.state(slot) else fail Refusal.not_sealed(slot)
+  @watch.require_watched(slot)
+  scan = slots.scan(@folder.slots, slot)
+  differences = @seals.recheck(slot, scan.manifest)
+  if not differences.is_empty() {
+    if was is not :void { @record_void(slot) }
+    @report_changed(slot, differences.keys())
+  }
+
+  (scan, differences)
+}
+
+spec fn has_scanned(slot: Slot, found: Manifest) -> Bool {
+  any slots.scan(_, name) returned scan { name == slot and identical(scan.manifest, found) }
+}
