@@ -1,6 +1,11 @@
 // The one owner of a boot folder. It applies what the watch reports to the seals, and carries out
 // the operator's requests, one at a time.
-part keeper/sealing, keeper/clearing, keeper/voiding, keeper/scanning
+part keeper/sealing
+part keeper/clearing
+part keeper/voiding
+part keeper/scanning
+part keeper/switching
+part keeper/replacing
 
 import error
 import io
@@ -111,101 +116,6 @@ pub fn Keeper.status(self) -> Status {
       changed: @changed_paths(name),
     }),
   }
-}
-
-// `untrusted_fallback` is the new entry's fallback, if it's void, isn't sealed or can't be read.
-pub data Moved { entry: Entry, untrusted_fallback: Slot? }
-
-// A move of the entry that failed after its rename. The new entry stays.
-pub data Rewritten { problem: LogLine, changed: List<Text>, untrusted_fallback: Slot? }
-
-Rewritten is Shown {
-  fn text(self) -> LogLine { "the entry was rewritten, but {@problem}" }
-}
-
-// The new entry couldn't be written, or a void that had to come before it.
-pub data Unwritten { cause: io.Error }
-
-Unwritten is Shown {
-  fn text(self) -> LogLine { "{@cause}" }
-}
-
-// Carries out a switch, a `booted` or a rollback. Call `tend` next.
-pub fn Keeper.move_entry(edit self, move: Move) -> Moved {
-  // The entry only changes as its rules say, from what the file held.
-  claim before BootFolder.publish(_, draft) {
-    any BootFolder.read_entry(_) returned current {
-      last entry.after(current, move) returned wanted and draft.entry == wanted
-    }
-  }
-
-  // The seals had no objection to the slot that it names, given this call's latest scan of it.
-  claim before BootFolder.publish(_, draft) {
-    last slots.scan(_, draft.entry.next) returned scan
-      and last Seals.objection(_, draft.entry.next, fresh) returned none
-      and fresh == scan.manifest
-  }
-
-  // The fallback was scanned too, or that was tried.
-  claim before BootFolder.publish(_, draft) {
-    every slot: Slot {
-      draft.entry.fallback != slot or Keeper.recheck(_, slot) called
-    }
-  }
-
-  // No touch of that slot was handed over at any point, and no touch or loss was waiting to be.
-  claim before BootFolder.publish(_, draft) {
-    (every SlotWatch.take_activity returned taken { not taken.touched.has(draft.entry.next) })
-      and every SlotWatch.catch_up_closely(watch, _) returned _ {
-        not watch.pending.events_lost and not watch.pending.touched.has(draft.entry.next)
-      }
-  }
-
-  // Success means that the entry was replaced, and its folder synced.
-  claim if succeeds { BootFolder.publish returned _ }
-  claim if succeeds {
-    after BootFolder.publish(_, _) returned _ { BootFolder.sync_entry returned _ }
-  }
-
-  // It also means that the slot matched its seal at the rename. Nothing that's done beforehand can
-  // show that. So afterwards a new scan matched, and another look found nothing unsettled.
-  claim if succeeds {
-    after BootFolder.publish(_, draft) returned _ {
-      last slots.scan(_, draft.entry.next) returned scan
-        and @seals.vouches_for(draft.entry.next, scan.manifest)
-        and last Scan.find_unsettled(_, _, draft.entry.next) returned none
-    }
-  }
-
-  // The watch had caught up with the rename too, with no touch of the slot and no loss.
-  claim if succeeds {
-    after BootFolder.publish(_, draft) returned _ {
-      last Keeper.catch_up returned since
-        and not since.events_lost
-        and not since.touched.has(draft.entry.next)
-    }
-  }
-
-  current = @folder.read_entry()
-  wanted = entry.after(current, move)
-  slot = wanted.next
-  @watch.retry_gaps()
-  _ = @catch_up()
-  @rescan()
-  is_fallback_read = wanted.fallback is some(fallback) and @recheck_fallback(fallback)
-  (scan, _) = @recheck(slot)
-  if @seals.state(slot) == :void { fail @refusal(slot, :void) }
-
-  // Any touch so far would have voided the seal.
-  prove every SlotWatch.take_activity returned taken { not taken.touched.has(slot) }
-
-  @replace_entry(wanted, scan)
-
-  // The entry has changed even if the sync fails, so the log comes first.
-  log.moved(move, current, wanted)
-  @log_weak_fallback(wanted)
-  @secure_entry(slot, scan) catch e { fail @rewritten("{e}", wanted, is_fallback_read) }
-  Moved { entry: wanted, untrusted_fallback: @untrusted_fallback(wanted, is_fallback_read) }
 }
 
 // `left` is the slot that the entry went back from, if it did. `is_unwritten` means that the entry
@@ -469,144 +379,6 @@ fn Keeper.void_for(edit self, chosen: Slot, scan: Scan, voids: Voids) {
 
   if voids.out_of_tries is some(slot) { @void_out_of_tries(slot) }
   @void_unreadable(voids.unreadable)
-}
-
-// Every change to the entry goes through here. `scan` is of the slot that it's to name. Call
-// `secure_entry` next.
-fn Keeper.replace_entry(edit self, wanted: Entry, scan: Scan, voids: Voids = Voids {}) {
-  // The seals were asked after all that was handed over had been applied.
-  claim before BootFolder.publish(_, _) {
-    after Keeper.apply_activity returned _ { Seals.objection returned none }
-  }
-
-  // The watch caught up closely after any scan, and after the last look.
-  claim before BootFolder.publish(_, _) {
-    (after slots.scan(_, _) returned _ { SlotWatch.catch_up_closely returned _ })
-      and after Scan.find_unsettled(_, _, _) returned _ { SlotWatch.catch_up_closely returned _ }
-  }
-
-  // Nothing more was read from the watch between that and the rename.
-  claim before SlotWatch.read_changes(_) {
-    SlotWatch.catch_up_closely never returned _ or BootFolder.publish returned _
-  }
-
-  // Nothing was still being written in the slot, and the new copy of the entry was on the disk.
-  claim before BootFolder.publish(_, draft) {
-    last Scan.find_unsettled(_, _, draft.entry.next) returned none
-      and last BootFolder.draft_entry(_, draft.entry) returned _
-  }
-
-  // That look came after the slow work, since it's all that finds a write that raises no event.
-  claim before Scan.find_unsettled(_, _, _) {
-    BootFolder.sync_slot returned _ and BootFolder.draft_entry returned _
-  }
-
-  claim BootFolder.draft_entry.calls.size <= 1
-
-  // Saving a void or logging may block, so the watch was asked again after any of that.
-  claim before BootFolder.publish(_, _) {
-    (after Keeper.apply_activity returned _ { SlotWatch.catch_up_closely returned _ })
-      and after Keeper.recheck returned _ { SlotWatch.catch_up_closely returned _ }
-  }
-
-  // The slot's files were on the disk too, as the latest scan found them.
-  claim before BootFolder.publish(_, draft) {
-    BootFolder.sync_slot(_, draft.entry.next) returned _
-      and after slots.scan(_, _) returned _ { BootFolder.sync_slot(_, draft.entry.next) returned _ }
-  }
-
-  // All the slow work comes before the last look, so that the rename follows that at once.
-  @folder.sync_slot(wanted.next)
-  {
-    draft = @folder.draft_entry(wanted) catch cause { fail Unwritten { cause } }
-    @void_for(wanted.next, scan, voids)
-    @take_last_look(wanted.next, scan)
-    @folder.publish(draft) catch cause { fail Unwritten { cause } }
-  } catch e {
-    @folder.discard_draft() catch _ {}  // If it stays, the next draft replaces it.
-    fail e
-  }
-}
-
-// There was no new scan, a look found the slot settled, and the watch then caught up with nothing
-// against it.
-spec fn passed_look(keeper: Keeper, slot: Slot, scan: Scan) -> Bool {
-  slots.scan never called
-    and last Scan.find_unsettled(_, _, slot) returned none
-    and (after Scan.find_unsettled(_, _, _) returned _ { SlotWatch.catch_up_closely returned _ })
-    and not keeper.watch.pending.concerns(slot)
-    and keeper.seals.vouches_for(slot, scan.manifest)
-    and last Seals.objection(_, slot, fresh) returned none
-    and identical(fresh, scan.manifest)
-}
-
-// Fails unless the slot is still as `scan` found it, and the seals have no objection to it.
-fn Keeper.take_last_look(edit self, slot: Slot, scan: Scan) {
-  claim if succeeds { passed_look(self, slot, scan) }
-  claim if succeeds {
-    identical(@seals, old @seals) and SlotWatch.take_activity never called
-  }
-
-  claim if succeeds {
-    every SlotWatch.catch_up_closely(watch, _) returned _ { not watch.pending.concerns(slot) }
-  }
-
-  unsettled = scan.find_unsettled(@folder.slots, slot)
-  @watch.catch_up_closely(@folder.slots)
-
-  // Voiding another slot's seal takes a sync, so that's left for `tend`.
-  if @watch.pending.concerns(slot) { _ = @apply_activity() }
-  if unsettled is not none { _ = @recheck(slot) }  // This voids the seal if the slot differs.
-  if @seals.objection(slot, scan.manifest) is some(objection) { fail @refusal(slot, objection) }
-  if unsettled is some(path) { fail Refusal.still_changing(slot, path) }
-}
-
-// Syncs an entry that was just replaced, and checks its slot again.
-fn Keeper.secure_entry(edit self, slot: Slot, scan: Scan) {
-  @folder.sync_entry() catch e { fail error.other("may not survive a power cut: {e}") }
-  @confirm(slot, scan) catch io.Error(e) { fail error.other("slot {slot} can't be checked: {e}") }
-}
-
-fn Keeper.rewritten(self, problem: LogLine, now: Entry, is_fallback_read: Bool) -> Rewritten {
-  untrusted_fallback = @untrusted_fallback(now, is_fallback_read)
-  Rewritten { problem, changed: @changed_paths(now.next), untrusted_fallback }
-}
-
-// Fails unless the slot has matched its seal ever since `scan`. The change times show a write that
-// was put back, and a new scan shows one that left them as they were.
-fn Keeper.confirm(edit self, slot: Slot, scan: Scan) {
-  claim if succeeds {
-    last Keeper.catch_up returned since and not since.concerns(slot)
-  }
-
-  since = @catch_up()
-  unsettled = scan.find_unsettled(@folder.slots, slot)
-  _ = @recheck(slot)
-  if @seals.state(slot) == :void { fail @refusal(slot, :void) }
-  if unsettled is some(path) { fail Refusal.still_changing(slot, path) }
-  if since.events_lost {
-    fail error.other("change events were lost meanwhile, so check slot {slot}")
-  }
-}
-
-fn Keeper.untrusted_fallback(self, now: Entry, was_read: Bool) -> Slot? {
-  fallback = try now.fallback
-  is_void = @seals.state(fallback) == :void or @watch.pending.touched.has(fallback)
-  if was_read and not is_void { none } else { fallback }
-}
-
-fn Keeper.refusal(self, slot: Slot, objection: Objection) -> Refusal {
-  match objection {
-    :not_sealed => :not_sealed(slot)
-    :void | :differs => :void(slot, @changed_paths(slot))
-    :rescan_due => :events_lost
-  }
-}
-
-fn Keeper.log_weak_fallback(self, now: Entry) {
-  if now.fallback is some(fallback) and @seals.state(fallback) != :intact {
-    log.fallback_not_intact(fallback)
-  }
 }
 
 // Applies every change that was made before this call, and returns those that were new.
