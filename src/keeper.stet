@@ -16,17 +16,13 @@ import ./manifest { Difference, Manifest }
 import ./seals { Objection, Seal, Seals, State }
 import ./slot_watch { Activity, SlotWatch }
 import ./slots { Scan, Slot }
+import ./void_records { VoidRecords }
 
 pub unique type Keeper {
   folder: BootFolder,
   watch: SlotWatch,
   seals: Seals,
-  // For each void seal, the paths that this run has reported as changed.
-  changed: Map<Text, Set<Text>> = Map(),
-  // The slots with no good seal that may still have one on the disk, for a restart to bring back.
-  unsaved_voids: Set<Text> = Set(),
-  // The slots whose seal couldn't be read. A later start may read it, so a touch still voids it.
-  unread_seals: Set<Text>,
+  voids: VoidRecords,
   // This is cleared by each try, so that an unreadable slot isn't scanned again at every event.
   should_try_rescan: Bool = true,
 }
@@ -72,7 +68,12 @@ pub fn Keeper.start(take folder: BootFolder) -> Keeper {
 
   watch = SlotWatch.start("{folder.path}/slots", folder.slots)
   saved = folder.load_seals()
-  Keeper { folder, watch, seals: Seals.restored(saved.by_slot), unread_seals: saved.unread }
+  Keeper {
+    folder,
+    watch,
+    seals: Seals.restored(saved.by_slot),
+    voids: VoidRecords.new(saved.unread),
+  }
 }
 
 // Waits for a change, and loses none if it's canceled. Call `tend` next.
@@ -82,7 +83,7 @@ pub fn Keeper.wait(edit self) { @watch.wait() }
 pub fn Keeper.tend(edit self) {
   claim Keeper.apply_activity called
 
-  @retry_voids()
+  @voids.retry_saves(@folder)
   _ = @apply_activity()
   if @should_try_rescan { @try_rescan() }
 }
@@ -113,7 +114,7 @@ pub fn Keeper.status(self) -> Status {
       name,
       state: @seals.state(name),
       is_out_of_tries: @seals.by_slot.get(name)?.is_out_of_tries == true,
-      changed: @changed_paths(name),
+      changed: @voids.changed_paths(name),
     }),
   }
 }
@@ -138,45 +139,4 @@ pub fn Keeper.catch_up(edit self) -> Activity {
 
   _ = @watch.catch_up(@folder.slots)
   @apply_activity()
-}
-
-fn Keeper.apply_activity(edit self) -> Activity {
-  claim SlotWatch.take_activity.calls.size == 1
-  claim last SlotWatch.take_activity returned taken and identical(taken, result)
-  claim identical(result, old @watch.pending)
-
-  // Each touch voids its slot's seal, a loss leaves none intact, and nothing else changes.
-  claim every slot: Text {
-    @seals.state(slot) == match (old @seals).state(slot) {
-      some(_) if result.touched.has(slot) => State.void
-      some(:intact) if result.events_lost => State.unchecked
-      was => was
-    }
-  }
-
-  claim saves_new_voids(old @seals, @seals)
-
-  // It also voids a seal that couldn't be read.
-  claim every slot: Text {
-    not result.touched.has(slot)
-      or not (old @unread_seals).has(slot)
-      or BootFolder.void_seal(_, slot) called
-  }
-
-  activity = @watch.take_activity()
-  if activity.events_lost {
-    @seals.lose_events()
-    @should_try_rescan = true
-    log.events_lost()
-  }
-
-  for slot, paths in activity.touched {
-    was = @seals.state(slot) else continue
-    @seals.touch(slot)
-    if was is not :void { @record_void(slot) }
-    @report_changed(slot, paths.keys())
-  }
-
-  @void_unread_seals(activity.touched.keys())
-  activity
 }

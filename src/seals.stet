@@ -60,12 +60,14 @@ pub fn Seals.remove(edit self, slot: Str) {
   @by_slot.swap_remove(slot)
 }
 
-pub fn Seals.touch(edit self, slot: Str) {
+// Voids the slot's seal. Returns true if it had one that wasn't void yet.
+pub fn Seals.touch(edit self, slot: Str) -> Bool {
+  claim result == ((old self).state(slot) is some(:intact | :unchecked))
   claim @state(slot) == if (old @by_slot).has(slot) { State.void } else { none }
   claim others_are_alone(old self, self, slot)
 
-  edit seal = @by_slot.get(slot) else return
-  seal.state = :void
+  edit seal = @by_slot.get(slot) else return false
+  replace(edit seal.state, :void) is not :void
 }
 
 pub fn Seals.mark_out_of_tries(edit self, slot: Str) {

@@ -17,7 +17,7 @@ test "only a sealed slot that matches its seal may be switched to" {
 
 test "a touch voids that slot's seal until it's sealed again, even if its files still match" {
   var seals = two_sealed()
-  seals.touch("a")
+  expect seals.touch("a")
   seals.lose_events()
   for slot in ["a", "b"] { expect seals.recheck(slot, holding(slot)).is_empty() }
   expect seals.objection("a", holding("a")) == :void

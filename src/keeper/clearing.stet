@@ -36,19 +36,17 @@ pub fn Keeper.clear(edit self, slot: Slot) -> Int {
   if current?.next == slot { fail Refusal.is_next(slot) }
   if current?.fallback == slot { fail Refusal.is_fallback(slot) }
   has_folder = slots.list(@folder.slots).has(slot)
-  was = @seals.state(slot)
-  if not has_folder and was is none and not @folder.has_seal(slot) { fail Refusal.no_slot(slot) }
+  if not has_folder and @seals.state(slot) is none and not @folder.has_seal(slot) {
+    fail Refusal.no_slot(slot)
+  }
 
   // Otherwise a power cut could bring back an older entry, which names this slot.
   @folder.sync_found_entry()
 
   // The seal is void until the last step, so that after a failure the slot isn't trusted, and can
   // be cleared again even if it has no folder.
-  @void_unread_seals([slot])
-  if was is some(:intact | :unchecked) {
-    @seals.touch(slot)
-    @record_void(slot)
-  }
+  @void_seal(slot)
+  @voids.void_unread_files(@folder, [slot])
 
   var count = 0
   {
@@ -65,8 +63,7 @@ pub fn Keeper.clear(edit self, slot: Slot) -> Int {
   }
 
   @seals.remove(slot)
-  @unsaved_voids.swap_remove(slot)
-  @changed.swap_remove(slot)
+  @voids.forget(slot)
   log.cleared(slot, count)
   count
 }

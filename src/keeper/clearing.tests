@@ -90,5 +90,5 @@ test "a long clear reads the watch, and another slot's touch is all that's repor
   overwrite("boot/slots/a/kernel", "kernel a")
   expect keeper.clear("b") == 1502 and keeper.watch.pending.touched.has("a")
   _ = keeper.catch_up()
-  expect keeper.seals.state("a") == :void and keeper.changed.keys() == ["a"]
+  expect keeper.seals.state("a") == :void and keeper.voids.changed.keys() == ["a"]
 }

@@ -101,25 +101,25 @@ pub fn Keeper.attempt(edit self) -> Chosen {
   is_out_of_tries = current.is_out_of_tries()
 
   // No loss has been applied since the rescan, so a slot that's still unchecked couldn't be read.
-  voids = Voids {
+  due = DueVoids {
     unreadable: @seals.unchecked_slots(),
     out_of_tries: if goes_back and is_out_of_tries { current.next } else { none },
   }
 
   if wanted == current {
-    @check_in_place(slot, scan, voids.unreadable)
+    @check_in_place(slot, scan, due.unreadable)
     log.attempted(current, wanted)
     @log_weak_fallback(wanted)
   } else {
-    @replace_entry(wanted, scan, voids) catch Unwritten(e) {
+    @replace_entry(wanted, scan, due) catch Unwritten(e) {
       log.entry_unwritten("{e}")
 
       // No try was counted, so the next slot is only started if there's no other.
       if current.fallback is some(fallback) and standby_scan is some(fallback_scan) {
-        return @choose_unwritten(fallback, fallback_scan, voids.unreadable)
+        return @choose_unwritten(fallback, fallback_scan, due.unreadable)
       }
 
-      return @choose_unwritten(slot, scan, voids.unreadable)
+      return @choose_unwritten(slot, scan, due.unreadable)
     }
 
     log.attempted(current, wanted)
@@ -156,7 +156,7 @@ fn Keeper.check_in_place(edit self, slot: Slot, scan: Scan, unreadable: [Text]) 
   claim if succeeds { passed_look(self, slot, scan) }
 
   @folder.sync_slot(slot)
-  @void_for(slot, scan, Voids { unreadable })
+  @look_then_void(slot, scan, DueVoids { unreadable })
   @take_last_look(slot, scan)
 }
 
@@ -236,31 +236,4 @@ fn Keeper.plan_attempt(edit self, current: Entry) -> Plan {
     is_fallback_good,
     standby_scan,
   }
-}
-
-// The seals that have to be voided before an attempt can name its slot.
-data Voids { unreadable: List<Text> = [], out_of_tries: Slot? = none }
-
-// A void can't be taken back, and may leave nothing to start. So this first fails if the chosen
-// slot wouldn't be named anyway.
-fn Keeper.void_for(edit self, chosen: Slot, scan: Scan, voids: Voids) {
-  claim if succeeds and voids.out_of_tries is some(slot) {
-    Keeper.void_out_of_tries(_, slot) returned _
-  }
-
-  claim if succeeds and (old @seals).state(chosen) is not none {
-    every SlotWatch.take_activity returned taken { not taken.touched.has(chosen) }
-  }
-
-  if voids == Voids {} { return }
-
-  unsettled = scan.find_unsettled(@folder.slots, chosen)
-  meanwhile = @catch_up()
-  if unsettled is not none { _ = @recheck(chosen) }
-  if @seals.state(chosen) == :void { fail @refusal(chosen, :void) }
-  if unsettled is some(path) { fail Refusal.still_changing(chosen, path) }
-  if meanwhile.events_lost { fail Refusal.events_lost }
-
-  if voids.out_of_tries is some(slot) { @void_out_of_tries(slot) }
-  @void_unreadable(voids.unreadable)
 }

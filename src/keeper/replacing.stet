@@ -10,7 +10,7 @@ Unwritten is Shown {
 
 // Every change to the entry goes through here. `scan` is of the slot that it's to name. Call
 // `secure_entry` next.
-fn Keeper.replace_entry(edit self, wanted: Entry, scan: Scan, voids: Voids = Voids {}) {
+fn Keeper.replace_entry(edit self, wanted: Entry, scan: Scan, due: DueVoids = DueVoids {}) {
   // The seals were asked after all that was handed over had been applied.
   claim before BootFolder.publish(_, _) {
     after Keeper.apply_activity returned _ { Seals.objection returned none }
@@ -56,7 +56,7 @@ fn Keeper.replace_entry(edit self, wanted: Entry, scan: Scan, voids: Voids = Voi
   @folder.sync_slot(wanted.next)
   {
     draft = @folder.draft_entry(wanted) catch cause { fail Unwritten { cause } }
-    @void_for(wanted.next, scan, voids)
+    @look_then_void(wanted.next, scan, due)
     @take_last_look(wanted.next, scan)
     @folder.publish(draft) catch cause { fail Unwritten { cause } }
   } catch e {
@@ -130,7 +130,7 @@ Rewritten is Shown {
 
 fn Keeper.rewritten(self, problem: LogLine, now: Entry, is_fallback_read: Bool) -> Rewritten {
   untrusted_fallback = @untrusted_fallback(now, is_fallback_read)
-  Rewritten { problem, changed: @changed_paths(now.next), untrusted_fallback }
+  Rewritten { problem, changed: @voids.changed_paths(now.next), untrusted_fallback }
 }
 
 fn Keeper.untrusted_fallback(self, now: Entry, was_read: Bool) -> Slot? {
@@ -148,7 +148,7 @@ fn Keeper.log_weak_fallback(self, now: Entry) {
 fn Keeper.refusal(self, slot: Slot, objection: Objection) -> Refusal {
   match objection {
     :not_sealed => :not_sealed(slot)
-    :void | :differs => :void(slot, @changed_paths(slot))
+    :void | :differs => :void(slot, @voids.changed_paths(slot))
     :rescan_due => :events_lost
   }
 }

@@ -92,8 +92,8 @@ fn Keeper.recheck(edit self, slot: Slot) -> (Scan, Map<Text, Difference>) {
   scan = slots.scan(@folder.slots, slot)
   differences = @seals.recheck(slot, scan.manifest)
   if not differences.is_empty() {
-    if was is not :void { @record_void(slot) }
-    @report_changed(slot, differences.keys())
+    if was is not :void { @voids.record(@folder, slot) }
+    @voids.report_changed(slot, differences.keys())
   }
 
   (scan, differences)

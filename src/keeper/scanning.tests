@@ -205,7 +205,7 @@ test "an unreadable folder that's put in a sealed slot voids it without being as
   FileInfo.paths.add("b/new")
   io.make_folders("boot/slots/b/new")
   keeper.notice()
-  expect keeper.seals.state("b") == :void and keeper.changed_paths("b") == ["new"]
+  expect keeper.seals.state("b") == :void and keeper.voids.changed_paths("b") == ["new"]
 }
 
 test "a folder that goes bad at any listing stops nothing, and its slot is trusted again later"

@@ -63,14 +63,12 @@ pub fn Keeper.seal(edit self, slot: Slot) -> Size {
 
   @folder.save_seal(slot, scan.manifest) catch e {
     // The file may be in place even so, and no touch would void it.
-    if @seals.state(slot) is none | some(:void) { @unsaved_voids.add(slot) }
+    if @seals.state(slot) is none | some(:void) { @voids.save_later(slot) }
     fail e
   }
 
   @seals.seal(slot, scan.manifest)
-  @unread_seals.swap_remove(slot)
-  @unsaved_voids.swap_remove(slot)
-  @changed.swap_remove(slot)
+  @voids.forget(slot)
   log.sealed(slot, size)
   @folder.remove_void_seal(slot) catch e { log.old_void_remains("{e}") }
 

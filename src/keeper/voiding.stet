@@ -1,40 +1,97 @@
 // The ways that a seal comes to be void.
 part of keeper
 
-// The seal is already void in memory, so a failing disk doesn't stop the watcher here.
-fn Keeper.record_void(edit self, slot: Str) {
-  log.voided(slot)
-  @folder.void_seal(slot) catch e {
-    log.void_unsaved(slot, "{e}")
-    @unsaved_voids.add(slot)
-  }
-
-  current = @folder.read_entry() catch e {
-    log.entry_unreadable("{e}")
-    return
-  }
-
-  if current?.next == slot or current?.fallback == slot { log.entry_names_void(slot) }
+// Voids the slot's seal, if it has one. A void that can't be saved is tried again by `tend`.
+fn Keeper.void_seal(edit self, slot: Str) {
+  if @seals.touch(slot) { @voids.record(@folder, slot) }
 }
 
-fn Keeper.void_unread_seals(edit self, names: [Text]) {
-  claim every slot in names {
-    not (old @unread_seals).has(slot) or BootFolder.void_seal(_, slot) called
-  }
+fn Keeper.apply_activity(edit self) -> Activity {
+  claim SlotWatch.take_activity.calls.size == 1
+  claim last SlotWatch.take_activity returned taken and identical(taken, result)
+  claim identical(result, old @watch.pending)
 
-  for at, slot in names {
-    invariant every other in names[..at] { not @unread_seals.has(other) }
-    invariant every other: Text {
-      @unread_seals.has(other)
-        or not (old @unread_seals).has(other)
-        or BootFolder.void_seal(_, other) called
+  // Each touch voids its slot's seal, a loss leaves none intact, and nothing else changes.
+  claim every slot: Text {
+    @seals.state(slot) == match (old @seals).state(slot) {
+      some(_) if result.touched.has(slot) => State.void
+      some(:intact) if result.events_lost => State.unchecked
+      was => was
     }
-
-    if @unread_seals.swap_remove(slot) { @record_void(slot) }
   }
+
+  claim saves_new_voids(old @seals, @seals)
+
+  // It also voids a seal that couldn't be read.
+  claim every slot: Text {
+    not result.touched.has(slot)
+      or not (old @voids.unread_files).has(slot)
+      or BootFolder.void_seal(_, slot) called
+  }
+
+  activity = @watch.take_activity()
+  if activity.events_lost {
+    @seals.lose_events()
+    @should_try_rescan = true
+    log.events_lost()
+  }
+
+  for slot, paths in activity.touched {
+    if @seals.state(slot) is none { continue }
+    @void_seal(slot)
+    @voids.report_changed(slot, paths.keys())
+  }
+
+  @voids.void_unread_files(@folder, activity.touched.keys())
+  activity
 }
 
-fn Keeper.void_unreadable(edit self, names: [Text]) {
+// The seals that have to be voided before an attempt can name its slot.
+data DueVoids { unreadable: List<Text> = [], out_of_tries: Slot? = none }
+
+// A void can't be taken back, and may leave nothing to start. So this first fails if the chosen
+// slot wouldn't be named anyway.
+fn Keeper.look_then_void(edit self, chosen: Slot, scan: Scan, due: DueVoids) {
+  claim if succeeds and due.out_of_tries is some(slot) {
+    Keeper.void_out_of_tries(_, slot) returned _
+  }
+
+  claim if succeeds and (old @seals).state(chosen) is not none {
+    every SlotWatch.take_activity returned taken { not taken.touched.has(chosen) }
+  }
+
+  if due == DueVoids {} { return }
+
+  unsettled = scan.find_unsettled(@folder.slots, chosen)
+  meanwhile = @catch_up()
+  if unsettled is not none { _ = @recheck(chosen) }
+  if @seals.state(chosen) == :void { fail @refusal(chosen, :void) }
+  if unsettled is some(path) { fail Refusal.still_changing(chosen, path) }
+  if meanwhile.events_lost { fail Refusal.events_lost }
+
+  if due.out_of_tries is some(slot) { @void_out_of_tries(slot) }
+  @give_up_on_slots(due.unreadable)
+}
+
+// Unlike other voids, this one has to be on the disk before the caller goes on. The entry is about
+// to leave the slot, so there's no error for still naming it.
+fn Keeper.void_out_of_tries(edit self, slot: Slot) {
+  claim if succeeds and (old @seals).state(slot) is not none {
+    @seals.state(slot) == :void and BootFolder.void_out_of_tries(_, slot) returned _
+  }
+
+  if @seals.state(slot) is none { return }
+  if @seals.touch(slot) { log.voided(slot) }
+  @folder.void_out_of_tries(slot) catch e {
+    @voids.note_failed_save(slot, "{e}")
+    fail Unwritten { cause: e }
+  }
+
+  @seals.mark_out_of_tries(slot)
+}
+
+// Voids the seals of slots that couldn't be rescanned, so that they hold up no other slot.
+fn Keeper.give_up_on_slots(edit self, names: [Text]) {
   // No seal is voided but those, and none whose slot has been rescanned.
   claim every slot: Text {
     @seals.state(slot) == (old @seals).state(slot)
@@ -46,41 +103,7 @@ fn Keeper.void_unreadable(edit self, names: [Text]) {
   for slot in names {
     if @seals.state(slot) != :unchecked { continue }
     log.giving_up_on(slot)
-    @seals.touch(slot)
-    @record_void(slot)
-  }
-}
-
-// Unlike other voids, this one has to be on the disk before the caller goes on.
-fn Keeper.void_out_of_tries(edit self, slot: Slot) {
-  claim if succeeds and (old @seals).state(slot) is not none {
-    @seals.state(slot) == :void and BootFolder.void_out_of_tries(_, slot) returned _
-  }
-
-  was = @seals.state(slot) else return
-  @seals.touch(slot)
-  if was is not :void { log.voided(slot) }
-  @folder.void_out_of_tries(slot) catch e {
-    @unsaved_voids.add(slot)
-    log.void_unsaved(slot, "{e}")
-    fail Unwritten { cause: e }
-  }
-
-  @seals.mark_out_of_tries(slot)
-}
-
-// This runs at every event, so it doesn't log a failure again.
-fn Keeper.retry_voids(edit self) {
-  // A void is only crossed off once it has been saved.
-  claim every slot: Text {
-    @unsaved_voids.has(slot)
-      or not (old @unsaved_voids).has(slot)
-      or BootFolder.void_seal(_, slot) returned _
-  }
-
-  for slot in @unsaved_voids.keys() {
-    @folder.void_seal(slot) catch _ { continue }
-    @unsaved_voids.swap_remove(slot)
+    @void_seal(slot)
   }
 }
 
@@ -88,21 +111,4 @@ spec fn saves_new_voids(was: Seals, now: Seals) -> Bool {
   every slot: Text {
     now.state(slot) != :void or was.state(slot) == :void or BootFolder.void_seal(_, slot) called
   }
-}
-
-// Staging into a slot that was sealed changes all of it, which mustn't flood the log or the memory.
-const max_reported_paths = 1000
-
-fn Keeper.report_changed(edit self, slot: Str, paths: [Text]) {
-  edit reported = @changed.get_or_insert(slot, Set())
-  for path in paths {
-    if reported.size == max_reported_paths { return }
-    if not reported.add(path) { continue }
-    log.changed(slot, path)
-    if reported.size == max_reported_paths { log.no_more_changes(slot) }
-  }
-}
-
-fn Keeper.changed_paths(self, slot: Str) -> List<Text> {
-  @changed.get(slot)?.keys().sorted() else []
 }

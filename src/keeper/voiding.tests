@@ -73,7 +73,7 @@ test "a void that couldn't be saved is saved once the disk recovers" {
   keeper.tend()
   Fs.failing_changes = []
   keeper.tend()
-  expect keeper.unsaved_voids.is_empty()
+  expect keeper.voids.unsaved.is_empty()
 
   keeper = keeper.restart()
   expect keeper.check("b").is_void
