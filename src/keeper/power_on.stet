@@ -28,12 +28,7 @@ pub fn Keeper.attempt(edit self) -> Chosen {
       and has_scanned(draft.entry.next, fresh)
   }
 
-  claim before BootFolder.publish(_, draft) {
-    (every SlotWatch.take_activity returned taken { not taken.touched.has(draft.entry.next) })
-      and every SlotWatch.catch_up_closely(watch, _) returned _ {
-        not watch.pending.events_lost and not watch.pending.touched.has(draft.entry.next)
-      }
-  }
+  claim before BootFolder.publish(_, draft) { is_untouched(draft.entry.next) }
 
   // A slot that's out of tries is voided before the entry goes back from it.
   claim before BootFolder.publish(_, draft) {
@@ -219,8 +214,13 @@ fn Keeper.plan_attempt(edit self, current: Entry) -> Plan {
     }
   }
 
-  fallback_scan = if current.fallback is some(fallback) { @scan_if_good(fallback) } else { none }
-  next_scan = @scan_if_good(current.next)
+  fallback_scan = if current.fallback is some(fallback) {
+    @scan_if_good(fallback, :power_on)
+  } else {
+    none
+  }
+
+  next_scan = @scan_if_good(current.next, :power_on)
   is_fallback_good = fallback_scan is not none
   wanted = entry.after_attempt(current, next_scan is not none, is_fallback_good)
   is_staying = wanted.next == current.next

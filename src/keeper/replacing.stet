@@ -65,6 +65,14 @@ fn Keeper.replace_entry(edit self, wanted: Entry, scan: Scan, due: DueVoids = Du
   }
 }
 
+// No touch of the slot was handed over at any point, and no touch or loss was waiting to be.
+spec fn is_untouched(slot: Slot) -> Bool {
+  (every SlotWatch.take_activity returned taken { not taken.touched.has(slot) })
+    and every SlotWatch.catch_up_closely(watch, _) returned _ {
+      not watch.pending.events_lost and not watch.pending.touched.has(slot)
+    }
+}
+
 // Fails unless the slot is still as `scan` found it, and the seals have no objection to it.
 fn Keeper.take_last_look(edit self, slot: Slot, scan: Scan) {
   claim if succeeds { passed_look(self, slot, scan) }
@@ -128,15 +136,16 @@ Rewritten is Shown {
   fn text(self) -> LogLine { "the entry was rewritten, but {@problem}" }
 }
 
-fn Keeper.rewritten(self, problem: LogLine, now: Entry, is_fallback_read: Bool) -> Rewritten {
-  untrusted_fallback = @untrusted_fallback(now, is_fallback_read)
+fn Keeper.rewritten(self, problem: LogLine, now: Entry, is_fallback_good: Bool) -> Rewritten {
+  untrusted_fallback = @untrusted_fallback(now, is_fallback_good)
   Rewritten { problem, changed: @voids.changed_paths(now.next), untrusted_fallback }
 }
 
-fn Keeper.untrusted_fallback(self, now: Entry, was_read: Bool) -> Slot? {
+// `is_fallback_good` is what its scan found, and it may have been touched since.
+fn Keeper.untrusted_fallback(self, now: Entry, is_fallback_good: Bool) -> Slot? {
   fallback = try now.fallback
   is_void = @seals.state(fallback) == :void or @watch.pending.touched.has(fallback)
-  if was_read and not is_void { none } else { fallback }
+  if is_fallback_good and not is_void { none } else { fallback }
 }
 
 fn Keeper.log_weak_fallback(self, now: Entry) {

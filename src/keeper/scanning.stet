@@ -38,8 +38,10 @@ spec fn adds_no_seal(was: Seals, now: Seals) -> Bool {
   every slot: Text { was.state(slot) is not none or now.state(slot) is none }
 }
 
+type Occasion = switch | power_on
+
 // Returns none unless the slot can be read, and matches a seal that isn't void.
-fn Keeper.scan_if_good(edit self, slot: Slot) -> Scan? {
+fn Keeper.scan_if_good(edit self, slot: Slot, occasion: Occasion) -> Scan? {
   claim if result is some(scan) { has_scanned(slot, scan.manifest) }
   claim every other: Text {
     other == slot or @seals.state(other) == (old @seals).state(other)
@@ -56,24 +58,18 @@ fn Keeper.scan_if_good(edit self, slot: Slot) -> Scan? {
         and not manifest.matches(@seals.by_slot[slot].manifest, scan.manifest))
   }
 
-  if @seals.state(slot) is none | some(:void) { return none }
+  // A switch scans even a void fallback, which reports how that differs. A power-on doesn't wait.
+  if occasion is :power_on and @seals.state(slot) is none | some(:void) { return none }
   (scan, _) = @recheck(slot) catch e {
-    log.slot_unchecked(slot, "{e}")
+    match occasion {
+      :switch => log.fallback_unchecked(slot, "{e}")
+      :power_on => log.slot_unchecked(slot, "{e}")
+    }
+
     return none
   }
 
   if @seals.state(slot) == :void { none } else { scan }
-}
-
-// Whatever this finds, the switch goes on, or the appliance would be trapped on a damaged slot.
-// Returns false if the slot couldn't be compared with a seal.
-fn Keeper.recheck_fallback(edit self, slot: Slot) -> Bool {
-  _ = @recheck(slot) catch e {
-    log.fallback_unchecked(slot, "{e}")
-    return false
-  }
-
-  true
 }
 
 // No events may be applied between the scan and its use, or a loss during the scan would be

@@ -27,13 +27,7 @@ pub fn Keeper.move_entry(edit self, move: Move) -> Moved {
     }
   }
 
-  // No touch of that slot was handed over at any point, and no touch or loss was waiting to be.
-  claim before BootFolder.publish(_, draft) {
-    (every SlotWatch.take_activity returned taken { not taken.touched.has(draft.entry.next) })
-      and every SlotWatch.catch_up_closely(watch, _) returned _ {
-        not watch.pending.events_lost and not watch.pending.touched.has(draft.entry.next)
-      }
-  }
+  claim before BootFolder.publish(_, draft) { is_untouched(draft.entry.next) }
 
   // Success means that the entry was replaced, and its folder synced.
   claim if succeeds { BootFolder.publish returned _ }
@@ -66,7 +60,9 @@ pub fn Keeper.move_entry(edit self, move: Move) -> Moved {
   @watch.retry_gaps()
   _ = @catch_up()
   @rescan()
-  is_fallback_read = wanted.fallback is some(fallback) and @recheck_fallback(fallback)
+
+  // Whatever this finds, the switch goes on, or the appliance would be trapped on a damaged slot.
+  is_fallback_good = wanted.fallback is some(kept) and @scan_if_good(kept, :switch) is not none
   (scan, _) = @recheck(slot)
   if @seals.state(slot) == :void { fail @refusal(slot, :void) }
 
@@ -78,6 +74,6 @@ pub fn Keeper.move_entry(edit self, move: Move) -> Moved {
   // The entry has changed even if the sync fails, so the log comes first.
   log.moved(move, current, wanted)
   @log_weak_fallback(wanted)
-  @secure_entry(slot, scan) catch e { fail @rewritten("{e}", wanted, is_fallback_read) }
-  Moved { entry: wanted, untrusted_fallback: @untrusted_fallback(wanted, is_fallback_read) }
+  @secure_entry(slot, scan) catch e { fail @rewritten("{e}", wanted, is_fallback_good) }
+  Moved { entry: wanted, untrusted_fallback: @untrusted_fallback(wanted, is_fallback_good) }
 }

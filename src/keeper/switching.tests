@@ -94,6 +94,18 @@ test "a fallback that changed unseen isn't kept without a warning" {
   expect Log.lines.last() == `warn: the fallback has no intact seal slot="a"`
 }
 
+test "a switch scans even a void fallback, and an attempt doesn't" {
+  var keeper = running_a()
+  io.remove("boot/slots/a/lib")
+  change_unseen("a")
+  _ = keeper.move_entry(:switch("b"))
+  expect keeper.voids.changed_paths("a") == ["kernel", "lib"]
+
+  Fs.files["boot/slots/a/unseen"] = []
+  _ = keeper.attempt()
+  expect keeper.voids.changed_paths("a") == ["kernel", "lib"]
+}
+
 test "a fallback that can't be read is warned of, and can still be left" {
   var keeper = running_a()
   Fs.denied = ["boot/slots/a/kernel"]
