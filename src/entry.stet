@@ -180,3 +180,9 @@ pub fn after_attempt(current: Entry, is_next_good: Bool, is_fallback_good: Bool)
   if not is_next_good { fail Refusal.no_good_slot }
   current
 }
+
+// Returns the slot to start if the entry that `after_attempt` wants can't be written. No try can be
+// counted then, so the next slot is only started if there's no other.
+pub fn slot_if_unwritten(current: Entry, is_fallback_good: Bool) -> Slot {
+  if is_fallback_good and current.fallback is some(fallback) { fallback } else { current.next }
+}

@@ -189,7 +189,7 @@ fn Model.attempt(edit self) -> Chosen? {
   is_fallback_good = @fallback is some(kept) and @slots[kept].scan()
   has_try = @limit != @used
   untrusted_fallback = if is_fallback_good { none } else { @fallback?.slot }
-  staying = Chosen { slot: next.slot, left: none, untrusted_fallback }
+  staying = Chosen { slot: next.slot, outcome: :stayed(untrusted_fallback) }
   if is_next_good and has_try {
     if @limit is not none { @used += 1 }
     return staying
@@ -202,8 +202,7 @@ fn Model.attempt(edit self) -> Chosen? {
     }
 
     expect @point(kept, none)
-    left = Left { slot: next.slot, is_out_of_tries: not has_try }
-    return Chosen { slot: kept.slot, left, untrusted_fallback: none }
+    return Chosen { slot: kept.slot, outcome: :went_back(next.slot, not has_try) }
   }
 
   if is_next_good { staying } else { none }
@@ -217,7 +216,7 @@ fn Model.attempt_on_full_disk(edit self) -> Chosen? {
   good_fallback = if @fallback is some(kept) and @slots[kept].scan() { @fallback } else { none }
   if (with_room.next, with_room.used) == (@next, @used) { return chosen }
   slot = (good_fallback else @next).slot
-  Chosen { slot, left: none, untrusted_fallback: none, is_unwritten: true }
+  Chosen { slot, outcome: :entry_unwritten }
 }
 
 fn Keeper.accepts(edit self, move: Move) -> Bool {

@@ -69,14 +69,16 @@ fn attempt(edit boot: Keeper) -> Reply {
     return Reply { warning: warning_of(untrusted), problem: "{e}" }
   }
 
-  output = "{chosen.slot}\n"
-  if chosen.is_unwritten {
-    return Reply { output, warning: "the entry can't be written, so starting {chosen.slot}" }
+  warning: Text? = match chosen.outcome {
+    :stayed(untrusted_fallback) => warning_of(untrusted_fallback)
+    :went_back(from, is_out_of_tries) => {
+      reason = if is_out_of_tries { "is out of tries" } else { "can't be trusted" }
+      "slot {from} {reason}, so going back to {chosen.slot}"
+    }
+    :entry_unwritten => "the entry can't be written, so starting {chosen.slot}"
   }
 
-  left = chosen.left else return Reply { output, warning: warning_of(chosen.untrusted_fallback) }
-  reason = if left.is_out_of_tries { "is out of tries" } else { "can't be trusted" }
-  Reply { output, warning: "slot {left.slot} {reason}, so going back to {chosen.slot}" }
+  Reply { output: "{chosen.slot}\n", warning }
 }
 
 fn entry_lines(current: Entry) -> Text {

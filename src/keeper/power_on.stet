@@ -1,11 +1,12 @@
 // The `attempt` command, which chooses the slot to start at a power-on.
 part of keeper
 
-// `left` is the slot that the entry went back from, if it did. `is_unwritten` means that the entry
-// should have changed, and couldn't.
-pub data Chosen { slot: Slot, left: Left?, untrusted_fallback: Slot?, is_unwritten: Bool = false }
+pub data Chosen { slot: Slot, outcome: Outcome }
 
-pub data Left { slot: Slot, is_out_of_tries: Bool }
+pub type Outcome =
+  | stayed(untrusted_fallback: Slot?)  // The slot is the entry's next, as it was before.
+  | went_back(from: Slot, is_out_of_tries: Bool)
+  | entry_unwritten  // The entry should have changed, and couldn't.
 
 // Chooses the slot to start at a power-on, and counts its try or goes back. Call `tend` next.
 pub fn Keeper.attempt(edit self) -> Chosen {
@@ -13,6 +14,11 @@ pub fn Keeper.attempt(edit self) -> Chosen {
   claim entry.after_attempt.calls.size <= 1
   claim before entry.after_attempt(current) {
     any BootFolder.read_entry(_) returned held { held == current }
+  }
+
+  // It's told what was just found of each slot.
+  claim before entry.after_attempt(current, is_next_good, is_fallback_good) {
+    was_found(current, is_next_good, is_fallback_good)
   }
 
   // The entry is only replaced by the rule's answer, and only if that's a change.
@@ -39,7 +45,7 @@ pub fn Keeper.attempt(edit self) -> Chosen {
   }
 
   // The slot that's named is the rule's, and a try or a going back is on the disk by then.
-  claim if succeeds and not result.is_unwritten {
+  claim if succeeds and result.outcome is not :entry_unwritten {
     last entry.after_attempt(current) returned wanted
       and result.slot == wanted.next
       and (wanted == current or BootFolder.publish returned _)
@@ -47,7 +53,7 @@ pub fn Keeper.attempt(edit self) -> Chosen {
   }
 
   // Or else a write failed, the entry is as it was, and a good fallback is preferred.
-  claim if succeeds and result.is_unwritten {
+  claim if succeeds and result.outcome is :entry_unwritten {
     (BootFolder.draft_entry failed _
         or BootFolder.void_out_of_tries failed _
         or BootFolder.publish failed _)
@@ -90,119 +96,57 @@ pub fn Keeper.attempt(edit self) -> Chosen {
   }
 
   current = @folder.read_entry() else fail Refusal.no_entry
-  Plan { wanted, scan, is_fallback_good, standby_scan } = @plan_attempt(current)
-  slot = wanted.next
-  goes_back = slot != current.next
-  is_out_of_tries = current.is_out_of_tries()
+  survey = @survey(current)
+  is_fallback_good = survey.fallback_scan is not none
+  wanted = entry.after_attempt(current, survey.next_scan is not none, is_fallback_good)
 
-  // No loss has been applied since the rescan, so a slot that's still unchecked couldn't be read.
-  due = DueVoids {
-    unreadable: @seals.unchecked_slots(),
-    out_of_tries: if goes_back and is_out_of_tries { current.next } else { none },
+  match @write_choice(wanted, survey) {
+    :not_needed => {
+      @check_in_place(wanted.next, survey)
+      @log_choice(current, wanted)
+    }
+    :done => {
+      @log_choice(current, wanted)
+      @check_rewritten(wanted.next, survey) catch e {
+        fail @rewritten("{e}", wanted, is_fallback_good)
+      }
+    }
+    :failed => {
+      slot = entry.slot_if_unwritten(current, is_fallback_good)
+      @check_in_place(slot, survey)
+      log.chosen_without_entry(slot)
+      return Chosen { slot, outcome: :entry_unwritten }
+    }
   }
 
-  if wanted == current {
-    @check_in_place(slot, scan, due.unreadable)
-    log.attempted(current, wanted)
-    @log_weak_fallback(wanted)
+  outcome: Outcome = if wanted.next == current.next {
+    :stayed(@untrusted_fallback(wanted, is_fallback_good))
   } else {
-    @replace_entry(wanted, scan, due) catch Unwritten(e) {
-      log.entry_unwritten("{e}")
-
-      // No try was counted, so the next slot is only started if there's no other.
-      if current.fallback is some(fallback) and standby_scan is some(fallback_scan) {
-        return @choose_unwritten(fallback, fallback_scan, due.unreadable)
-      }
-
-      return @choose_unwritten(slot, scan, due.unreadable)
-    }
-
-    log.attempted(current, wanted)
-    @log_weak_fallback(wanted)
-    {
-      @secure_entry(slot, scan)
-
-      // The slot has to match when it's named, which is a whole scan later than the rename.
-      @take_last_look(slot, scan)
-    } catch e {
-      fail @rewritten("{e}", wanted, is_fallback_good)
-    }
+    :went_back(current.next, current.is_out_of_tries())
   }
 
-  Chosen {
-    slot,
-    left: if goes_back { Left { slot: current.next, is_out_of_tries } } else { none },
-    untrusted_fallback: @untrusted_fallback(wanted, is_fallback_good),
-  }
+  Chosen { slot: wanted.next, outcome }
 }
 
-fn Keeper.choose_unwritten(edit self, slot: Slot, scan: Scan, unreadable: [Text]) -> Chosen {
-  claim if succeeds {
-    result.slot == slot and result.is_unwritten and passed_look(self, slot, scan)
-  }
+// What a power-on finds. Each slot of the entry has a scan if it's good, and `unreadable` has the
+// sealed slots that couldn't be rescanned.
+data Survey { entry: Entry, next_scan: Scan?, fallback_scan: Scan?, unreadable: List<Text> }
 
-  @check_in_place(slot, scan, unreadable)
-  log.chosen_without_entry(slot)
-  Chosen { slot, left: none, untrusted_fallback: none, is_unwritten: true }
+fn Survey.scan_of(self, slot: Slot) -> read Scan {
+  if slot == @entry.next and @next_scan is some(scan) { return scan }
+  if slot == @entry.fallback and @fallback_scan is some(scan) { return scan }
+  panic("only a good slot is chosen")
 }
 
-// Fails unless the slot can be named without a change to the entry.
-fn Keeper.check_in_place(edit self, slot: Slot, scan: Scan, unreadable: [Text]) {
-  claim if succeeds { passed_look(self, slot, scan) }
-
-  @folder.sync_slot(slot)
-  @look_then_void(slot, scan, DueVoids { unreadable })
-  @take_last_look(slot, scan)
-}
-
-// `scan` is of the slot that `wanted` names. `standby_scan` is of the fallback, if that's good and
-// isn't named.
-data Plan { wanted: Entry, scan: Scan, is_fallback_good: Bool, standby_scan: Scan? }
-
-fn Keeper.plan_attempt(edit self, current: Entry) -> Plan {
-  // The rule is told what was just found of each slot.
-  claim before entry.after_attempt(asked, is_next_good, is_fallback_good) {
-    asked == current
-      and is_next_good == (last Keeper.scan_if_good(_, current.next) returned some(_))
-      and every slot: Slot {
-        current.fallback != slot
-          or (last Keeper.scan_if_good(_, slot) returned found
-            and is_fallback_good == (found is not none))
-      }
-  }
-
-  claim if succeeds { has_scanned(result.wanted.next, result.scan.manifest) }
-  claim if succeeds and result.standby_scan is some(scan) {
-    current.fallback is some(slot) and has_scanned(slot, scan.manifest)
-  }
-
-  // The plan is the rule's one answer.
-  claim entry.after_attempt.calls.size <= 1
+fn Keeper.survey(edit self, current: Entry) -> Survey {
   claim if succeeds {
-    last entry.after_attempt(asked, _, is_fallback_good) returned wanted
-      and asked == current
-      and result.wanted == wanted
-      and result.is_fallback_good == is_fallback_good
+    result.entry == current
+      and was_found(current, result.next_scan is not none, result.fallback_scan is not none)
   }
 
-  // A good fallback is either gone back to, or stands by while any limit costs a try.
-  claim if succeeds {
-    if result.wanted.next != current.next {
-      result.is_fallback_good
-        and result.wanted.next == current.fallback
-        and result.standby_scan is none
-    } else {
-      result.is_fallback_good == (result.standby_scan is not none)
-    }
-  }
-
-  claim if succeeds and result.standby_scan is not none and current.tries is some(was) {
-    result.wanted.tries is some(now) and now.used > was.used
-  }
-
-  claim if succeeds {
-    @seals.state(result.wanted.next) == :intact
-      and every SlotWatch.take_activity returned taken { not taken.touched.has(result.wanted.next) }
+  claim if succeeds and result.next_scan is some(scan) { is_fresh(self, current.next, scan) }
+  claim if succeeds and result.fallback_scan is some(scan) {
+    current.fallback is some(slot) and is_fresh(self, slot, scan)
   }
 
   @watch.retry_gaps()
@@ -214,26 +158,71 @@ fn Keeper.plan_attempt(edit self, current: Entry) -> Plan {
     }
   }
 
-  fallback_scan = if current.fallback is some(fallback) {
-    @scan_if_good(fallback, :power_on)
-  } else {
-    none
-  }
-
+  fallback_scan = if current.fallback is some(kept) { @scan_if_good(kept, :power_on) } else { none }
   next_scan = @scan_if_good(current.next, :power_on)
-  is_fallback_good = fallback_scan is not none
-  wanted = entry.after_attempt(current, next_scan is not none, is_fallback_good)
-  is_staying = wanted.next == current.next
-  (scan, standby_scan): (Scan?, Scan?) = if is_staying {
-    (next_scan, fallback_scan)
-  } else {
-    (fallback_scan, none)
+
+  // No loss has been applied since the rescan, so a slot that's still unchecked couldn't be read.
+  Survey { entry: current, next_scan, fallback_scan, unreadable: @seals.unchecked_slots() }
+}
+
+spec fn was_found(current: Entry, is_next_good: Bool, is_fallback_good: Bool) -> Bool {
+  is_next_good == (last Keeper.scan_if_good(_, current.next) returned some(_))
+    and every slot: Slot {
+      current.fallback != slot
+        or (last Keeper.scan_if_good(_, slot) returned found
+          and is_fallback_good == (found is not none))
+    }
+}
+
+// The scan was just made, the seal is intact, and no touch of the slot was handed over.
+spec fn is_fresh(keeper: Keeper, slot: Slot, scan: Scan) -> Bool {
+  has_scanned(slot, scan.manifest)
+    and keeper.seals.state(slot) == :intact
+    and every SlotWatch.take_activity returned taken { not taken.touched.has(slot) }
+}
+
+// After `:failed`, the entry is as it was.
+type EntryWrite = not_needed | done | failed
+
+// Fails if the chosen slot doesn't pass its checks, but not if the disk refuses the entry.
+fn Keeper.write_choice(edit self, wanted: Entry, survey: Survey) -> EntryWrite {
+  current = survey.entry
+  if wanted == current { return :not_needed }
+
+  runs_out = wanted.next != current.next and current.is_out_of_tries()
+  due = DueVoids {
+    unreadable: survey.unreadable,
+    out_of_tries: if runs_out { current.next } else { none },
   }
 
-  Plan {
-    wanted,
-    scan: scan else panic("only a good slot is chosen"),
-    is_fallback_good,
-    standby_scan,
+  @replace_entry(wanted, survey.scan_of(wanted.next), due) catch Unwritten(e) {
+    log.entry_unwritten("{e}")
+    return :failed
   }
+
+  :done
+}
+
+// Fails unless the slot can be named without a change to the entry.
+fn Keeper.check_in_place(edit self, slot: Slot, survey: Survey) {
+  claim if succeeds { passed_look(self, slot, survey.scan_of(slot)) }
+
+  scan = survey.scan_of(slot)
+  @folder.sync_slot(slot)
+  @look_then_void(slot, scan, DueVoids { unreadable: survey.unreadable })
+  @take_last_look(slot, scan)
+}
+
+// Fails unless the slot can be named now that the entry has been replaced.
+fn Keeper.check_rewritten(edit self, slot: Slot, survey: Survey) {
+  scan = survey.scan_of(slot)
+  @secure_entry(slot, scan)
+
+  // The slot has to match when it's named, which is a whole scan later than the rename.
+  @take_last_look(slot, scan)
+}
+
+fn Keeper.log_choice(self, was: Entry, now: Entry) {
+  log.attempted(was, now)
+  @log_weak_fallback(now)
 }
