@@ -102,18 +102,18 @@ pub fn Keeper.attempt(edit self) -> Chosen {
 
   match @write_choice(wanted, survey) {
     :not_needed => {
-      @check_in_place(wanted.next, survey)
+      @check_in_place(wanted.next, survey.scan_of(wanted.next), survey.unreadable)
       @log_choice(current, wanted)
     }
     :done => {
       @log_choice(current, wanted)
-      @check_rewritten(wanted.next, survey) catch e {
+      @check_rewritten(wanted.next, survey.scan_of(wanted.next)) catch e {
         fail @rewritten("{e}", wanted, is_fallback_good)
       }
     }
     :failed => {
       slot = entry.slot_if_unwritten(current, is_fallback_good)
-      @check_in_place(slot, survey)
+      @check_in_place(slot, survey.scan_of(slot), survey.unreadable)
       log.chosen_without_entry(slot)
       return Chosen { slot, outcome: :entry_unwritten }
     }
@@ -204,18 +204,16 @@ fn Keeper.write_choice(edit self, wanted: Entry, survey: Survey) -> EntryWrite {
 }
 
 // Fails unless the slot can be named without a change to the entry.
-fn Keeper.check_in_place(edit self, slot: Slot, survey: Survey) {
-  claim if succeeds { passed_look(self, slot, survey.scan_of(slot)) }
+fn Keeper.check_in_place(edit self, slot: Slot, scan: Scan, unreadable: [Text]) {
+  claim if succeeds { passed_look(self, slot, scan) }
 
-  scan = survey.scan_of(slot)
   @folder.sync_slot(slot)
-  @look_then_void(slot, scan, DueVoids { unreadable: survey.unreadable })
+  @look_then_void(slot, scan, DueVoids { unreadable })
   @take_last_look(slot, scan)
 }
 
 // Fails unless the slot can be named now that the entry has been replaced.
-fn Keeper.check_rewritten(edit self, slot: Slot, survey: Survey) {
-  scan = survey.scan_of(slot)
+fn Keeper.check_rewritten(edit self, slot: Slot, scan: Scan) {
   @secure_entry(slot, scan)
 
   // The slot has to match when it's named, which is a whole scan later than the rename.

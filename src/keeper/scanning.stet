@@ -43,6 +43,7 @@ type Occasion = switch | power_on
 // Returns none unless the slot can be read, and matches a seal that isn't void.
 fn Keeper.scan_if_good(edit self, slot: Slot, occasion: Occasion) -> Scan? {
   claim if result is some(scan) { has_scanned(slot, scan.manifest) }
+  claim if occasion is :switch { Keeper.recheck(_, slot) called }
   claim every other: Text {
     other == slot or @seals.state(other) == (old @seals).state(other)
   }

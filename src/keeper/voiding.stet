@@ -3,6 +3,13 @@ part of keeper
 
 // Voids the slot's seal, if it has one. A void that can't be saved is tried again by `tend`.
 fn Keeper.void_seal(edit self, slot: Str) {
+  claim every other: Text {
+    was = (old @seals).state(other)
+    @seals.state(other) == if other == slot and was is not none { State.void } else { was }
+  }
+
+  claim saves_new_voids(old @seals, @seals)
+
   if @seals.touch(slot) { @voids.record(@folder, slot) }
 }
 
