@@ -5,4 +5,4 @@ limits src/main.stet
   may edit $--boot, $--socket
   may listen on $--boot/control.sock, $--socket
   may connect to $--boot/control.sock, $--socket
-  only src/boot_folder, src/slot_watch may use files except files.read
+  only src/boot_folder, src/markers may use files except files.read

@@ -10,6 +10,7 @@ import ./boot_folder { BootFolder }
 import ./control
 import ./entry { Limit }
 import ./keeper { Keeper }
+import ./markers
 import ./requests { Request }
 import ./seals { Seals }
 import ./slot_watch { SlotWatch }
@@ -55,7 +56,7 @@ claim before io.Folder.remove(_, path) {
 }
 
 // The rest have only these callers, whose own claims say which files they change.
-claim never uses io.Folder.create_new except [BootFolder.draft_entry, slot_watch.raise_event]
+claim never uses io.Folder.create_new except [BootFolder.draft_entry, markers.raise_event]
 claim never uses io.File.add except [BootFolder.draft_entry]
 
 claim never uses io.Folder.rename except [
@@ -91,8 +92,8 @@ claim never uses io.Folder.remove except [
   BootFolder.remove_seal,
   BootFolder.remove_void_seal,
   BootFolder.discard_draft,
-  SlotWatch.start,
-  slot_watch.raise_event,
+  markers.remove_leftovers,
+  markers.raise_event,
 ]
 
 claim never uses BootFolder.empty_slot except [Keeper.clear]

@@ -5,11 +5,9 @@ import io
 import system
 import tasks
 import unix
+import ./markers
 import ./slots { Slot }
 import ./watch_gaps { WatchGaps }
-
-// No slot's name starts with a dot, so a marker is never taken for one.
-const marker_prefix = ".marker-"
 
 // A marker normally comes back at once. This only ends the wait if the watch has gone deaf.
 const marker_wait = 30s
@@ -68,11 +66,7 @@ pub unique type SlotWatch {
 pub fn SlotWatch.start(path: Path, folder: io.Folder) -> SlotWatch {
   claim before file_watch.watch_tree_filtered(_, excluded) { excluded.is_empty() }
 
-  // One that a crash left behind would be in the way of this run's.
-  for name in folder.list_names() {
-    if name.starts_with(marker_prefix) { folder.remove(name, durable: false) }
-  }
-
+  markers.remove_leftovers(folder)
   var gaps = WatchGaps.new(path), failed_tries = 0
   loop {
     tree = file_watch.watch_tree_filtered(
@@ -164,26 +158,18 @@ pub fn SlotWatch.catch_up_closely(edit self, folder: io.Folder) {
 }
 
 fn SlotWatch.leave_marker(edit self, folder: io.Folder) -> Text {
-  claim before io.Folder.create_new(_, path) { path.starts_with(marker_prefix) }
+  claim before io.Folder.create_new(_, path) { path.starts_with(markers.prefix) }
 
   // Each marker has a new name, so an earlier one's events can't be taken for this one's.
   claim @marker_count > old @marker_count
   claim if succeeds {
-    result == "{marker_prefix}{@marker_count}" and io.Folder.create_new(folder, result) returned _
+    result == "{markers.prefix}{@marker_count}" and io.Folder.create_new(folder, result) returned _
   }
 
   @marker_count += 1
-  marker = "{marker_prefix}{@marker_count}"
-  raise_event(folder, marker)
+  marker = "{markers.prefix}{@marker_count}"
+  markers.raise_event(folder, marker)
   marker
-}
-
-fn raise_event(folder: io.Folder, marker: Str) {
-  proved require marker.starts_with(marker_prefix)
-  claim before io.Folder.create_new(_, path) { path == marker }
-
-  folder.create_new(marker, replacing: none).close()
-  folder.remove(marker, durable: false)
 }
 
 // Returns none if events were lost, since the marker's may have been among them.
@@ -255,7 +241,7 @@ fn SlotWatch.next_changes(edit self) -> List<unix.Change>? {
 
   reported = @tree.next_skipping((name, is_folder) => {
     coverage = @gaps.coverage(name, is_folder)
-    if coverage is :gap and @met_gaps.add(name) { wake(@path) }
+    if coverage is :gap and @met_gaps.add(name) { markers.wake_watch(@path) }
     coverage is not :watched
   }) catch e {
     @failed_tries += 1
@@ -270,12 +256,6 @@ fn SlotWatch.next_changes(edit self) -> List<unix.Change>? {
   met_gaps = replace(edit @met_gaps, Set())
   if changes.any(change => change.kind is :events_lost) { return changes }
   changes + met_gaps.map(name => unix.Change { id: -1, kind: :unreadable, is_folder: true, name })
-}
-
-// A change to a gap isn't reported, so this makes one that is. If it can't, the touch waits for the
-// next event or command.
-fn wake(path: Path) {
-  raise_event(io.Folder.open_to_edit(path), "{marker_prefix}0") catch _ {}
 }
 
 fn SlotWatch.collect(edit self, change: unix.Change) {

@@ -8,12 +8,12 @@ with Fs, Disk, Disks, FileInfo, FileControl = FakeDisk.new(), Watch = FakeWatch.
 fn activity_of(work: fn() fails io.Error) -> Activity {
   io.make_folders("slots/a/lib")
   io.save("slots/a/kernel", "abc")
-  io.save("slots/{marker_prefix}1", "")
+  io.save("slots/{markers.prefix}1", "")
   folder = io.Folder.open_to_edit("slots")
   var watch = SlotWatch.start("slots", folder)
   work()
   _ = watch.catch_up(folder)
-  expect not folder.list_names().any(name => name.starts_with(marker_prefix))
+  expect not folder.list_names().any(name => name.starts_with(markers.prefix))
   watch.take_activity()
 }
 
