@@ -18,10 +18,6 @@ const max_quick_changes = 1000
 // How long a switch waits for a lull in the other slots.
 const lull_wait = 10s
 
-// A folder may go bad between being tried and being watched, which the next try finds. This many
-// failures in a row are something else.
-const max_setup_tries = 10
-
 // `touched` has each slot's paths, with "." for its own folder.
 pub data Activity { touched: Map<Text, Set<Text>> = Map(), events_lost: Bool = false }
 
@@ -53,9 +49,6 @@ pub unique type SlotWatch {
   path: Path,
   tree: file_watch.TreeWatch,
   gaps: WatchGaps,
-  // The gaps that the watch has come upon since it last reported.
-  met_gaps: Set<List<u8>> = Set(),
-  failed_tries: Int = 0,
   pub readonly pending: Activity = Activity {},
   marker_count: Int = 0,
 }
@@ -64,27 +57,24 @@ pub unique type SlotWatch {
 
 // `folder` is the slots folder, opened from `path`.
 pub fn SlotWatch.start(path: Path, folder: io.Folder) -> SlotWatch {
+  // Nothing is left out but by the filter, which has its own claim.
   claim before file_watch.watch_tree_filtered(_, excluded) { excluded.is_empty() }
 
   markers.remove_leftovers(folder)
-  var gaps = WatchGaps.new(path), failed_tries = 0
+  var gaps = WatchGaps.new(path)
   loop {
-    tree = file_watch.watch_tree_filtered(
-      path,
-      [],
-      (name, is_folder) => gaps.coverage(name, is_folder) is not :watched,
-    ) catch e {
-      failed_tries += 1
-      if is_worth_retrying(e, failed_tries) { continue }
-      fail e
+    tree = file_watch.watch_tree_filtered(path, [], (name, is_folder) => {
+      claim result == gaps.may_leave_out(name, is_folder)
+
+      gaps.leaves_out(name, is_folder)
+    }) catch e {
+      gaps.allow_retry(e)
+      continue
     }
 
+    gaps.finish_setup()
     return SlotWatch { path, tree, gaps }
   }
-}
-
-fn is_worth_retrying(failure: io.Error, failed_tries: Int) -> Bool {
-  failure.reason is :other and failed_tries < max_setup_tries
 }
 
 // Fails if a folder of the slot couldn't be read, and so isn't watched.
@@ -240,22 +230,15 @@ fn SlotWatch.next_changes(edit self) -> List<unix.Change>? {
   }
 
   reported = @tree.next_skipping((name, is_folder) => {
-    coverage = @gaps.coverage(name, is_folder)
-    if coverage is :gap and @met_gaps.add(name) { markers.wake_watch(@path) }
-    coverage is not :watched
+    claim result == @gaps.may_leave_out(name, is_folder)
+
+    @gaps.leaves_out(name, is_folder)
   }) catch e {
-    @failed_tries += 1
-    if is_worth_retrying(e, @failed_tries) { return [] }
-    fail e
+    @gaps.allow_retry(e)
+    return []
   }
 
-  @failed_tries = 0
-  changes = try reported
-
-  // The tree comes upon a gap when that has changed, and when it starts afresh after a loss.
-  met_gaps = replace(edit @met_gaps, Set())
-  if changes.any(change => change.kind is :events_lost) { return changes }
-  changes + met_gaps.map(name => unix.Change { id: -1, kind: :unreadable, is_folder: true, name })
+  @gaps.finish_read(reported)
 }
 
 fn SlotWatch.collect(edit self, change: unix.Change) {

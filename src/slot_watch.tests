@@ -44,6 +44,21 @@ test "a hidden path, or one that isn't UTF-8, is a touch too" {
   expect activity_of(() => io.make_folders("slots/a/{name}")) == in_a([name])
 }
 
+test "a write in a hidden folder is a touch, whether or not the folder was there at the start" {
+  is_there_at_start = each(true, false)
+  io.make_folders("slots/a")
+  if is_there_at_start { io.make_folders("slots/a/.config/.deep") }
+  folder = io.Folder.open_to_edit("slots")
+  var watch = SlotWatch.start("slots", folder)
+  io.make_folders("slots/a/.config/.deep")
+  _ = watch.catch_up(folder)
+  _ = watch.take_activity()
+
+  io.create_new("slots/a/.config/.deep/x", replacing: none).close()
+  _ = watch.catch_up(folder)
+  expect watch.take_activity() == in_a([".config/.deep/x"])
+}
+
 test "lost events are reported" {
   expect activity_of(() => Watch.emit(-1, :events_lost, false, 0, [])).events_lost
 }
