@@ -49,7 +49,7 @@ pub fn Keeper.attempt(edit self) -> Chosen {
     last entry.after_attempt(current) returned wanted
       and result.slot == wanted.next
       and (wanted == current or BootFolder.publish returned _)
-      and after BootFolder.publish(_, _) returned _ { BootFolder.sync_entry returned _ }
+      and after BootFolder.publish(_, _) returned _ { BootFolder.sync_entry_name returned _ }
   }
 
   // Or else a write failed, the entry is as it was, and a good fallback is preferred.

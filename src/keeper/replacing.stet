@@ -108,7 +108,7 @@ spec fn passed_look(keeper: Keeper, slot: Slot, scan: Scan) -> Bool {
 
 // Syncs an entry that was just replaced, and checks its slot again.
 fn Keeper.secure_entry(edit self, slot: Slot, scan: Scan) {
-  @folder.sync_entry() catch e { fail error.other("may not survive a power cut: {e}") }
+  @folder.sync_entry_name() catch e { fail error.other("may not survive a power cut: {e}") }
   @confirm(slot, scan) catch io.Error(e) { fail error.other("slot {slot} can't be checked: {e}") }
 }
 

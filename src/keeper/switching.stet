@@ -32,7 +32,7 @@ pub fn Keeper.move_entry(edit self, move: Move) -> Moved {
   // Success means that the entry was replaced, and its folder synced.
   claim if succeeds { BootFolder.publish returned _ }
   claim if succeeds {
-    after BootFolder.publish(_, _) returned _ { BootFolder.sync_entry returned _ }
+    after BootFolder.publish(_, _) returned _ { BootFolder.sync_entry_name returned _ }
   }
 
   // It also means that the slot matched its seal at the rename. Nothing that's done beforehand can
