@@ -33,7 +33,8 @@ pub fn BootFolder.open(path: Path) -> BootFolder {
     fail error.other("another watcher is using {top.name}")
   }
 
-  for name in ["slots", "seals", "voided"] { top.make_folders(name) }
+  top.make_folders("slots")
+  make_seal_folders(top)
   slots_folder = top.subfolder("slots")
   BootFolder { path, top, slots: slots_folder, lock }
 }

@@ -1,7 +1,20 @@
 // Loading, saving, voiding and removing the seals' files.
 part of boot_folder
 
-const seal_folders: [Str] = ["seals", "voided", "out-of-tries"]
+// A seal's file only moves down this list. `state` is what a seal that's loaded from there begins
+// as.
+table SealFolder | path: Str      | state: State {
+  seals          | "seals"        | :unchecked
+  voided         | "voided"       | :void
+  out_of_tries   | "out-of-tries" | :void
+}
+
+fn SealFolder.file_of(self, slot: Str) -> Text { "{@path}/{slot}" }
+
+// The one for slots that are out of tries is made when it's first needed.
+fn make_seal_folders(top: io.Folder) {
+  for folder in [SealFolder.seals, :voided] { top.make_folders(folder.path) }
+}
 
 // `unread` has the slots whose file in seals/ couldn't be read, and may be at a later start.
 pub data LoadedSeals { by_slot: Map<Text, Seal> = Map(), unread: Set<Text> = Set() }
@@ -10,16 +23,14 @@ pub data LoadedSeals { by_slot: Map<Text, Seal> = Map(), unread: Set<Text> = Set
 pub fn BootFolder.load_seals(self) -> LoadedSeals {
   var loaded = LoadedSeals {}
 
-  // A file only moves from seals/ to voided/ to out-of-tries/. So if a crash left a slot in several
-  // folders, the one that has moved least is the newest.
-  for folder in ["out-of-tries", "voided", "seals"] {
-    is_out_of_tries = folder == "out-of-tries"
-    state = if folder == "seals" { State.unchecked } else { State.void }
+  // If a crash left a slot in several folders, the file that has moved least is the newest.
+  for folder in reverse SealFolder.all {
+    is_out_of_tries = folder is :out_of_tries
     for slot in @slots_to_load(folder) {
-      saved = @top.read("{folder}/{slot}") catch e {
+      saved = @top.read(folder.file_of(slot)) catch e {
         if e.reason is :missing { continue }
         logging.error("ignoring a seal that can't be read", [("slot", "{slot}"), ("reason", "{e}")])
-        if folder == "seals" and e.reason is not :is_folder { loaded.unread.add(slot) }
+        if folder is :seals and e.reason is not :is_folder { loaded.unread.add(slot) }
         continue
       }
 
@@ -28,7 +39,7 @@ pub fn BootFolder.load_seals(self) -> LoadedSeals {
         continue
       }
 
-      loaded.by_slot[slot] = Seal { manifest, state, is_out_of_tries }
+      loaded.by_slot[slot] = Seal { manifest, state: folder.state, is_out_of_tries }
     }
   }
 
@@ -36,9 +47,9 @@ pub fn BootFolder.load_seals(self) -> LoadedSeals {
 }
 
 // If a folder of seals can't be listed, its files may still be found by the slots' names.
-fn BootFolder.slots_to_load(self, folder: Str) -> List<Slot> {
-  names = @top.list_names(folder) catch e {
-    if e.reason is :missing { return [] }  // out-of-tries/ is made when it's first needed.
+fn BootFolder.slots_to_load(self, folder: SealFolder) -> List<Slot> {
+  names = @top.list_names(folder.path) catch e {
+    if e.reason is :missing { return [] }
     logging.error("the seals can't be listed", [("reason", "{e}")])
     return slots.list(@slots)
   }
@@ -52,17 +63,22 @@ pub fn BootFolder.save_seal(self, slot: Slot, manifest: Manifest) {
     folder == @top and path == "seals/{slot}" and json.spells(text, manifest) and durable
   }
 
-  @top.save("seals/{slot}", json.encode(manifest))
+  @top.save(SealFolder.seals.file_of(slot), json.encode(manifest))
 }
 
 pub fn BootFolder.remove_void_seal(self, slot: Slot) {
-  if @top.exists("out-of-tries") { @top.remove("out-of-tries/{slot}") }
-  @top.remove("voided/{slot}")
+  @remove_copy(:out_of_tries, slot)
+  @top.remove(SealFolder.voided.file_of(slot))
+}
+
+// The folder may not have been made yet, or may have been tidied away.
+fn BootFolder.remove_copy(self, folder: SealFolder, slot: Slot) {
+  if @top.exists(folder.path) { @top.remove(folder.file_of(slot)) }
 }
 
 // Unlike `load_seals`, this counts a damaged one.
 pub fn BootFolder.has_seal(self, slot: Slot) -> Bool {
-  seal_folders.any(folder => @top.exists(folder) and @top.list_names(folder).has(slot))
+  SealFolder.all.any(folder => @top.exists(folder.path) and @top.list_names(folder.path).has(slot))
 }
 
 // Removes the slot's seal for good, with any older one that a crash left behind.
@@ -79,9 +95,7 @@ pub fn BootFolder.remove_seal(self, slot: Slot) {
       and has_removed(@top, "out-of-tries", slot)
   }
 
-  for folder in seal_folders {
-    if @top.exists(folder) { @top.remove("{folder}/{slot}") }
-  }
+  for folder in SealFolder.all { @remove_copy(folder, slot) }
 }
 
 spec fn has_removed(top: io.Folder, folder: Str, slot: Slot) -> Bool {
@@ -104,11 +118,11 @@ pub fn BootFolder.void_seal(self, slot: Str) {
 
   claim before io.Folder.rename(_, _, _) { io.Folder.sync never called }
 
-  @top.make_folders("voided", durable: false)
-  if @top.exists("seals/{slot}") { @top.rename("seals/{slot}", "voided/{slot}", durable: false) }
+  @top.make_folders(SealFolder.voided.path, durable: false)
+  @move_copy(slot, :seals, :voided)
   io.sync(@path)
-  @top.sync("voided")
-  @top.sync("seals")
+  @top.sync(SealFolder.voided.path)
+  @top.sync(SealFolder.seals.path)
 }
 
 // Voids the seal, and saves why. This too can be called again after a failure.
@@ -125,12 +139,15 @@ pub fn BootFolder.void_out_of_tries(self, slot: Slot) {
   }
 
   @void_seal(slot)
-  @top.make_folders("out-of-tries", durable: false)
+  @top.make_folders(SealFolder.out_of_tries.path, durable: false)
   io.sync(@path)
-  if @top.exists("voided/{slot}") {
-    @top.rename("voided/{slot}", "out-of-tries/{slot}", durable: false)
-  }
+  @move_copy(slot, :voided, :out_of_tries)
+  @top.sync(SealFolder.out_of_tries.path)
+  @top.sync(SealFolder.voided.path)
+}
 
-  @top.sync("out-of-tries")
-  @top.sync("voided")
+// Does nothing if the file has moved already, and syncs nothing.
+fn BootFolder.move_copy(self, slot: Str, from: SealFolder, to: SealFolder) {
+  file = from.file_of(slot)
+  if @top.exists(file) { @top.rename(file, to.file_of(slot), durable: false) }
 }
