@@ -13,16 +13,7 @@ import server/scenarios {
 
 with scenarios
 
-const on_a = "next=a\n"
-const trying_b = "next=b\nfallback=a\n"
-
-fn run(command: Str) -> CommandResult { run_command("--boot boot {command}") }
-
-fn start_watcher() -> HostProcess {
-  watcher = start_command("--boot boot watch")
-  expect becomes_true(1m, () => watcher.stderr().contains("info: watching"))
-  watcher
-}
+// Running the watcher and its commands
 
 // Runs a scene in which a and b are sealed, c isn't, and the entry names a.
 fn running_a(scene: fn(HostProcess)) {
@@ -34,18 +25,132 @@ fn running_a(scene: fn(HostProcess)) {
   ]
   scenarios.run(main, autostart: false, files: files, () => {
     watcher = start_watcher()
-    for command in ["seal a", "seal b", "switch a"] { expect run(command).exit_code == 0 }
+    run_all(["seal a", "seal b", "switch a"])
     scene(watcher)
   })
 }
+
+fn run(command: Str) -> CommandResult { run_command("--boot boot {command}") }
+
+fn run_all(commands: [Str]) {
+  for command in commands { expect run(command).exit_code == 0 }
+}
+
+fn start_watcher() -> HostProcess {
+  watcher = start_command("--boot boot watch")
+  expect becomes_true(1m, () => watcher.stderr().contains("info: watching"))
+  watcher
+}
+
+fn kill(watcher: HostProcess) {
+  watcher.signal(:kill)
+  expect watcher.wait_for_exit(1m) is not none
+}
+
+fn restart(watcher: HostProcess) -> HostProcess {
+  kill(watcher)
+  start_watcher()
+}
+
+// Stops the watcher for as long as `work` takes, and returns the next one.
+fn while_stopped(watcher: HostProcess, work: fn() fails io.Error) -> HostProcess {
+  watcher.signal(:term)
+  expect watcher.wait_for_exit(1m) == 143
+  work()
+  start_watcher()
+}
+
+const every_command: [Str] = [
+  "status", "check b", "seal c", "switch b", "booted b", "rollback", "attempt", "clear c",
+]
+
+// The entry, and what commands answer
+
+const on_a = "next=a\n"
+const trying_b = "next=b\nfallback=a\n"
+
+fn tried_b(tries: Str) -> Text { "{trying_b}tries={tries}\n" }
 
 fn refusal(message: Str, stdout: Str = "") -> CommandResult {
   CommandResult { exit_code: 1, stdout, stderr: "bootslots: {message}\n" }
 }
 
+const switched_to_b = CommandResult { stdout: "next: b\nfallback: a\n" }
+const warning_of_a = "bootslots: warning: fallback a can't be trusted\n"
+
+fn naming(slot: Str, stderr: Str = "") -> CommandResult {
+  CommandResult { stdout: "{slot}\n", stderr }
+}
+
+fn naming_unwritten(slot: Str) -> CommandResult {
+  naming(slot, "bootslots: warning: the entry can't be written, so starting {slot}\n")
+}
+
+const b_is_out_of_tries = "bootslots: warning: slot b is out of tries, so going back to a\n"
+const b_is_untrusted = "bootslots: warning: slot b can't be trusted, so going back to a\n"
+const no_good_slot = "no slot that the entry names can be trusted, so there's none to start"
+
+fn status_of(slot: Str) -> Text? {
+  run("status").stdout.lines().filter_map(line => line.strip_prefix("slot {slot}: ")).first()
+}
+
+const awaiting = "sealed, awaiting a rescan"
+const on_a_status = "next: a\nfallback: (none)\nslot a: sealed\n"
+const b_and_c_unsealed = "slot b: not sealed\nslot c: not sealed\n"
+
+// The disk
+
+fn all_files() -> Map<Text, List<u8>> { scenarios.main_host().edit_disk(disk => copy disk.files) }
+
+fn set_denied(paths: [Text]) {
+  scenarios.main_host().edit_disk(disk => { disk.denied = copy paths })
+}
+
+// A file that's set in this way has no event of its own, and keeps its times.
+fn set_kernel_unseen(slot: Str, text: Str) {
+  path = "boot/slots/{slot}/kernel"
+  scenarios.main_host().edit_disk(disk => { disk.files[path] = copy text.bytes })
+}
+
+type Damage = nothing | touched | changed_unseen | removed | unreadable | never_sealed
+
+fn lose_events() { Watch.emit(-1, :events_lost, false, 0, []) }
+
+// Holding a command part way through
+
+// Starts a command, and holds it in its scan of b until the disk's fault is changed.
+fn start_held(command: Str) -> HostProcess {
+  scenarios.set_disk_fault(:stalled("boot/slots/b/lib"))
+  client = start_command("--boot boot {command}")
+  _ = tasks.sleep(1s)
+  client
+}
+
+fn start_held_switch() -> HostProcess { start_held("switch b") }
+
+// Starts a switch to b, and holds it in its last look before the rename, which has passed the
+// kernel. `after_scan` runs before that look begins.
+fn start_switch_held_late(after_scan: fn() fails io.Error) -> HostProcess {
+  scenarios.set_disk_fault(:slow(2s))
+  client = start_command("--boot boot switch b")
+  expect becomes_true(1m, () => read_file("boot/entry.new") == trying_b)
+  after_scan()
+  scenarios.set_disk_fault(:stalled("boot/slots/b/lib"))
+  _ = tasks.sleep(3s)
+  expect read_file("boot/entry") == on_a
+  client
+}
+
+// Lets the held command go on.
+fn finish(client: HostProcess) -> CommandResult {
+  scenarios.set_disk_fault(:ok)
+  exit_code = client.wait_for_exit(1m) else panic("the command is still running")
+  CommandResult { exit_code, stdout: client.stdout(), stderr: client.stderr() }
+}
+
 test "an update is switched to, and confirmed after a reboot" {
   running_a(_ => {
-    expect run("switch b") == CommandResult { stdout: "next: b\nfallback: a\n" }
+    expect run("switch b") == switched_to_b
     expect run("seal c") == CommandResult { stdout: "sealed c: 1 path\n" }
     expect run("switch c") == refusal(`slot b hasn't booted yet, so boot it or roll back first`)
 
@@ -73,9 +178,6 @@ test "a touch is reported without being asked for, and the entry stays" {
   })
 }
 
-const switched_to_b = CommandResult { stdout: "next: b\nfallback: a\n" }
-const warning_of_a = "bootslots: warning: fallback a can't be trusted\n"
-
 test "a switch warns that its fallback is gone, and still goes ahead" {
   running_a(_ => {
     io.remove_tree("boot/slots/a")
@@ -95,7 +197,7 @@ test "a switch from a slot that was never sealed warns the operator and the log"
   ]
   scenarios.run(main, autostart: false, files: files, () => {
     watcher = start_watcher()
-    expect run("seal b").exit_code == 0
+    run_all(["seal b"])
     expect run("switch b") == CommandResult { ..switched_to_b, stderr: warning_of_a }
     expect watcher.stderr().lines().has(`warn: the fallback has no intact seal slot="a"`)
   })
@@ -115,18 +217,10 @@ test "a touch just before the watch ends still voids the seal" {
   })
 }
 
-// Stops the watcher for as long as `work` takes, and returns the next one.
-fn while_stopped(watcher: HostProcess, work: fn() fails io.Error) -> HostProcess {
-  watcher.signal(:term)
-  expect watcher.wait_for_exit(1m) == 143
-  work()
-  start_watcher()
-}
-
 fn add_shell_and_link_to_b() {
   write_file("boot/slots/b/bin/sh", "shell")
   file_details.make_symlink("kernel", "boot/slots/b/l")
-  expect run("seal b").exit_code == 0
+  run_all(["seal b"])
 }
 
 test "a mode, an owner or a group that changed while the watcher was down is an alteration" {
@@ -175,7 +269,7 @@ test "an older seal is compared as before, until its slot is sealed again" {
     })
 
     expect run("check b") == CommandResult { stdout: "b matches its seal\n" }
-    for command in ["switch b", "booted b", "seal b"] { expect run(command).exit_code == 0 }
+    run_all(["switch b", "booted b", "seal b"])
     expect second.stderr().lines().all(line => line.starts_with("info: "))
 
     _ = while_stopped(second, () => file_details.chmod("boot/slots/b/kernel", 0o600))
@@ -215,12 +309,6 @@ test "a switch that names another folder doesn't switch the watcher's" {
     expect read_file("boot/entry") == on_a and read_file("other/entry") is none
   })
 }
-
-const every_command: [Str] = [
-  "status", "check b", "seal c", "switch b", "booted b", "rollback", "attempt", "clear c",
-]
-
-fn all_files() -> Map<Text, List<u8>> { scenarios.main_host().edit_disk(disk => copy disk.files) }
 
 test "no command does anything unless --boot is the watcher's folder" {
   folder = each("other", "missing", "missing/boot", "boot/slots", "boot/entry", ".", "astray")
@@ -289,7 +377,7 @@ test "whatever fails during a seal, the slot ends up sealed as it is or not at a
 
 test "of two switches at once, one wins and the fallback is kept" {
   running_a(_ => {
-    expect run("seal c").exit_code == 0
+    run_all(["seal c"])
     (b, c) = simulate(only: [], () => tasks.all(() => run("switch b"), () => run("switch c")))
     expect (b.exit_code, c.exit_code) is (0, 1) | (1, 0)
     expect read_file("boot/entry")
@@ -324,13 +412,7 @@ fn current_phase() -> Phase {
 fn tamper_with_b(loses_events: Bool) {
   if not loses_events { return write_file("boot/slots/b/kernel", "tampered") }
   set_kernel_unseen("b", "tampered")
-  Watch.emit(-1, :events_lost, false, 0, [])
-}
-
-// A file that's set in this way has no event of its own, and keeps its times.
-fn set_kernel_unseen(slot: Str, text: Str) {
-  path = "boot/slots/{slot}/kernel"
-  scenarios.main_host().edit_disk(disk => { disk.files[path] = copy text.bytes })
+  lose_events()
 }
 
 test "a write at any point of a seal is either in the seal, or refuses or voids it" {
@@ -342,7 +424,7 @@ test "a write at any point of a seal is either in the seal, or refuses or voids 
       n += 1
       write_file("boot/slots/b/kernel", "kernel b")
       _ = interrupt("seal b", n, loses_events) else break
-      if run("status").stdout.contains("slot b: sealed") { expect run("check b").exit_code == 0 }
+      if status_of("b") == "sealed" { expect run("check b").exit_code == 0 }
     }
 
     expect n > 20
@@ -366,30 +448,20 @@ test "a write at any point of a switch refuses it, up to the last look" {
       has_switched = result.exit_code == 0 or result.stderr.contains("the entry was rewritten")
       if not has_looked { expect not has_switched }
       expect read_file("boot/entry") == if has_switched { trying_b } else { on_a }
-      expect run("status").stdout.contains("slot b: void")
+      expect status_of("b") == "void"
 
       if has_switched { expect run("rollback").exit_code == 0 }
       write_file("boot/slots/b/kernel", "kernel b")
-      expect run("seal b").exit_code == 0
+      run_all(["seal b"])
     }
 
     expect 1 <= gap <= 7
   })
 }
 
-// Starts a command, and holds it in its scan of b until the disk's fault is changed.
-fn start_held(command: Str) -> HostProcess {
-  scenarios.set_disk_fault(:stalled("boot/slots/b/lib"))
-  client = start_command("--boot boot {command}")
-  _ = tasks.sleep(1s)
-  client
-}
-
-fn start_held_switch() -> HostProcess { start_held("switch b") }
-
 test "a write while the watcher is busy with another slot refuses the switch" {
   running_a(_ => {
-    expect run("seal c").exit_code == 0
+    run_all(["seal c"])
     client = start_held_switch()
     write_file("boot/slots/c/new/module", "module c")
 
@@ -405,31 +477,11 @@ test "a write while the watcher is busy with another slot refuses the switch" {
   })
 }
 
-// Starts a switch to b, and holds it in its last look before the rename, which has passed the
-// kernel. `after_scan` runs before that look begins.
-fn start_switch_held_late(after_scan: fn() fails io.Error) -> HostProcess {
-  scenarios.set_disk_fault(:slow(2s))
-  client = start_command("--boot boot switch b")
-  expect becomes_true(1m, () => read_file("boot/entry.new") == trying_b)
-  after_scan()
-  scenarios.set_disk_fault(:stalled("boot/slots/b/lib"))
-  _ = tasks.sleep(3s)
-  expect read_file("boot/entry") == on_a
-  client
-}
-
-// Lets the held command go on.
-fn finish(client: HostProcess) -> CommandResult {
-  scenarios.set_disk_fault(:ok)
-  exit_code = client.wait_for_exit(1m) else panic("the command is still running")
-  CommandResult { exit_code, stdout: client.stdout(), stderr: client.stderr() }
-}
-
 // A fake disk reports a write under the file's first name, so that's the one that is put outside.
 fn link_kernel(slot: Str) {
   io.rename("boot/slots/{slot}/kernel", "link")
   file_details.make_hard_link("link", "boot/slots/{slot}/kernel")
-  expect run("seal {slot}").exit_code == 0
+  run_all(["seal {slot}"])
 }
 
 // The watch doesn't report this.
@@ -440,7 +492,7 @@ test "a write through a hard link after the scan refuses the switch, and voids t
     link_kernel("b")
     client = start_switch_held_late(() => write_through_link("tampered"))
     expect finish(client) == refusal("the seal of slot b is void", "changed kernel\n")
-    expect run("status").stdout.contains("slot b: void")
+    expect status_of("b") == "void"
     expect read_file("boot/entry") == on_a
   })
 }
@@ -452,7 +504,7 @@ test "a write through a hard link behind the last look fails the switch, and the
     write_through_link("tampered")
     expect finish(client)
       == refusal("the entry was rewritten, but the seal of slot b is void", "changed kernel\n")
-    expect run("status").stdout.contains("slot b: void")
+    expect status_of("b") == "void"
 
     scenarios.power_loss()
     expect read_file("boot/entry") == trying_b
@@ -474,7 +526,7 @@ test "a write that's put back just after the rename fails the switch, and keeps 
     write_through_link("kernel b")
     expect finish(client)
       == refusal("the entry was rewritten, but slot b is still being changed, at kernel")
-    expect run("status").stdout.contains("slot b: sealed")
+    expect status_of("b") == "sealed"
     expect run("switch b").exit_code == 0
   })
 }
@@ -483,7 +535,7 @@ test "a switch fails if events are lost around its rename" {
   running_a(_ => {
     client = start_switch_held_late(() => {})
     hold_after_rename()
-    Watch.emit(-1, :events_lost, false, 0, [])
+    lose_events()
     expect finish(client)
       == refusal("the entry was rewritten, but change events were lost meanwhile, so check slot b")
     expect run("check b") == CommandResult { stdout: "b matches its seal\n" }
@@ -494,7 +546,7 @@ test "a switch fails if its slot can't be read after the rename" {
   running_a(_ => {
     client = start_switch_held_late(() => {})
     hold_after_rename()
-    scenarios.main_host().edit_disk(disk => { disk.denied = ["boot/slots/b/kernel"] })
+    set_denied(["boot/slots/b/kernel"])
     expect finish(client)
       == refusal(`the entry was rewritten, but slot b can't be checked: "kernel": access is denied`)
   })
@@ -537,7 +589,7 @@ test "an unreported write at any point before the rename fails the command, and 
     loop {
       n += 1
       write_file("boot/entry", before)
-      expect run("seal {slot}").exit_code == 0
+      run_all(["seal {slot}"])
       text = n.zero_pad(8)  // This is as long as the kernel.
       (result, has_written) = write_before_rename(command, n, () => {
         if moves_times { write_through_link(text) } else { set_kernel_unseen(slot, text) }
@@ -552,14 +604,12 @@ test "an unreported write at any point before the rename fails the command, and 
       preface = if is_rewritten { "the entry was rewritten, but " } else { "" }
       expect result == refusal("{preface}the seal of slot {slot} is void", "changed kernel\n")
       expect read_file("boot/entry") == if is_rewritten { after } else { before }
-      expect run("status").stdout.contains("slot {slot}: void")
+      expect status_of(slot) == "void"
     }
 
     expect n > 20
   })
 }
-
-type Damage = nothing | touched | changed_unseen | removed | unreadable | never_sealed
 
 test "a switch warns of its fallback exactly when a rollback would be refused" {
   (damage, is_repeat) = (each(Damage.all), each(false, true))
@@ -567,15 +617,14 @@ test "a switch warns of its fallback exactly when a rollback would be refused" {
     // The name is printed as it is, whichever characters it has.
     slot = "2027.01_rc-1"
     write_file("boot/slots/{slot}/kernel", "kernel x")
-    if damage is not :never_sealed { expect run("seal {slot}").exit_code == 0 }
+    if damage is not :never_sealed { run_all(["seal {slot}"]) }
     write_file("boot/entry", if is_repeat { "next=b\nfallback={slot}\n" } else { "next={slot}\n" })
     match damage {
       :nothing | :never_sealed => {}
       :touched => write_file("boot/slots/{slot}/kernel", "kernel x")
       :changed_unseen => set_kernel_unseen(slot, "tampered")
       :removed => io.remove_tree("boot/slots/{slot}")
-      :unreadable =>
-        scenarios.main_host().edit_disk(disk => { disk.denied = ["boot/slots/{slot}/kernel"] })
+      :unreadable => set_denied(["boot/slots/{slot}/kernel"])
     }
 
     warning = "bootslots: warning: fallback {slot} can't be trusted\n"
@@ -674,7 +723,7 @@ fn stage_c(staging: Staging) {
 fn misses_write(staging: Staging, n: Int) -> Bool? {
   var missed: Bool? = none
   running_a(_ => {
-    expect run("seal c").exit_code == 0
+    run_all(["seal c"])
     client = start_held_switch()
     stage_c(staging)
     (exit_code, phase) = sim.pause_at_file_operation(
@@ -749,8 +798,6 @@ test "a slot with the longest name can be sealed and switched to" {
   })
 }
 
-fn tried_b(tries: Str) -> Text { "{trying_b}tries={tries}\n" }
-
 test "the status has the tries of an entry that was written by hand" {
   running_a(_ => {
     write_file("boot/entry", tried_b("2/3"))
@@ -788,27 +835,6 @@ test "a limit does nothing if the switch leaves no fallback" {
       expect read_file("boot/entry") == on_a
     }
   })
-}
-
-fn run_all(commands: [Str]) {
-  for command in commands { expect run(command).exit_code == 0 }
-}
-
-fn naming(slot: Str, stderr: Str = "") -> CommandResult {
-  CommandResult { stdout: "{slot}\n", stderr }
-}
-
-const b_is_out_of_tries = "bootslots: warning: slot b is out of tries, so going back to a\n"
-const b_is_untrusted = "bootslots: warning: slot b can't be trusted, so going back to a\n"
-const no_good_slot = "no slot that the entry names can be trusted, so there's none to start"
-
-fn status_of(slot: Str) -> Text? {
-  run("status").stdout.lines().filter_map(line => line.strip_prefix("slot {slot}: ")).first()
-}
-
-fn restart(watcher: HostProcess) -> HostProcess {
-  kill(watcher)
-  start_watcher()
 }
 
 test "a slot that never boots is named for each of its tries, and then the entry goes back" {
@@ -867,7 +893,7 @@ test "no repeat gives a try back, a rollback keeps the seal, and a plain switch 
 
     expect run("switch b --tries 5") == other_limit and read_file("boot/entry") == tried_b("1/3")
     expect run("rollback").exit_code == 0 and read_file("boot/entry") == on_a
-    expect run("status").stdout.contains("slot b: sealed\n")
+    expect status_of("b") == "sealed"
 
     run_all(["switch b"])
     expect run("switch b --tries 3") == other_limit
@@ -891,7 +917,7 @@ test "an attempt goes back from a slot that was changed" {
 
     expect run("status").exit_code == 0 and read_file("boot/entry") == before
     expect run("attempt") == naming("a", b_is_untrusted) and read_file("boot/entry") == on_a
-    expect run("status").stdout.contains("slot b: void\n")
+    expect status_of("b") == "void"
     expect watcher.stderr()
       .contains(`info: went back from a slot that can't be trusted next="a" previous="b"`)
   })
@@ -902,7 +928,7 @@ test "with nowhere to go back to, a slot that's out of tries is named until it's
     run_all(["switch b --tries 1", "attempt"])
     write_file("boot/slots/a/kernel", "tampered")
     expect run("attempt") == naming("b", warning_of_a) and read_file("boot/entry") == tried_b("1/1")
-    expect run("status").stdout.contains("slot b: sealed\n")
+    expect status_of("b") == "sealed"
 
     write_file("boot/slots/b/kernel", "tampered")
     expect run("attempt") == refusal(no_good_slot) and read_file("boot/entry") == tried_b("1/1")
@@ -984,8 +1010,6 @@ fn with_unreadable(names: [Str], commands: [Str], scene: fn()) {
   })
 }
 
-const awaiting = "sealed, awaiting a rescan"
-
 test "an attempt voids a next slot that can't be read, and goes back, where a rollback is refused" {
   has_tries_left = each(true, false)
   with_unreadable(
@@ -1024,7 +1048,7 @@ test "an attempt with no slot to name voids none" {
 
 fn attempt_losing_events() -> CommandResult {
   client = start_held("attempt")
-  Watch.emit(-1, :events_lost, false, 0, [])
+  lose_events()
   finish(client)
 }
 
@@ -1172,16 +1196,12 @@ test "an attempt fails if events are lost meanwhile, and can be run again" {
 
 fn cleared(line: Str) -> CommandResult { CommandResult { stdout: "cleared {line}\n" } }
 
-const on_a_status = "next: a\nfallback: (none)\nslot a: sealed\n"
-
 // Expects those lines below slot a's in the status, and the same after a restart.
 fn expect_lasting_status(watcher: HostProcess, lines: Str) {
   expect run("status") == CommandResult { stdout: on_a_status + lines }
   _ = restart(watcher)
   expect run("status") == CommandResult { stdout: on_a_status + lines }
 }
-
-const b_and_c_unsealed = "slot b: not sealed\nslot c: not sealed\n"
 
 test "a cleared slot is empty and not sealed, and can be staged and sealed as a new one" {
   running_a(watcher => {
@@ -1333,11 +1353,6 @@ test "whatever fails during a clear, it changes no other file, and a retry finis
   })
 }
 
-fn kill(watcher: HostProcess) {
-  watcher.signal(:kill)
-  expect watcher.wait_for_exit(1m) is not none
-}
-
 test "an attempt waits for a watcher that's started after it" {
   has_old_socket = each(true, false)
   running_a(watcher => {
@@ -1391,10 +1406,6 @@ test "an attempt whose watcher dies doesn't ask the next one" {
   })
 }
 
-fn set_denied(paths: [Text]) {
-  scenarios.main_host().edit_disk(disk => { disk.denied = copy paths })
-}
-
 test "a seal that can't be read is ignored, and counts again later unless its slot was touched" {
   is_touched = each(false, true)
   running_a(first => {
@@ -1422,10 +1433,6 @@ fn set_disk_full(is_full: Bool) {
   scenarios.main_host().edit_disk(disk => {
     disk.free_bytes = if is_full { 0 } else { 1_000_000 }
   })
-}
-
-fn naming_unwritten(slot: Str) -> CommandResult {
-  naming(slot, "bootslots: warning: the entry can't be written, so starting {slot}\n")
 }
 
 test "on a full disk an attempt names the fallback, and a later one uses a try" {
