@@ -4,7 +4,6 @@ import io
 import net
 import sim
 import sockets { Credentials, Sockets }
-import system
 import tasks
 import unix { FileControl, FileInfo, Process }
 import server/scenarios {
@@ -15,122 +14,129 @@ with scenarios
 
 // Running the watcher and its commands
 
+// Runs a scene on a machine that has just those files, and no watcher yet.
+pub fn with_files(files: [(Str, [u8])], scene: fn()) {
+  scenarios.run(main, autostart: false, files: files, () => scene())
+}
+
 // Runs a scene in which a and b are sealed, c isn't, and the entry names a.
-fn running_a(scene: fn(HostProcess)) {
+pub fn running_a(scene: fn(HostProcess)) {
   files: [(Str, [u8])] = [
     ("boot/slots/a/kernel", "kernel a"),
     ("boot/slots/b/kernel", "kernel b"),
     ("boot/slots/b/lib/module", "module b"),
     ("boot/slots/c/kernel", "kernel c"),
   ]
-  scenarios.run(main, autostart: false, files: files, () => {
+  with_files(files, () => {
     watcher = start_watcher()
     run_all(["seal a", "seal b", "switch a"])
     scene(watcher)
   })
 }
 
-fn run(command: Str) -> CommandResult { run_command("--boot boot {command}") }
+pub fn run(command: Str) -> CommandResult { run_command("--boot boot {command}") }
 
-fn run_all(commands: [Str]) {
+pub fn run_all(commands: [Str]) {
   for command in commands { expect run(command).exit_code == 0 }
 }
 
-fn start_watcher() -> HostProcess {
+pub fn start_watcher() -> HostProcess {
   watcher = start_command("--boot boot watch")
   expect becomes_true(1m, () => watcher.stderr().contains("info: watching"))
   watcher
 }
 
-fn kill(watcher: HostProcess) {
+pub fn kill(watcher: HostProcess) {
   watcher.signal(:kill)
   expect watcher.wait_for_exit(1m) is not none
 }
 
-fn restart(watcher: HostProcess) -> HostProcess {
+pub fn restart(watcher: HostProcess) -> HostProcess {
   kill(watcher)
   start_watcher()
 }
 
 // Stops the watcher for as long as `work` takes, and returns the next one.
-fn while_stopped(watcher: HostProcess, work: fn() fails io.Error) -> HostProcess {
+pub fn while_stopped(watcher: HostProcess, work: fn() fails io.Error) -> HostProcess {
   watcher.signal(:term)
   expect watcher.wait_for_exit(1m) == 143
   work()
   start_watcher()
 }
 
-const every_command: [Str] = [
+pub const every_command: [Str] = [
   "status", "check b", "seal c", "switch b", "booted b", "rollback", "attempt", "clear c",
 ]
 
 // The entry, and what commands answer
 
-const on_a = "next=a\n"
-const trying_b = "next=b\nfallback=a\n"
+pub const on_a = "next=a\n"
+pub const trying_b = "next=b\nfallback=a\n"
 
-fn tried_b(tries: Str) -> Text { "{trying_b}tries={tries}\n" }
+pub fn tried_b(tries: Str) -> Text { "{trying_b}tries={tries}\n" }
 
-fn refusal(message: Str, stdout: Str = "") -> CommandResult {
+pub fn refusal(message: Str, stdout: Str = "") -> CommandResult {
   CommandResult { exit_code: 1, stdout, stderr: "bootslots: {message}\n" }
 }
 
-const switched_to_b = CommandResult { stdout: "next: b\nfallback: a\n" }
-const warning_of_a = "bootslots: warning: fallback a can't be trusted\n"
+pub const switched_to_b = CommandResult { stdout: "next: b\nfallback: a\n" }
+pub const warning_of_a = "bootslots: warning: fallback a can't be trusted\n"
 
-fn naming(slot: Str, stderr: Str = "") -> CommandResult {
+pub fn naming(slot: Str, stderr: Str = "") -> CommandResult {
   CommandResult { stdout: "{slot}\n", stderr }
 }
 
-fn naming_unwritten(slot: Str) -> CommandResult {
+pub fn naming_unwritten(slot: Str) -> CommandResult {
   naming(slot, "bootslots: warning: the entry can't be written, so starting {slot}\n")
 }
 
-const b_is_out_of_tries = "bootslots: warning: slot b is out of tries, so going back to a\n"
-const b_is_untrusted = "bootslots: warning: slot b can't be trusted, so going back to a\n"
-const no_good_slot = "no slot that the entry names can be trusted, so there's none to start"
+pub const b_is_out_of_tries = "bootslots: warning: slot b is out of tries, so going back to a\n"
+pub const b_is_untrusted = "bootslots: warning: slot b can't be trusted, so going back to a\n"
+pub const no_good_slot = "no slot that the entry names can be trusted, so there's none to start"
 
-fn status_of(slot: Str) -> Text? {
+pub fn status_of(slot: Str) -> Text? {
   run("status").stdout.lines().filter_map(line => line.strip_prefix("slot {slot}: ")).first()
 }
 
-const awaiting = "sealed, awaiting a rescan"
-const on_a_status = "next: a\nfallback: (none)\nslot a: sealed\n"
-const b_and_c_unsealed = "slot b: not sealed\nslot c: not sealed\n"
+pub const awaiting = "sealed, awaiting a rescan"
+pub const on_a_status = "next: a\nfallback: (none)\nslot a: sealed\n"
+pub const b_and_c_unsealed = "slot b: not sealed\nslot c: not sealed\n"
 
 // The disk
 
-fn all_files() -> Map<Text, List<u8>> { scenarios.main_host().edit_disk(disk => copy disk.files) }
+pub fn all_files() -> Map<Text, List<u8>> {
+  scenarios.main_host().edit_disk(disk => copy disk.files)
+}
 
-fn set_denied(paths: [Text]) {
+pub fn set_denied(paths: [Text]) {
   scenarios.main_host().edit_disk(disk => { disk.denied = copy paths })
 }
 
 // A file that's set in this way has no event of its own, and keeps its times.
-fn set_kernel_unseen(slot: Str, text: Str) {
+pub fn set_kernel_unseen(slot: Str, text: Str) {
   path = "boot/slots/{slot}/kernel"
   scenarios.main_host().edit_disk(disk => { disk.files[path] = copy text.bytes })
 }
 
-type Damage = nothing | touched | changed_unseen | removed | unreadable | never_sealed
+pub type Damage = nothing | touched | changed_unseen | removed | unreadable | never_sealed
 
-fn lose_events() { Watch.emit(-1, :events_lost, false, 0, []) }
+pub fn lose_events() { Watch.emit(-1, :events_lost, false, 0, []) }
 
 // Holding a command part way through
 
 // Starts a command, and holds it in its scan of b until the disk's fault is changed.
-fn start_held(command: Str) -> HostProcess {
+pub fn start_held(command: Str) -> HostProcess {
   scenarios.set_disk_fault(:stalled("boot/slots/b/lib"))
   client = start_command("--boot boot {command}")
   _ = tasks.sleep(1s)
   client
 }
 
-fn start_held_switch() -> HostProcess { start_held("switch b") }
+pub fn start_held_switch() -> HostProcess { start_held("switch b") }
 
 // Starts a switch to b, and holds it in its last look before the rename, which has passed the
 // kernel. `after_scan` runs before that look begins.
-fn start_switch_held_late(after_scan: fn() fails io.Error) -> HostProcess {
+pub fn start_switch_held_late(after_scan: fn() fails io.Error) -> HostProcess {
   scenarios.set_disk_fault(:slow(2s))
   client = start_command("--boot boot switch b")
   expect becomes_true(1m, () => read_file("boot/entry.new") == trying_b)
@@ -142,7 +148,7 @@ fn start_switch_held_late(after_scan: fn() fails io.Error) -> HostProcess {
 }
 
 // Lets the held command go on.
-fn finish(client: HostProcess) -> CommandResult {
+pub fn finish(client: HostProcess) -> CommandResult {
   scenarios.set_disk_fault(:ok)
   exit_code = client.wait_for_exit(1m) else panic("the command is still running")
   CommandResult { exit_code, stdout: client.stdout(), stderr: client.stderr() }
@@ -164,20 +170,6 @@ test "an update is switched to, and confirmed after a reboot" {
   })
 }
 
-test "a touch is reported without being asked for, and the entry stays" {
-  running_a(watcher => {
-    write_file("boot/slots/b/lib/module", "changed")
-    expect becomes_true(1s, () => watcher.stderr().ends_with("""
-      warn: seal voided slot="b"
-      warn: changed after sealing slot="b" path="lib/module"
-
-      """))
-    expect run("switch b") == refusal("the seal of slot b is void", "changed lib/module\n")
-    expect run("check b") == refusal("the seal of slot b is void", "altered lib/module\n")
-    expect read_file("boot/entry") == on_a
-  })
-}
-
 test "a switch warns that its fallback is gone, and still goes ahead" {
   running_a(_ => {
     io.remove_tree("boot/slots/a")
@@ -195,96 +187,11 @@ test "a switch from a slot that was never sealed warns the operator and the log"
     ("boot/slots/a/kernel", "kernel a"),
     ("boot/slots/b/kernel", "kernel b"),
   ]
-  scenarios.run(main, autostart: false, files: files, () => {
+  with_files(files, () => {
     watcher = start_watcher()
     run_all(["seal b"])
     expect run("switch b") == CommandResult { ..switched_to_b, stderr: warning_of_a }
     expect watcher.stderr().lines().has(`warn: the fallback has no intact seal slot="a"`)
-  })
-}
-
-test "a touch just before the watch ends still voids the seal" {
-  running_a(watcher => {
-    watcher.signal(:stop)
-    io.open_to_write("boot/slots/b/kernel").write_at(0, "kernel b")
-    io.rename("boot/slots", "boot/elsewhere")
-    watcher.signal(:cont)
-    expect watcher.wait_for_exit(1m) == 1
-
-    io.rename("boot/elsewhere", "boot/slots")
-    _ = start_watcher()
-    expect run("switch b") == refusal("the seal of slot b is void")
-  })
-}
-
-fn add_shell_and_link_to_b() {
-  write_file("boot/slots/b/bin/sh", "shell")
-  file_details.make_symlink("kernel", "boot/slots/b/l")
-  run_all(["seal b"])
-}
-
-test "a mode, an owner or a group that changed while the watcher was down is an alteration" {
-  running_a(watcher => {
-    add_shell_and_link_to_b()
-    _ = while_stopped(watcher, () => {
-      file_details.chmod("boot/slots/b/kernel", 0o4777)
-      file_details.chmod("boot/slots/b/bin", 0o700)
-      file_details.chown("boot/slots/b/bin/sh", 1234, none)
-      file_details.chown("boot/slots/b/l", none, 1234)
-    })
-
-    altered = "altered bin\naltered bin/sh\naltered kernel\naltered l\n"
-    expect run("check b") == refusal("the seal of slot b is void", altered)
-    expect run("switch b")
-      == refusal("the seal of slot b is void", altered.replace("altered", "changed"))
-    expect read_file("boot/entry") == on_a
-  })
-}
-
-test "a time that changed while the watcher was down isn't an alteration" {
-  running_a(watcher => {
-    add_shell_and_link_to_b()
-    long_ago = system.FileTime.from_seconds(1, 0)
-    _ = while_stopped(watcher, () => {
-      for path in ["kernel", "bin"] {
-        file_details.set_times("boot/slots/b/{path}", long_ago, long_ago)
-      }
-    })
-
-    expect run("check b") == CommandResult { stdout: "b matches its seal\n" }
-  })
-}
-
-// The program saved this of b before seals had modes and owners.
-const older_seal = `{"items":{"kernel":{"file":{"size":8,"sha256":`
-  + `"a2afa7113d7674bf812fc1f8296ab3d18ce624c784bfb5b80574372dcad97bc3"}},"lib":"folder",`
-  + `"lib/module":{"file":{"size":8,"sha256":`
-  + `"44d9032ff40ad789b264a6ee0de404f5cd3fd627231d7324ac14c48e5957a0e4"}}}}`
-
-test "an older seal is compared as before, until its slot is sealed again" {
-  running_a(first => {
-    second = while_stopped(first, () => {
-      write_file("boot/seals/b", older_seal)
-      file_details.chmod("boot/slots/b/kernel", 0o4777)
-    })
-
-    expect run("check b") == CommandResult { stdout: "b matches its seal\n" }
-    run_all(["switch b", "booted b", "seal b"])
-    expect second.stderr().lines().all(line => line.starts_with("info: "))
-
-    _ = while_stopped(second, () => file_details.chmod("boot/slots/b/kernel", 0o600))
-    expect run("check b") == refusal("the seal of slot b is void", "altered kernel\n")
-  })
-}
-
-test "an older seal still finds other contents" {
-  running_a(watcher => {
-    _ = while_stopped(watcher, () => {
-      write_file("boot/seals/b", older_seal)
-      write_file("boot/slots/b/kernel", "tampered")
-    })
-
-    expect run("check b") == refusal("the seal of slot b is void", "altered kernel\n")
   })
 }
 
@@ -356,22 +263,6 @@ test "whatever fails during a switch, the entry is whole and a retry finishes it
     _ = start_watcher()
     expect run("switch b").exit_code == 0
     expect read_file("boot/entry") == trying_b
-  })
-}
-
-test "whatever fails during a seal, the slot ends up sealed as it is or not at all" {
-  set_time_limit(120s)
-  running_a(watcher => {
-    write_file("boot/slots/b/kernel", "restaged")
-    result = simulate(() => run("seal b"))
-    watcher.signal(:kill)
-    scenarios.power_loss()
-
-    _ = start_watcher()
-    checked = run("check b")
-    expect checked == CommandResult { stdout: "b matches its seal\n" }
-      or (result.exit_code != 0 and checked.stderr.contains("is void"))
-    expect read_file("boot/entry") == on_a
   })
 }
 
@@ -1406,29 +1297,6 @@ test "an attempt whose watcher dies doesn't ask the next one" {
   })
 }
 
-test "a seal that can't be read is ignored, and counts again later unless its slot was touched" {
-  is_touched = each(false, true)
-  running_a(first => {
-    second = while_stopped(first, () => {
-      set_denied(["boot/seals/b"])
-      io.make_folders("boot/seals/old")
-    })
-
-    expect second.stderr().contains(`error: ignoring a seal that can't be read slot="b"`)
-    expect run("attempt") == naming("a")
-    long_ago = system.FileTime.from_seconds(1, 0)
-    if is_touched {
-      file_details.set_times("boot/slots/b/kernel", long_ago, long_ago)
-    }
-
-    set_denied([])
-    expect run("status") == CommandResult { stdout: on_a_status + b_and_c_unsealed }
-    _ = restart(second)
-    expect status_of("b") == if is_touched { "void" } else { "sealed" }
-    expect run("switch b").exit_code == if is_touched { 1 } else { 0 }
-  })
-}
-
 fn set_disk_full(is_full: Bool) {
   scenarios.main_host().edit_disk(disk => {
     disk.free_bytes = if is_full { 0 } else { 1_000_000 }
@@ -1479,17 +1347,6 @@ test "an attempt that can't go back for a full disk names the fallback, and a la
   })
 }
 
-test "a hidden folder is watched, whether it was there at the start or was made later" {
-  is_there_at_start = each(true, false)
-  running_a(watcher => {
-    write_file("boot/slots/b/.config/x", "x")
-    run_all(["seal b"])
-    if is_there_at_start { _ = restart(watcher) }
-    write_file("boot/slots/b/.config/x", "x")
-    expect run("status").stdout.contains("slot b: void\n  changed .config/x\n")
-  })
-}
-
 test "a folder on another disk isn't the watcher's, though it has the same inode number" {
   running_a(_ => {
     own = file_details.metadata("boot", follow: true) else panic("the folder is there")
@@ -1506,18 +1363,6 @@ test "a folder whose removal is refused as busy isn't entered, even on the slot'
     FileControl.remove_in.answer_next(:failed(:busy))  // Linux says this of a bind mount.
     expect run("clear b") == refusal(`slot b couldn't be cleared: "boot/slots/b/lib": it's busy`)
     expect read_file("boot/slots/b/lib/module") == "module b" and status_of("b") == "void"
-  })
-}
-
-test "a check fails while a folder can't be listed, and passes as soon as it can" {
-  running_a(watcher => {
-    _ = while_stopped(watcher, () => set_denied(["boot/slots/b/lib"]))
-    expect run("check b") == refusal(`"boot/slots/b/lib": access is denied`)
-    expect status_of("b") == awaiting
-
-    set_denied([])
-    expect run("check b") == CommandResult { stdout: "b matches its seal\n" }
-    expect status_of("b") == "sealed"
   })
 }
 
