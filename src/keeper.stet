@@ -1,11 +1,12 @@
 // The one owner of a boot folder. It applies what the watch reports to the seals, and carries out
-// the operator's requests, one at a time.
-part keeper/sealing, keeper/power_on
-part keeper/clearing
+// the operator's requests, one at a time. Each part holds a command, or a job that commands share.
+part keeper/sealing
 part keeper/voiding
 part keeper/scanning
 part keeper/switching
+part keeper/power_on
 part keeper/replacing
+part keeper/clearing
 
 import error
 import io

@@ -1,6 +1,7 @@
+// The helpers that the parts' tests share, and then a plain model of the whole keeper.
 import file_details
 import io
-import system { Disks, FakeDisk, FakeLog, FsError }
+import system { Disks, FakeDisk, FakeLog }
 import unix { FakeWatch }
 
 with Fs, Disk, Disks, FileInfo, FileControl = FakeDisk.new(),
@@ -97,6 +98,8 @@ fn set_blocked(blockage: Blockage, is_blocked: Bool) {
     }
   }
 }
+
+// The model
 
 table FileName | path: Str {
   kernel       | "kernel"

@@ -13,6 +13,7 @@ fn Keeper.void_seal(edit self, slot: Str) {
   if @seals.touch(slot) { @voids.record(@folder, slot) }
 }
 
+// Applies what the watch has collected so far, and returns it.
 fn Keeper.apply_activity(edit self) -> Activity {
   claim SlotWatch.take_activity.calls.size == 1
   claim last SlotWatch.take_activity returned taken and identical(taken, result)
