@@ -1,32 +1,70 @@
 # bootslots
 
-Watches a boot folder's slots while updates are staged, and switches the boot entry between them
-atomically, never to a slot whose files have changed since it was sealed. It's for Linux.
+bootslots is for a Linux appliance that boots from one of several folders, called *slots*. You stage
+an update in a spare slot and *seal* it, which records what it holds. You then *switch* the boot
+entry to it. The entry is replaced atomically, and never pointed at a slot whose files have changed
+since it was sealed. The old slot stays as the *fallback* until the new one has booted.
 
-Build it with `stet release -o out/bootslots`, and put `out` on your PATH.
+## Installing an update
 
-## Using it
+Build the program in this folder, and put it on your PATH:
 
+    stet release -o out/bootslots
+    export PATH="$PWD/out:$PATH"
+
+A watcher has to be running, since it notices changes and carries out all the other commands. This
+starts one in a new folder, and sets up the first system in slot a:
+
+    cd "$(mktemp -d)"
     mkdir -p boot/slots/a boot/slots/b
-    bootslots --boot boot watch &        # keep this running; it logs to standard error
+    bootslots --boot boot watch 2> log &
     sleep 1
 
     echo one > boot/slots/a/kernel
-    bootslots --boot boot seal a
-    bootslots --boot boot switch a
+    bootslots --boot boot seal a         # sealed a: 1 path
+    bootslots --boot boot switch a       # next: a, fallback: (none)
 
-    echo two > boot/slots/b/kernel       # stage an update
-    bootslots --boot boot seal b
-    echo oops >> boot/slots/b/kernel     # this voids the seal
-    bootslots --boot boot switch b       # refused: changed kernel
-    bootslots --boot boot seal b
+Now stage an update in slot b, and switch to it. Any change to a sealed slot is a *touch*, even one
+that leaves the same bytes or only sets a time. It makes the seal *void* until you seal the slot
+again.
+
+    echo two > boot/slots/b/kernel
+    bootslots --boot boot seal b         # sealed b: 1 path
+    echo oops >> boot/slots/b/kernel
+    bootslots --boot boot switch b       # changed kernel, and the switch is refused
+    bootslots --boot boot seal b         # sealed b: 1 path
     bootslots --boot boot switch b       # next: b, fallback: a
-    bootslots --boot boot booted b       # once b has come up
+    cat boot/entry                       # next=b, fallback=a
+
+The boot loader reads `boot/entry`. Once b has come up, say so, and a is free for the next update:
+
+    bootslots --boot boot booted b       # next: b, fallback: (none)
     bootslots --boot boot clear a        # cleared a: 1 path
+
+## Going back by itself
+
+If you give a switch a limit on tries, the appliance goes back from an update that never comes up.
+Have the first stage of the boot start the watcher, run `attempt`, and start the slot that it
+prints. It needs no pause in between, since `attempt` waits up to 30 seconds for a watcher to be
+there, and then for its answer as long as that takes. **If `attempt` fails, the first stage should
+run it again.** [When `attempt` prints nothing](#when-attempt-prints-nothing) says why.
+
+Here the update in a never comes up, so nothing runs `booted`:
+
+    echo three > boot/slots/a/kernel
+    bootslots --boot boot seal a               # sealed a: 1 path
+    bootslots --boot boot switch a --tries 2   # next: a, fallback: b, tries: 0 of 2 used
+    bootslots --boot boot attempt              # a
+    bootslots --boot boot attempt              # a
+    bootslots --boot boot attempt              # b, and a warning that a is out of tries
+    bootslots --boot boot status               # slot a: void, out of tries
+    kill $!                                    # This stops the watcher.
+
+## Commands
 
 | Command | What it does |
 |-|-|
-| `watch` | Watches `slots/`, and carries out the other commands, which fail without it |
+| `watch` | Watches `slots/`, carries out the other commands, and logs to standard error |
 | `seal SLOT` | Syncs the slot, and records its paths, sizes, SHA-256 hashes, modes and owners |
 | `check SLOT` | Lists each path that was added, removed or altered since the seal |
 | `switch SLOT` | Makes the slot the next boot, and the one before it the fallback. Rescans both |
@@ -37,93 +75,14 @@ Build it with `stet release -o out/bootslots`, and put `out` on your PATH.
 | `clear SLOT` | Removes all that's in the slot's folder, and its seal. The folder stays |
 | `status` | Shows the entry, each slot's seal, and the paths that voided one |
 
-A command exits with 0 if it's done, 1 if it was refused, failed or found a void seal, 2 for a bad
-command line or no answer from the watcher, and 3 if its output was lost.
-
-`switch`, `booted` and `rollback` read their slot before they replace the entry, and again
-afterwards. If the second reading finds a change, they name it and exit with 1, and say that the
-entry was rewritten. The new entry stays, as after any touch, so such a `booted` has still released
-the fallback.
-
-A command that syncs a slot covers every file and folder in it, whatever their modes, or else fails
-and says to stage the files again. So a disk that refuses to sync a folder can't hold a slot.
-
-If a switch leaves a fallback that's void, isn't sealed or can't be read, it still goes ahead, and
-prints this on standard error:
-
-    bootslots: warning: fallback a can't be trusted
-
-`clear` is refused for the next boot, for the fallback (even one that's void or has no folder), for
-a name with neither a folder nor a seal, and while the entry is damaged. It removes a link, and not
-what that leads to. If the folder is gone already, it only drops the seal. If a path can't be
-removed, it names that and exits with 1. The slot then has no good seal, and the command can be run
-again.
-
-The boot loader reads `boot/entry`, whose second line is only there until the new slot has booted:
-
-    next=b
-    fallback=a
+A command exits with 0 if it's done, 1 if it was refused or failed, 2 for a bad command line or no
+answer from the watcher, and 3 if its output was lost. `check` exits with 1 for a void seal, but
+`status` exits with 0. With no watcher, every command but `attempt` gives up at once.
 
 Commands reach the watcher by `boot/control.sock`. If the disk can't hold a socket, as FAT can't,
 give every command the same `--socket PATH`. A command is refused unless its `--boot` leads to the
-watcher's folder, by any path.
-
-## Going back by itself
-
-Have the first stage start the watcher, run `attempt`, and start the slot that it prints. It needs
-no pause in between. `attempt` waits up to 30 seconds for a watcher to be there, asks it once, and
-waits for the answer as long as that takes. Other commands exit with 2 at once if there's none.
-
-Here an update never comes up, so nothing runs `booted`:
-
-    echo three > boot/slots/a/kernel
-    bootslots --boot boot seal a
-    bootslots --boot boot switch a --tries 2   # next: a, fallback: b, tries: 0 of 2 used
-    bootslots --boot boot attempt              # a
-    bootslots --boot boot attempt              # a
-    bootslots --boot boot attempt              # b, and a warning that a is out of tries
-    bootslots --boot boot status               # slot a: void, out of tries
-
-A limit adds a third line to the entry, such as `tries=1/2`, with the tries used and the limit. It
-only exists beside a fallback, so `booted` and `rollback` drop it, and `--tries` does nothing if the
-switch leaves no fallback. Repeating the switch or sealing again gives no tries back, and a repeat
-with another limit is refused. So is `booted`, until a try has been used.
-
-A slot is good if it can be read, and matches a seal that isn't void. `attempt` takes the first of
-these that applies:
-
-1. The next slot is good, and has a try left or no limit. It's named. With a limit, a try is used,
-   and is on the disk first. Otherwise the entry isn't written.
-2. The fallback is good. The entry goes back as by `rollback`, and the fallback is named, with one
-   of these warnings. A slot that's out of tries first has its seal voided.
-
-       bootslots: warning: slot a is out of tries, so going back to b
-       bootslots: warning: slot a can't be trusted, so going back to b
-
-3. The next slot is good, but out of tries. It's named, and the entry stays.
-4. Otherwise, and with a missing or damaged entry, it exits with 1, and the entry stays.
-
-In 1 and 3, it warns of a bad fallback as `switch` does. Whatever else would fail a switch to the
-chosen slot fails `attempt` too. It then prints nothing on standard output, and a try that was
-counted stays used.
-
-If `attempt` can't write its new entry, as on a full disk, or a void that has to come before that,
-it leaves the entry as it is. It names the fallback if that's good, or else the next slot, and
-checks that slot as it would any other. It exits with 0 and only this warning, and a later `attempt`
-chooses afresh:
-
-    bootslots: warning: the entry can't be written, so starting a
-
-Other commands still fail on such a disk. So may `attempt`, if not even an empty file can be made in
-`slots/`.
-
-A sealed slot that can't be read for its rescan holds up every switch and rollback. If such slots
-are all that keeps `attempt` from naming one, it voids their seals and goes on.
-
-A folder that can't be listed makes its slot unreadable, just as a file does, and the log names it.
-One that's in no slot, such as `lost+found`, is ignored. Once the folder reads again, its slot can
-be sealed and is watched, with no restart. A seal that can't be read is ignored, with an error in
-the log, until a later start can read it.
+watcher's folder, though it needn't be by the same path. A relative path doesn't work for the socket
+if it starts with `@` or is over 105 bytes, which is 92 for `--boot`. Use an absolute one then.
 
 ## What's proved
 
@@ -191,6 +150,8 @@ until then. The proofs say when each of these is done. That they miss nothing is
   again, switches to that slot, or exits because the watch has ended. The seal stays void until the
   slot is sealed again or cleared. The watcher tries to save each void, and it's only tested that it
   tries again after a failure. It also tries for a seal that it couldn't read at its start.
+- **The watch only leaves out** a folder that's in no slot, or one that it failed to list, and never
+  a file. That holds at its start and while it runs.
 - **A slot is only scanned** for a seal or against one once the watch has said that it left out none
   of that slot's folders. That it knows of each one, and takes it up again, is only tested.
 - **After a start, or a report of lost events,** no seal is trusted until its slot has been scanned
@@ -222,11 +183,146 @@ model. The scripts in test/ use the real kernel, with an overflowed event queue 
 files, and compare a seal with Python's own walk and hashes. One fakes I/O errors, a full disk and
 an old Linux, and is skipped without root, `strace` and `setarch`.
 
-## What it doesn't do
+## The rules in detail
 
-- A touch after a switch leaves the entry where it is. The watcher logs an error, and `booted` won't
-  release the fallback, but only `rollback` or the next `attempt` goes back.
-- A second switch is refused until the first has booted or been rolled back.
+### The entry
+
+The entry has up to three lines. The second is there until the new slot has booted, and the third if
+the switch had a limit. It gives the tries used and the limit.
+
+    next=b
+    fallback=a
+    tries=1/2
+
+`switch`, `booted` and `rollback` are refused unless their slot matches a seal that isn't void. They
+read it before they replace the entry, and again afterwards. If the second reading finds a change,
+they name it and exit with 1, and say that the entry was rewritten. The new entry stays.
+
+A touch after a switch leaves the entry where it is too. The watcher logs an error, and `booted`
+won't release the fallback, but only `rollback` or the next `attempt` goes back.
+
+A second switch is refused until the first has booted or been rolled back. If a switch leaves a
+fallback that's void, isn't sealed or can't be read, it still goes ahead, and warns:
+
+    bootslots: warning: fallback a can't be trusted
+
+A limit only exists beside a fallback, so `booted` and `rollback` drop it, and `--tries` does
+nothing if the switch leaves no fallback. Repeating the switch or sealing again gives no tries back,
+and a repeat with another limit is refused. So is `booted`, until a try has been used.
+
+### How `attempt` chooses
+
+A slot is good if it can be read, and matches a seal that isn't void. `attempt` takes the first of
+these that applies:
+
+1. The next slot is good, and has a try left or no limit. It's named. With a limit, a try is used,
+   and is on the disk first. Otherwise the entry isn't written.
+2. The fallback is good. The entry goes back as by `rollback`, and the fallback is named, with one
+   of these warnings. A slot that's out of tries first has its seal voided.
+
+       bootslots: warning: slot a is out of tries, so going back to b
+       bootslots: warning: slot a can't be trusted, so going back to b
+
+3. The next slot is good, but out of tries. It's named, and the entry stays.
+4. Otherwise, and with a missing or damaged entry, it exits with 1, and the entry stays.
+
+In 1 and 3, it warns of a bad fallback as `switch` does. It checks the chosen slot as a switch
+would, and once more just before it names it.
+
+If `attempt` can't write its new entry, as on a full disk, or a void that has to come before that,
+it leaves the entry as it is. It names the fallback if that's good, or else the next slot, and
+checks that slot as it would any other. It exits with 0 and only this warning, and a later `attempt`
+chooses afresh. The other commands that write the entry just fail on such a disk.
+
+    bootslots: warning: the entry can't be written, so starting a
+
+### Clearing a slot
+
+`clear` is refused for the next boot, for the fallback (even one that's void or has no folder), for
+a name with neither a folder nor a seal, and while the entry is damaged. It removes a link, and not
+what that leads to. If the folder is gone already, it only drops the seal. It stops at the first
+path that can't be removed, names that and exits with 1. The slot then has no good seal, and the
+command can be run again.
+
+**`clear` doesn't know which slot is running.** It only goes by the names in the entry. After
+`switch b`, `attempt` and `rollback`, it empties b, though b may be the running system. It also
+empties a slot that the entry only reaches by a link, or that another slot's links lead into.
+
+### Bad disks
+
+A command that syncs a slot covers every file and folder in it, whatever their modes, or else fails
+and says to stage the files again. So a disk that refuses to sync, as a read-only image may, can't
+hold a slot.
+
+The watcher rescans every sealed slot when it starts, and when Linux has lost change events. One
+that can't be read then holds up every switch, `booted` and rollback, even if it's the fallback.
+Mend it, clear it, or move its folder away, which voids its seal. If such slots are all that keeps
+`attempt` from naming one, it voids their seals and goes on.
+
+A folder that can't be listed makes its slot unreadable, just as a file does, and the log names it.
+One that's in no slot, such as `lost+found`, is ignored. Once the folder reads again, its slot can
+be sealed and is watched, with no restart.
+
+## What the watcher needs to start
+
+Without any of these, the watcher exits with 1, and other commands with 2.
+
+- /proc has to be mounted. Without it, the message wrongly says that `slots` isn't there.
+- There have to be enough inotify watches, which is one for each folder of every slot, sealed or
+  not. Otherwise it says that too many files are open, and a running watcher exits too. Raise
+  `fs.inotify.max_user_watches`, or remove folders by hand, since `clear` needs the watcher.
+- The boot folder has to exist, and the watcher has to be able to make `slots`, `seals` and `voided`
+  in it, sync it, and list `slots`.
+- Nothing else may hold a lock on the boot folder, as a second watcher or `flock` does. Anyone who
+  can read the folder can take one.
+- It has to be able to make its socket, at a path that works as described under Commands.
+- No folder in `slots` whose name starts with `.marker-` may have anything in it. A start removes
+  whatever has such a name.
+- A folder that can't be listed has to fail steadily. If it passes the watcher's trial and then
+  fails its watch ten times in a row, the watcher exits, even if it was already running.
+
+Mount the slots' disk first. One start with an empty `slots` voids every seal.
+
+## When `attempt` prints nothing
+
+`attempt` can fail though a good slot exists. It then prints nothing on standard output, and says
+why on standard error. It never chooses twice in one run, so have the first stage run it again a few
+times before it gives up. A try that a failed run counted stays used, so a slot can run out of tries
+without ever being started.
+
+| What happened | What to do |
+|-|-|
+| The chosen slot changed or became unreadable part way through | Run it again, and it chooses afresh |
+| Change events were lost, or other slots were too busy | Stop any staging, and run it again |
+| The entry was rewritten, but the sync after that failed | Run it again |
+| Its output was lost, or the watcher died before answering | Start the watcher if need be, and run it again |
+| No watcher came within 30 seconds | See what the watcher needs, above |
+| The chosen slot reads well, but can't be synced or has a file open for writing | It fails each time, and never goes back by itself. Close the file, mend the disk, or run `rollback` |
+| Not even an empty file can be made in `slots` | Free some space, or make the disk writable |
+| The entry is missing or damaged | Write it by hand, or remove it and `switch` to a good slot |
+| The entry names no good slot, though another is good | Remove the entry, and `switch` to that slot. If there's no fallback, the `switch` alone will do |
+| The files are right, but their seal is void, damaged or can't be read | Make sure of the files, and `seal` the slot again |
+
+The last two are easy to come by once there's no fallback. A bare `touch` voids a seal, and so does
+opening a file to write and writing nothing. And a `booted` that fails after it has rewritten the
+entry has still released the fallback.
+
+## Other limits
+
+- An edit of the entry during a command isn't noticed, and is overwritten, even if it damages it.
+- While the entry is damaged, `status` fails and shows no slot.
+- A `seal` that fails at its last sync can still give a good seal after a restart.
+- A touch is forgotten if the watcher is stopped before the void is saved, as during a long command
+  or on a failing disk, and the slot still matches.
+- If a seal's file is damaged or removed, the running watcher goes on trusting its own copy, and the
+  next start has no seal for that slot.
+- If `control.sock` or `seals` is removed, only a restart of the watcher brings it back.
+- One failed read of the next slot makes `attempt` go back for good, with no try used. `status` may
+  still call that slot sealed, and you can switch to it again.
+- `check` can say that a slot matches though it changed during the check. The next command knows.
+- A flood of tiny writes in any slot can hold up commands for half a minute, and make them fail.
+- `clear` takes minutes on a tree that's over about 2,300 folders deep, and other commands wait.
+- If no file can be made in `slots`, `clear` stops after each 1,000 paths. Run it until it's done.
 
 ## What it can't see
 
@@ -239,8 +335,11 @@ an old Linux, and is skipped without root, `strace` and `setarch`.
   changes, and every switch makes one on each side of its rename. So one that's made late in a
   switch may only be found once the entry has been replaced. It's missed if it's also put back in
   between, in a way that leaves the file's change time as it was.
+- Slots that share files by hard links, as after `cp -al`, both change if one is written in place.
+  `status` calls the other one sealed until its next scan.
 - No scan finds a change of times or extended attributes, or of the mode or owner of the slot's own
-  folder. An older seal has no modes or owners at all, until its slot is sealed again.
+  folder. That includes a file capability, which can be as strong as the setuid bit. An older seal
+  has no modes or owners at all, until its slot is sealed again.
 - Linux only tells whether a file is open for writing if it's on a local disk, and the watcher is
   root or owns it. Any other file is taken to be closed.
 - A symbolic link is sealed as a link, wherever it leads. A file outside the slot that it leads to
