@@ -232,7 +232,7 @@ would, and once more just before it names it.
 If `attempt` can't write its new entry, as on a full disk, or a void that has to come before that,
 it leaves the entry as it is. It names the fallback if that's good, or else the next slot, and
 checks that slot as it would any other. It exits with 0 and only this warning, and a later `attempt`
-chooses afresh. The other commands that write the entry just fail on such a disk.
+chooses afresh. Sealing and switching just fail on such a disk.
 
     bootslots: warning: the entry can't be written, so starting a
 
